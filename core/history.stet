@@ -1,0 +1,36 @@
+// Gives out ids, and remembers what became of the most recent ones.
+
+import ./kinds { Fate, Id, Kind }
+
+pub type HistorySize = Size where it >= 1
+
+pub data Entry { kind: Kind, fate: Fate }
+
+// `cursor` is the place in the ring for the next id.
+pub type History { ring: List<Entry>, cursor: Size = 0, pub readonly next_id: Size = 0 }
+  where cursor < ring.size
+
+pub fn History.new(size: HistorySize) -> History {
+  History { ring: List.filled(size, Entry { kind: :voice, fate: :sent }) }
+}
+
+fn History.place(self, id: Id) -> Size? {
+  if id < 0 or id >= @next_id or @next_id - id > @ring.size { return none }
+  place = @cursor - (@next_id - id)
+  if place < 0 { place + @ring.size } else { place }
+}
+
+// Returns none for an id that has been forgotten, or that hasn't been given out.
+pub fn History.get(self, id: Id) -> Entry? { @ring[try @place(id)] }
+
+// Records the entry under `next_id`, in place of the oldest one.
+pub fn History.add(edit self, entry: Entry) {
+  @ring[@cursor] = entry
+  @cursor = if @cursor + 1 == @ring.size { 0 } else { @cursor + 1 }
+  @next_id += 1
+}
+
+// An item can wait for so long that it has been forgotten, and then there's nothing to update.
+pub fn History.settle(edit self, id: Id, fate: Fate) {
+  if @place(id) is some(place) { @ring[place].fate = fate }
+}

@@ -1,0 +1,37 @@
+import sendbuffer { Id, Link, Options, Pacing, SendBuffer, SliceInfo }
+
+// The time that's this many milliseconds into the call.
+pub fn at(ms: Int) -> MonotonicTime { MonotonicTime.distant_past() + 1h + ms * 1ms }
+
+pub fn bytes(size: Size) -> List<u8> { List.filled_by(size, i => u8(i % 251)) }
+
+// With these, a byte takes a millisecond, and a slice of 100 goes once the link is idle.
+pub const slow_link = Link { bytes_per_second: 1000 }
+pub const no_link = Link { bytes_per_second: 0 }
+
+pub const plain = Options {
+  capacity: 10_000,
+  max_items: 16,
+  history: 64,
+  pacing: Pacing { burst: 0s, min_slice: 100, max_slice: 100 },
+}
+
+pub fn new_buffer(options: Options = plain) -> SendBuffer {
+  SendBuffer.new(at(0), slow_link, options)
+}
+
+pub fn one_slice(edit buffer: SendBuffer, now: MonotonicTime) -> SliceInfo? {
+  var out = bytes(buffer.max_slice())
+  buffer.next_slice(now, edit out)
+}
+
+// Releases every slice as soon as it may go, and returns the id of each.
+pub fn drain(edit buffer: SendBuffer) -> List<Id> {
+  var ids = List<Id>()
+  while buffer.next_slice_time() is some(time) {
+    slice = one_slice(edit buffer, time) else panic("a slice was due")
+    ids.push(slice.id)
+  }
+
+  ids
+}
