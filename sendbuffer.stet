@@ -6,6 +6,7 @@
 
 pub module
 
+import ./core/forecast
 import ./core/history { Entry, History }
 import ./core/kinds { rank_of }
 import ./core/pacer { Pacer }
@@ -51,27 +52,43 @@ pub fn SendBuffer.new(now: MonotonicTime, link: Link, options: Options = Options
   }
 }
 
-// Reports the link's speed and delay, from `now` on.
+// Reports the link's speed and delay, from `now` on, and drops what that makes late.
 pub fn SendBuffer.set_link(edit self, now: MonotonicTime, link: Link) {
   claim never allocates
 
+  if link == @pacer.link { return @advance(now) }
   @pacer.set_link(now, link)
+  @queue.forget_forecast()
+  @shed(0, 0)
 }
 
-// Queues a copy of a voice packet. It may be dropped at once, which `fate` shows.
-pub fn SendBuffer.push_voice(edit self, now: MonotonicTime, bytes: [u8]) -> ignorable Id {
+// Queues a copy of a voice packet, which has to arrive by `deadline`. It may be dropped at once,
+// which `fate` shows.
+pub fn SendBuffer.push_voice(
+  edit self,
+  now: MonotonicTime,
+  bytes: [u8],
+  deadline: MonotonicTime,
+) -> ignorable Id {
   claim never allocates
 
   @advance(now)
-  @push(:voice, bytes)
+  @push(:voice, bytes, deadline)
 }
 
-// Queues a copy of a frame. It may be dropped at once, which `fate` shows.
-pub fn SendBuffer.push_frame(edit self, now: MonotonicTime, bytes: [u8], layer: Layer) -> Id {
+// Queues a copy of a frame, which has to arrive by `deadline`. It may be dropped at once, which
+// `fate` shows.
+pub fn SendBuffer.push_frame(
+  edit self,
+  now: MonotonicTime,
+  bytes: [u8],
+  layer: Layer,
+  deadline: MonotonicTime,
+) -> Id {
   claim never allocates
 
   @advance(now)
-  @push(:video(layer), bytes)
+  @push(:video(layer), bytes, deadline)
 }
 
 // Writes the next slice to the start of `out`, or returns none if nothing may go yet. Call it until
@@ -84,7 +101,7 @@ pub fn SendBuffer.next_slice(edit self, now: MonotonicTime, edit out: [u8]) -> S
   @advance(now)
   slice = try @queue.peek(@pacer.slice_size)
   if not @pacer.try_release(slice.size) { return none }
-  @queue.release(slice, edit out)
+  @queue.release(@pacer, slice, edit out)
   if slice.is_last() { @history.settle(slice.id, :sent) }
   slice
 }
@@ -108,16 +125,45 @@ pub fn SendBuffer.waiting(self, kind: Kind) -> Size { @queue.count(rank_of(kind)
 // Returns none for an id that hasn't been given out, or that's older than `Options.history`.
 pub fn SendBuffer.fate(self, id: Id) -> Fate? { @history.get(id)?.fate }
 
-fn SendBuffer.advance(edit self, now: MonotonicTime) { @pacer.advance(now) }
+// Lets time pass. Every other call that takes the time does this first.
+pub fn SendBuffer.advance(edit self, now: MonotonicTime) {
+  claim never allocates
 
-fn SendBuffer.push(edit self, kind: Kind, bytes: [u8]) -> Id {
+  if now <= @pacer.now { return }
+  @pacer.advance(now)
+  @shed(0, 0)
+}
+
+fn SendBuffer.shed(edit self, first_rank: Int, ahead: Int) {
+  @queue.shed(
+    @pacer,
+    first_rank,
+    ahead,
+    (item, reason) => @history.settle(item.id, :dropped(reason)),
+  )
+}
+
+fn SendBuffer.push(edit self, kind: Kind, bytes: [u8], deadline: MonotonicTime) -> Id {
   id = @history.next_id
-  if not @queue.has_room(bytes.size) {
-    @history.add(Entry { kind, fate: :dropped(:no_room) })
+  rank = rank_of(kind)
+  cost = @queue.cost_with(@pacer, rank, bytes.size)
+  if @obstacle(bytes.size, cost, deadline) is some(reason) {
+    @history.add(Entry { kind, fate: :dropped(reason) })
     return id
   }
 
-  @queue.add(id, rank_of(kind), bytes)
+  @shed(rank + 1, cost)
+  @queue.add(@pacer, id, rank, bytes, deadline)
   @history.add(Entry { kind, fate: :waiting })
   id
+}
+
+// Why a new item has to be dropped at once, if it does.
+fn SendBuffer.obstacle(self, size: Size, cost: Int, deadline: MonotonicTime) -> Reason? {
+  if forecast.start_after(@pacer, 0) > forecast.latest_start(@pacer, cost, deadline) {
+    return :late
+  }
+
+  if not @queue.has_room(size) { return :no_room }
+  none
 }

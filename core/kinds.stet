@@ -27,6 +27,7 @@ pub fn kind_at(rank: Rank) -> Kind {
 }
 
 pub table Reason | meaning: Str {
+  late           | "it would have missed its showing time"
   no_room        | "the memory was full"
 }
 

@@ -8,7 +8,7 @@ must not panic
 
 // The backlog is counted in millionths of a byte. A speed times a number of microseconds is then
 // exact, so no rounding error builds up however often the clock is read.
-const parts_per_byte = 1_000_000
+pub const parts_per_byte = 1_000_000
 
 // These limits keep the window, in millionths of a byte, within an Int.
 pub type Speed = Int where 0 <= it <= 1 << 40

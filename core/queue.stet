@@ -1,7 +1,12 @@
 // Holds the waiting items in the order that they'll be sent. There's a lane for each rank, and each
 // lane is a doubly linked list in the order of pushing.
+//
+// An item is only ever delayed by what's ahead of it in that order. So one pass from the front
+// finds everything that will be late, and no lane's fate depends on a less important one.
 
-import ./kinds { Id, Rank, SliceInfo, kind_at, rank_count, rank_of }
+import ./forecast { Position }
+import ./kinds { Id, Rank, Reason, SliceInfo, kind_at, rank_count, rank_of }
+import ./pacer { Pacer }
 import ./pool { Capacity, ItemLimit, Payload, Pool }
 
 // A position in `Queue.items`.
@@ -11,11 +16,21 @@ pub type Item {
   pub readonly id: Id,
   pub readonly rank: Rank,
   pub readonly payload: Payload,
+  deadline: MonotonicTime,
   previous: Slot? = none,
   next: Slot? = none,  // In a free slot, this is the next free one.
 }
 
-type Lane { first: Slot? = none, last: Slot? = none, count: Size = 0 }
+type Lane {
+  first: Slot? = none,
+  last: Slot? = none,
+  count: Size = 0,
+  // The bytes that the link has to carry for this lane, with headers.
+  cost: Int = 0,
+  // If the link gets to this lane by here, all of its items are on time, and needn't be looked at.
+  // It may be earlier than it has to be, as it can still reflect an item that has gone.
+  latest_start: Position = 0,
+}
 
 pub type Queue {
   pool: Pool,
@@ -31,6 +46,7 @@ pub fn Queue.new(capacity: Capacity, max_items: ItemLimit) -> Queue {
     id: 0,
     rank: 0,
     payload: Payload.placeholder(),
+    deadline: MonotonicTime.distant_past(),
     next: if slot + 1 < max_items { u32(slot + 1) } else { none },
   })
 
@@ -41,18 +57,34 @@ pub fn Queue.count(self, rank: Rank) -> Size { @lanes[rank].count }
 
 pub fn Queue.has_room(self, size: Size) -> Bool { @pool.has_room(size) }
 
+// The bytes that the link has to carry until an item that was added now would be through.
+pub fn Queue.cost_with(self, pacer: Pacer, rank: Rank, size: Size) -> Int {
+  @lanes[..rank + 1].sum(lane => lane.cost) + forecast.cost(pacer, size)
+}
+
 // Puts an item at the back of its lane.
-pub fn Queue.add(edit self, id: Id, rank: Rank, bytes: [u8]) {
+pub fn Queue.add(
+  edit self,
+  pacer: Pacer,
+  id: Id,
+  rank: Rank,
+  bytes: [u8],
+  deadline: MonotonicTime,
+) {
   slot = @first_free else panic("the caller made room")
   @first_free = @items[slot].next
   edit lane = @lanes[rank]
-  @items[slot] = Item { id, rank, payload: @pool.store(bytes), previous: lane.last }
+  @items[slot] = Item { id, rank, payload: @pool.store(bytes), deadline, previous: lane.last }
   if lane.last is some(last) { @items[last].next = slot } else { lane.first = slot }
   lane.last = slot
+  lane.cost += forecast.cost(pacer, bytes.size)
+  latest_start = forecast.latest_start(pacer, lane.cost, deadline)
+  if lane.count == 0 or latest_start < lane.latest_start { lane.latest_start = latest_start }
   lane.count += 1
   @lanes_used = max(@lanes_used, rank + 1)
 }
 
+// The caller keeps the lane's cost right.
 fn Queue.remove(edit self, slot: Slot) {
   item = @items[slot]
   edit lane = @lanes[item.rank]
@@ -94,8 +126,52 @@ pub fn Queue.peek(self, slice_size: Size) -> SliceInfo? {
 fn Queue.front(self, rank: Rank) -> Slot { @lanes[rank].first else panic("the lane has an item") }
 
 // Copies out the slice that `peek` returned, and removes its item if that was the end of it.
-pub fn Queue.release(edit self, slice: SliceInfo, edit out: [u8]) {
-  slot = @front(rank_of(slice.kind))
+pub fn Queue.release(edit self, pacer: Pacer, slice: SliceInfo, edit out: [u8]) {
+  rank = rank_of(slice.kind)
+  cost = forecast.cost(pacer, slice.size)
+  @lanes[rank].cost -= cost
+  @lanes[rank].latest_start += forecast.span(pacer, cost)
+  slot = @front(rank)
   @pool.read(edit @items[slot].payload, edit out[..slice.size])
   if slice.is_last() { @remove(slot) }
+}
+
+// Drops what will be late in the lanes from `first_rank` on, if `ahead` bytes go before them.
+pub fn Queue.shed(edit self, pacer: Pacer, first_rank: Int, ahead: Int, on_drop: fn(Item, Reason)) {
+  var start = forecast.start_after(pacer, ahead)
+  for rank in first_rank..@lanes_used {
+    if @lanes[rank].count == 0 { continue }
+    if start > @lanes[rank].latest_start { @sweep(pacer, rank, start, on_drop) }
+    start += forecast.span(pacer, @lanes[rank].cost)
+  }
+}
+
+// Makes the next `shed` look at every item, as it must once the link has changed.
+pub fn Queue.forget_forecast(edit self) {
+  for edit lane in @lanes[..@lanes_used] { lane.latest_start = i128.min_value() }
+}
+
+// Works out a lane's forecast from scratch, given where the link will get to it.
+fn Queue.sweep(edit self, pacer: Pacer, rank: Rank, start: Position, on_drop: fn(Item, Reason)) {
+  var cost = 0, lane_start = i128.max_value(), next = @lanes[rank].first
+  while next is some(slot) {
+    item = @items[slot]
+    next = item.next
+    cost_with_item = cost + forecast.cost(pacer, item.payload.remaining())
+    latest_start = forecast.latest_start(pacer, cost_with_item, item.deadline)
+    if start > latest_start {
+      @drop(slot, :late, on_drop)
+    } else {
+      cost = cost_with_item
+      lane_start = min(lane_start, latest_start)
+    }
+  }
+
+  @lanes[rank].cost = cost
+  @lanes[rank].latest_start = lane_start
+}
+
+fn Queue.drop(edit self, slot: Slot, reason: Reason, on_drop: fn(Item, Reason)) {
+  on_drop(@items[slot], reason)
+  @remove(slot)
 }

@@ -3,6 +3,8 @@ import sendbuffer { Id, Link, Options, Pacing, SendBuffer, SliceInfo }
 // The time that's this many milliseconds into the call.
 pub fn at(ms: Int) -> MonotonicTime { MonotonicTime.distant_past() + 1h + ms * 1ms }
 
+pub const no_hurry = MonotonicTime.distant_future()
+
 pub fn bytes(size: Size) -> List<u8> { List.filled_by(size, i => u8(i % 251)) }
 
 // With these, a byte takes a millisecond, and a slice of 100 goes once the link is idle.

@@ -1,9 +1,9 @@
 import sendbuffer { Options, Pacing }
-import ./helpers { at, bytes, drain, new_buffer, no_link, one_slice, plain, slow_link }
+import ./helpers { at, bytes, drain, new_buffer, no_hurry, no_link, one_slice, plain, slow_link }
 
 test "a frame comes out byte for byte, in paced slices" {
   var buffer = new_buffer(), out = bytes(100), received = List<u8>()
-  id = buffer.push_frame(at(0), bytes(650), layer: 0)
+  id = buffer.push_frame(at(0), bytes(650), layer: 0, deadline: no_hurry)
   for ms in [0, 100, 200, 300, 400, 500, 550] {
     expect buffer.fate(id) == :waiting and buffer.next_slice_time() == at(ms)
     slice = try buffer.next_slice(at(ms), edit out)
@@ -18,35 +18,35 @@ test "a frame comes out byte for byte, in paced slices" {
 
 test "voice goes first, then the basic picture, then each layer of detail" {
   var buffer = new_buffer()
-  finest = buffer.push_frame(at(0), bytes(10), layer: 15)
-  detail = buffer.push_frame(at(0), bytes(10), layer: 1)
-  first = buffer.push_frame(at(0), bytes(10), layer: 0)
-  second = buffer.push_frame(at(0), bytes(10), layer: 0)
-  voice = buffer.push_voice(at(0), bytes(10))
+  finest = buffer.push_frame(at(0), bytes(10), layer: 15, deadline: no_hurry)
+  detail = buffer.push_frame(at(0), bytes(10), layer: 1, deadline: no_hurry)
+  first = buffer.push_frame(at(0), bytes(10), layer: 0, deadline: no_hurry)
+  second = buffer.push_frame(at(0), bytes(10), layer: 0, deadline: no_hurry)
+  voice = buffer.push_voice(at(0), bytes(10), deadline: no_hurry)
   expect buffer.waiting(:voice) == 1 and buffer.waiting(:video(0)) == 2
   expect drain(edit buffer) == [voice, first, second, detail, finest]
 }
 
 test "voice interrupts a frame that has been started" {
   var buffer = new_buffer()
-  frame = buffer.push_frame(at(0), bytes(300), layer: 0)
+  frame = buffer.push_frame(at(0), bytes(300), layer: 0, deadline: no_hurry)
   expect one_slice(edit buffer, at(0))?.id == frame
-  voice = buffer.push_voice(at(1), bytes(50))
+  voice = buffer.push_voice(at(1), bytes(50), deadline: no_hurry)
   expect drain(edit buffer) == [voice, frame, frame]
 }
 
 test "a small frame doesn't slip past voice that's waiting for its allowance" {
   var buffer = new_buffer()
-  buffer.push_voice(at(0), bytes(60))
-  buffer.push_voice(at(0), bytes(60))
-  _ = buffer.push_frame(at(0), bytes(1), layer: 0)
+  buffer.push_voice(at(0), bytes(60), deadline: no_hurry)
+  buffer.push_voice(at(0), bytes(60), deadline: no_hurry)
+  _ = buffer.push_frame(at(0), bytes(1), layer: 0, deadline: no_hurry)
   expect one_slice(edit buffer, at(0))?.kind == :voice
   expect buffer.allowance() == 40 and one_slice(edit buffer, at(0)) is none
 }
 
 test "headers count against the allowance" {
   var buffer = new_buffer(Options { ..plain, pacing: Pacing { ..plain.pacing, header_size: 30 } })
-  _ = buffer.push_frame(at(0), bytes(200), layer: 0)
+  _ = buffer.push_frame(at(0), bytes(200), layer: 0, deadline: no_hurry)
   expect one_slice(edit buffer, at(0))?.size == 100
   expect buffer.next_slice_time() == at(130)
 }
@@ -54,7 +54,7 @@ test "headers count against the allowance" {
 test "nothing goes while the link is down, not even an empty packet" {
   var buffer = new_buffer()
   buffer.set_link(at(0), no_link)
-  id = buffer.push_voice(at(0), [])
+  id = buffer.push_voice(at(0), [], deadline: no_hurry)
   expect one_slice(edit buffer, at(500)) is none and buffer.next_slice_time() is none
   buffer.set_link(at(600), slow_link)
   expect drain(edit buffer) == [id]
@@ -63,19 +63,19 @@ test "nothing goes while the link is down, not even an empty packet" {
 test "what doesn't fit is dropped, and sending makes room again" {
   var buffer = new_buffer(Options { ..plain, capacity: 100, max_items: 2 })
   fates = [60, 41, 40, 0].map(size => {
-    id = buffer.push_voice(at(0), bytes(size))
+    id = buffer.push_voice(at(0), bytes(size), deadline: no_hurry)
     buffer.fate(id)
   })
 
   expect fates == [:waiting, :dropped(:no_room), :waiting, :dropped(:no_room)]
   expect drain(edit buffer) == [0, 2]
-  id = buffer.push_voice(at(100), bytes(100))
+  id = buffer.push_voice(at(100), bytes(100), deadline: no_hurry)
   expect buffer.fate(id) == :waiting
 }
 
 test "only the latest fates are remembered" {
   var buffer = new_buffer(Options { ..plain, history: 2 })
-  for _ in 0..3 { buffer.push_voice(at(0), bytes(100)) }
+  for _ in 0..3 { buffer.push_voice(at(0), bytes(100), deadline: no_hurry) }
   expect one_slice(edit buffer, at(0))?.id == 0
   expect [-1, 0, 1, 2, 3].map(id => buffer.fate(id)) == [none, none, :waiting, :waiting, none]
 }
