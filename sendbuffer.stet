@@ -8,7 +8,7 @@ pub module
 
 import ./core/forecast
 import ./core/history { Entry, History }
-import ./core/kinds { rank_of }
+import ./core/kinds { max_needs, rank_of }
 import ./core/pacer { Pacer }
 import ./core/pool
 import ./core/queue { Queue }
@@ -36,9 +36,23 @@ pub data Options {
   // The most payload bytes, and the most voice packets and frames, that can wait at once.
   capacity: Capacity = 1 << 20,
   max_items: ItemLimit = 1024,
-  // How many of the latest pushes have their fate remembered.
+  // How many of the latest pushes have their fate remembered. A frame that names an older one is
+  // dropped, since that one may not have been sent.
   history: HistorySize = 16_384,
   pacing: Pacing = Pacing {},
+}
+
+// Why a frame's list of needs was refused. The frame gets no id, and nothing changes.
+pub type BadNeeds = too_many | not_a_frame(Id) | in_higher_layer(Id)
+
+BadNeeds is Shown {
+  fn text(self) -> Text {
+    match self {
+      :too_many => "a frame can need at most {max_needs} others"
+      :not_a_frame(id) => "{id} isn't the id of an earlier frame"
+      :in_higher_layer(id) => "frame {id} is in a higher layer than the frame that needs it"
+    }
+  }
 }
 
 pub type SendBuffer { pacer: Pacer, queue: Queue, history: History }
@@ -73,22 +87,26 @@ pub fn SendBuffer.push_voice(
   claim never allocates
 
   @advance(now)
-  @push(:voice, bytes, deadline)
+  @push(:voice, bytes, [], deadline)
 }
 
 // Queues a copy of a frame, which has to arrive by `deadline`. It may be dropped at once, which
-// `fate` shows.
+// `fate` shows. `needs` names the earlier frames that it can't be decoded without, so a frame in
+// layer 0 that needs none is a complete picture.
 pub fn SendBuffer.push_frame(
   edit self,
   now: MonotonicTime,
   bytes: [u8],
   layer: Layer,
+  needs: [Id],
   deadline: MonotonicTime,
-) -> Id {
+) -> Id fails BadNeeds {
   claim never allocates
+  claim if fails { identical(self, old self) }
 
+  @check_needs(layer, needs)
   @advance(now)
-  @push(:video(layer), bytes, deadline)
+  @push(:video(layer), bytes, needs, deadline)
 }
 
 // Writes the next slice to the start of `out`, or returns none if nothing may go yet. Call it until
@@ -143,22 +161,50 @@ fn SendBuffer.shed(edit self, first_rank: Int, ahead: Int) {
   )
 }
 
-fn SendBuffer.push(edit self, kind: Kind, bytes: [u8], deadline: MonotonicTime) -> Id {
+fn SendBuffer.check_needs(self, layer: Layer, needs: [Id]) fails BadNeeds {
+  if needs.size > max_needs { fail :too_many }
+  for need in needs {
+    if not 0 <= need < @history.next_id { fail :not_a_frame(need) }
+    entry = @history.get(need) else continue  // The frame will be dropped for this one.
+    :video(needed_layer) = entry.kind else fail :not_a_frame(need)
+
+    // Dropping that detail would take this more important frame with it.
+    if needed_layer > layer { fail :in_higher_layer(need) }
+  }
+}
+
+fn SendBuffer.push(edit self, kind: Kind, bytes: [u8], needs: [Id], deadline: MonotonicTime) -> Id {
   id = @history.next_id
   rank = rank_of(kind)
   cost = @queue.cost_with(@pacer, rank, bytes.size)
-  if @obstacle(bytes.size, cost, deadline) is some(reason) {
+  if (@missing_need(needs) else @obstacle(bytes.size, cost, deadline)) is some(reason) {
     @history.add(Entry { kind, fate: :dropped(reason) })
     return id
   }
 
   @shed(rank + 1, cost)
-  @queue.add(@pacer, id, rank, bytes, deadline)
-  @history.add(Entry { kind, fate: :waiting })
+  slot = @queue.add(@pacer, id, rank, bytes, deadline)
+  for need in needs {
+    if @history.get(need) is some(entry) and entry.fate is :waiting {
+      @queue.add_need(slot, entry.slot)
+    }
+  }
+
+  @history.add(Entry { kind, fate: :waiting, slot })
   id
 }
 
-// Why a new item has to be dropped at once, if it does.
+// Why a frame with these needs could never be decoded, judging by the first one that's missing.
+fn SendBuffer.missing_need(self, needs: [Id]) -> Reason? {
+  for need in needs {
+    fate = @fate(need) else return :need_forgotten
+    if fate is :dropped(_) { return :need_dropped }
+  }
+
+  none
+}
+
+// Why there's no time or no room for a new item, if there isn't.
 fn SendBuffer.obstacle(self, size: Size, cost: Int, deadline: MonotonicTime) -> Reason? {
   if forecast.start_after(@pacer, 0) > forecast.latest_start(@pacer, cost, deadline) {
     return :late

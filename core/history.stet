@@ -1,10 +1,11 @@
 // Gives out ids, and remembers what became of the most recent ones.
 
-import ./kinds { Fate, Id, Kind }
+import ./kinds { Fate, Id, Kind, Slot }
 
 pub type HistorySize = Size where it >= 1
 
-pub data Entry { kind: Kind, fate: Fate }
+// The slot means nothing unless the item is waiting.
+pub data Entry { kind: Kind, fate: Fate, slot: Slot = 0 }
 
 // `cursor` is the place in the ring for the next id.
 pub type History { ring: List<Entry>, cursor: Size = 0, pub readonly next_id: Size = 0 }

@@ -7,6 +7,12 @@ pub type Id = Int
 pub const layer_count = 16
 pub type Layer = Int where 0 <= it < layer_count
 
+// The most frames that one frame can name. No common codec allows more.
+pub const max_needs = 16
+
+// Where the queue keeps a waiting item.
+pub type Slot = u32
+
 pub type Kind = voice | video(Layer)
 
 // A kind's place in the order of sending: voice, and then each layer.
@@ -28,6 +34,8 @@ pub fn kind_at(rank: Rank) -> Kind {
 
 pub table Reason | meaning: Str {
   late           | "it would have missed its showing time"
+  need_dropped   | "a frame that it needs was dropped"
+  need_forgotten | "a frame that it needs is older than the history"
   no_room        | "the memory was full"
 }
 

@@ -3,20 +3,23 @@
 //
 // An item is only ever delayed by what's ahead of it in that order. So one pass from the front
 // finds everything that will be late, and no lane's fate depends on a less important one.
+//
+// What a frame needs is always ahead of it too: an earlier frame in its lane, or in a more
+// important one. So it can't start before those have gone, and the same pass finds all that a drop
+// takes along.
 
 import ./forecast { Position }
-import ./kinds { Id, Rank, Reason, SliceInfo, kind_at, rank_count, rank_of }
+import ./kinds { Id, Rank, Reason, SliceInfo, Slot, kind_at, max_needs, rank_count, rank_of }
 import ./pacer { Pacer }
 import ./pool { Capacity, ItemLimit, Payload, Pool }
-
-// A position in `Queue.items`.
-pub type Slot = u32
 
 pub type Item {
   pub readonly id: Id,
   pub readonly rank: Rank,
   pub readonly payload: Payload,
   deadline: MonotonicTime,
+  need_count: u8 = 0,
+  was_dropped: Bool = false,
   previous: Slot? = none,
   next: Slot? = none,  // In a free slot, this is the next free one.
 }
@@ -35,6 +38,8 @@ type Lane {
 pub type Queue {
   pool: Pool,
   items: List<Item>,
+  // For each item, the slots of those of its needs that were still waiting when it was added.
+  needs: List<[Slot; max_needs]>,
   first_free: Slot?,
   lanes: [Lane; rank_count] = [Lane {}; rank_count],
   // No lane from here on has ever been used, so loops can stop early.
@@ -50,7 +55,8 @@ pub fn Queue.new(capacity: Capacity, max_items: ItemLimit) -> Queue {
     next: if slot + 1 < max_items { u32(slot + 1) } else { none },
   })
 
-  Queue { pool: Pool.new(capacity, max_items), items, first_free: 0 }
+  needs = List.filled(max_items, [u32(0); max_needs])
+  Queue { pool: Pool.new(capacity, max_items), items, needs, first_free: 0 }
 }
 
 pub fn Queue.count(self, rank: Rank) -> Size { @lanes[rank].count }
@@ -70,7 +76,7 @@ pub fn Queue.add(
   rank: Rank,
   bytes: [u8],
   deadline: MonotonicTime,
-) {
+) -> Slot {
   slot = @first_free else panic("the caller made room")
   @first_free = @items[slot].next
   edit lane = @lanes[rank]
@@ -82,6 +88,22 @@ pub fn Queue.add(
   if lane.count == 0 or latest_start < lane.latest_start { lane.latest_start = latest_start }
   lane.count += 1
   @lanes_used = max(@lanes_used, rank + 1)
+  slot
+}
+
+// Records that the item that was just added needs another one that's waiting.
+pub fn Queue.add_need(edit self, slot: Slot, need: Slot) {
+  @needs[slot][@items[slot].need_count] = need
+  @items[slot].need_count += 1
+}
+
+// A drop reaches everything that depends on it before any slot is used again. So if a need's slot
+// has since gone to a newer item, that need was sent.
+fn Queue.has_lost_a_need(self, slot: Slot) -> Bool {
+  item = @items[slot]
+  @needs[slot][..item.need_count].any(
+    need => @items[need].was_dropped and @items[need].id < item.id
+  )
 }
 
 // The caller keeps the lane's cost right.
@@ -136,12 +158,18 @@ pub fn Queue.release(edit self, pacer: Pacer, slice: SliceInfo, edit out: [u8]) 
   if slice.is_last() { @remove(slot) }
 }
 
-// Drops what will be late in the lanes from `first_rank` on, if `ahead` bytes go before them.
+// Drops what will be late in the lanes from `first_rank` on, if `ahead` bytes go before them, along
+// with everything that depends on it.
 pub fn Queue.shed(edit self, pacer: Pacer, first_rank: Int, ahead: Int, on_drop: fn(Item, Reason)) {
-  var start = forecast.start_after(pacer, ahead)
+  var start = forecast.start_after(pacer, ahead), has_dropped = false
   for rank in first_rank..@lanes_used {
-    if @lanes[rank].count == 0 { continue }
-    if start > @lanes[rank].latest_start { @sweep(pacer, rank, start, on_drop) }
+    count = @lanes[rank].count
+    if count == 0 { continue }
+    if has_dropped or start > @lanes[rank].latest_start {
+      @sweep(pacer, rank, start, on_drop)
+      if @lanes[rank].count < count { has_dropped = true }
+    }
+
     start += forecast.span(pacer, @lanes[rank].cost)
   }
 }
@@ -159,7 +187,9 @@ fn Queue.sweep(edit self, pacer: Pacer, rank: Rank, start: Position, on_drop: fn
     next = item.next
     cost_with_item = cost + forecast.cost(pacer, item.payload.remaining())
     latest_start = forecast.latest_start(pacer, cost_with_item, item.deadline)
-    if start > latest_start {
+    if @has_lost_a_need(slot) {
+      @drop(slot, :need_dropped, on_drop)
+    } else if start > latest_start {
       @drop(slot, :late, on_drop)
     } else {
       cost = cost_with_item
@@ -173,5 +203,6 @@ fn Queue.sweep(edit self, pacer: Pacer, rank: Rank, start: Position, on_drop: fn
 
 fn Queue.drop(edit self, slot: Slot, reason: Reason, on_drop: fn(Item, Reason)) {
   on_drop(@items[slot], reason)
+  @items[slot].was_dropped = true
   @remove(slot)
 }

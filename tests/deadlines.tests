@@ -4,15 +4,15 @@ import ./helpers { at, bytes, drain, new_buffer, no_hurry, no_link, one_slice, p
 test "a frame may arrive exactly at its deadline, counting headers and the delay" {
   var buffer = new_buffer(Options { ..plain, pacing: Pacing { ..plain.pacing, header_size: 10 } })
   buffer.set_link(at(0), Link { ..slow_link, delay: 1300ms })
-  late = buffer.push_frame(at(0), bytes(250), layer: 0, deadline: at(1580) - 1us)
-  exact = buffer.push_frame(at(0), bytes(250), layer: 0, deadline: at(1580))
+  late = buffer.push_frame(at(0), bytes(250), layer: 0, needs: [], deadline: at(1580) - 1us)
+  exact = buffer.push_frame(at(0), bytes(250), layer: 0, needs: [], deadline: at(1580))
   expect buffer.fate(late) == :dropped(:late)
   expect drain(edit buffer) == [exact, exact, exact]
 }
 
 test "when the link fades, the finest detail goes first, and voice last" {
   var buffer = new_buffer()
-  for layer in reverse 0..3 { _ = buffer.push_frame(at(0), bytes(100), layer, at(400)) }
+  for layer in reverse 0..3 { _ = buffer.push_frame(at(0), bytes(100), layer, [], at(400)) }
   buffer.push_voice(at(0), bytes(100), at(400))
   for (speed, kept) in [(1000, 4), (999, 3), (749, 2), (499, 1), (249, 0)] {
     buffer.set_link(at(0), Link { bytes_per_second: speed })
@@ -24,24 +24,24 @@ test "when the link fades, the finest detail goes first, and voice last" {
 
 test "a basic frame takes the time of detail, even of detail that has been started" {
   var buffer = new_buffer()
-  detail = buffer.push_frame(at(0), bytes(300), layer: 1, deadline: at(350))
+  detail = buffer.push_frame(at(0), bytes(300), layer: 1, needs: [], deadline: at(350))
   expect one_slice(edit buffer, at(0))?.id == detail
-  basic = buffer.push_frame(at(0), bytes(100), layer: 0, deadline: at(200))
+  basic = buffer.push_frame(at(0), bytes(100), layer: 0, needs: [], deadline: at(200))
   expect buffer.fate(detail) == :dropped(:late)
   expect drain(edit buffer) == [basic]
 }
 
 test "a frame that's dropped leaves its time to the ones behind it" {
   var buffer = new_buffer()
-  _ = buffer.push_frame(at(0), bytes(300), layer: 0, deadline: at(300))
-  small = buffer.push_frame(at(0), bytes(100), layer: 0, deadline: at(400))
+  _ = buffer.push_frame(at(0), bytes(300), layer: 0, needs: [], deadline: at(300))
+  small = buffer.push_frame(at(0), bytes(100), layer: 0, needs: [], deadline: at(400))
   voice = buffer.push_voice(at(0), bytes(50), at(400))
   expect drain(edit buffer) == [voice, small]
 }
 
 test "a push that's too late costs nothing else its place" {
   var buffer = new_buffer()
-  frame = buffer.push_frame(at(0), bytes(100), layer: 1, deadline: at(100))
+  frame = buffer.push_frame(at(0), bytes(100), layer: 1, needs: [], deadline: at(100))
   buffer.push_voice(at(0), bytes(50), at(49))
   expect drain(edit buffer) == [frame]
 }

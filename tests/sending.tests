@@ -3,7 +3,7 @@ import ./helpers { at, bytes, drain, new_buffer, no_hurry, no_link, one_slice, p
 
 test "a frame comes out byte for byte, in paced slices" {
   var buffer = new_buffer(), out = bytes(100), received = List<u8>()
-  id = buffer.push_frame(at(0), bytes(650), layer: 0, deadline: no_hurry)
+  id = buffer.push_frame(at(0), bytes(650), layer: 0, needs: [], deadline: no_hurry)
   for ms in [0, 100, 200, 300, 400, 500, 550] {
     expect buffer.fate(id) == :waiting and buffer.next_slice_time() == at(ms)
     slice = try buffer.next_slice(at(ms), edit out)
@@ -18,10 +18,10 @@ test "a frame comes out byte for byte, in paced slices" {
 
 test "voice goes first, then the basic picture, then each layer of detail" {
   var buffer = new_buffer()
-  finest = buffer.push_frame(at(0), bytes(10), layer: 15, deadline: no_hurry)
-  detail = buffer.push_frame(at(0), bytes(10), layer: 1, deadline: no_hurry)
-  first = buffer.push_frame(at(0), bytes(10), layer: 0, deadline: no_hurry)
-  second = buffer.push_frame(at(0), bytes(10), layer: 0, deadline: no_hurry)
+  finest = buffer.push_frame(at(0), bytes(10), layer: 15, needs: [], deadline: no_hurry)
+  detail = buffer.push_frame(at(0), bytes(10), layer: 1, needs: [], deadline: no_hurry)
+  first = buffer.push_frame(at(0), bytes(10), layer: 0, needs: [], deadline: no_hurry)
+  second = buffer.push_frame(at(0), bytes(10), layer: 0, needs: [], deadline: no_hurry)
   voice = buffer.push_voice(at(0), bytes(10), deadline: no_hurry)
   expect buffer.waiting(:voice) == 1 and buffer.waiting(:video(0)) == 2
   expect drain(edit buffer) == [voice, first, second, detail, finest]
@@ -29,7 +29,7 @@ test "voice goes first, then the basic picture, then each layer of detail" {
 
 test "voice interrupts a frame that has been started" {
   var buffer = new_buffer()
-  frame = buffer.push_frame(at(0), bytes(300), layer: 0, deadline: no_hurry)
+  frame = buffer.push_frame(at(0), bytes(300), layer: 0, needs: [], deadline: no_hurry)
   expect one_slice(edit buffer, at(0))?.id == frame
   voice = buffer.push_voice(at(1), bytes(50), deadline: no_hurry)
   expect drain(edit buffer) == [voice, frame, frame]
@@ -39,14 +39,14 @@ test "a small frame doesn't slip past voice that's waiting for its allowance" {
   var buffer = new_buffer()
   buffer.push_voice(at(0), bytes(60), deadline: no_hurry)
   buffer.push_voice(at(0), bytes(60), deadline: no_hurry)
-  _ = buffer.push_frame(at(0), bytes(1), layer: 0, deadline: no_hurry)
+  _ = buffer.push_frame(at(0), bytes(1), layer: 0, needs: [], deadline: no_hurry)
   expect one_slice(edit buffer, at(0))?.kind == :voice
   expect buffer.allowance() == 40 and one_slice(edit buffer, at(0)) is none
 }
 
 test "headers count against the allowance" {
   var buffer = new_buffer(Options { ..plain, pacing: Pacing { ..plain.pacing, header_size: 30 } })
-  _ = buffer.push_frame(at(0), bytes(200), layer: 0, deadline: no_hurry)
+  _ = buffer.push_frame(at(0), bytes(200), layer: 0, needs: [], deadline: no_hurry)
   expect one_slice(edit buffer, at(0))?.size == 100
   expect buffer.next_slice_time() == at(130)
 }

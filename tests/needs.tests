@@ -1,0 +1,67 @@
+import sendbuffer { Link, Options }
+import ./helpers { at, bytes, drain, new_buffer, no_hurry, one_slice, plain }
+
+test "a late frame takes along all that depends on it, and nothing else" {
+  var buffer = new_buffer()
+  key = buffer.push_frame(at(0), bytes(10), 0, [], no_hurry)
+  late = buffer.push_frame(at(0), bytes(100), 0, [key], at(110))
+  child = buffer.push_frame(at(0), bytes(10), 0, [late], no_hurry)
+  cousin = buffer.push_frame(at(0), bytes(10), 1, [key], no_hurry)
+  grandchild = buffer.push_frame(at(0), bytes(10), 2, [cousin, child], no_hurry)
+  buffer.set_link(at(0), Link { bytes_per_second: 999 })
+  newcomer = buffer.push_frame(at(0), bytes(10), 2, [grandchild], no_hurry)
+
+  expect buffer.fate(late) == :dropped(:late)
+  for id in [child, grandchild, newcomer] { expect buffer.fate(id) == :dropped(:need_dropped) }
+  expect drain(edit buffer) == [key, cousin]
+}
+
+test "a frame that's abandoned halfway counts as dropped" {
+  var buffer = new_buffer()
+  key = buffer.push_frame(at(0), bytes(200), 0, [], at(200))
+  detail = buffer.push_frame(at(0), bytes(10), 1, [key], no_hurry)
+  expect one_slice(edit buffer, at(0))?.id == key
+  voice = buffer.push_voice(at(50), bytes(10), no_hurry)
+  expect buffer.fate(detail) == :dropped(:need_dropped)
+  expect drain(edit buffer) == [voice]
+}
+
+test "a need that was sent isn't mistaken for the next item in its place" {
+  var buffer = new_buffer()
+  key = buffer.push_frame(at(0), bytes(100), 0, [], no_hurry)
+  detail = buffer.push_frame(at(0), bytes(100), 1, [key], no_hurry)
+  expect one_slice(edit buffer, at(0))?.id == key
+  other = buffer.push_frame(at(0), bytes(100), 0, [key], at(200))
+  voice = buffer.push_voice(at(0), bytes(10), no_hurry)
+  expect buffer.fate(other) == :dropped(:late)
+  expect drain(edit buffer) == [voice, detail]
+}
+
+test "a frame that names a forgotten one is dropped" {
+  var buffer = new_buffer(Options { ..plain, history: 2 })
+  key = buffer.push_frame(at(0), bytes(10), 0, [], no_hurry)
+  for _ in 0..3 { _ = buffer.push_frame(at(0), bytes(10), 1, [key], no_hurry) }
+  expect buffer.fate(3) == :dropped(:need_forgotten)
+  expect drain(edit buffer) == [key, 1, 2]
+}
+
+test "a drop reaches frames that have waited for longer than the history" {
+  var buffer = new_buffer(Options { ..plain, history: 1 })
+  key = buffer.push_frame(at(0), bytes(100), 0, [], at(120))
+  _ = buffer.push_frame(at(0), bytes(10), 1, [key], no_hurry)
+  for _ in 0..3 { buffer.push_voice(at(0), bytes(10), no_hurry) }
+  expect drain(edit buffer) == [2, 3, 4]
+}
+
+test "needs that make no sense are refused" {
+  var buffer = new_buffer()
+  voice = buffer.push_voice(at(0), bytes(10), no_hurry)
+  detail = buffer.push_frame(at(0), bytes(10), 1, [], no_hurry)
+  for id in [Int.min_value(), -1, voice, 2, Int.max_value()] {
+    expect buffer.push_frame(at(0), [], 1, [id], no_hurry) fails :not_a_frame(_)
+  }
+
+  expect buffer.push_frame(at(0), [], 0, [detail], no_hurry) fails :in_higher_layer(1)
+  expect buffer.push_frame(at(0), [], 1, [detail; 17], no_hurry) fails :too_many
+  expect buffer.push_frame(at(0), [], 1, [detail; 16], no_hurry) == 2
+}
