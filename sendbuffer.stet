@@ -8,7 +8,7 @@ pub module
 
 import ./core/forecast
 import ./core/history { Entry, History }
-import ./core/kinds { max_needs, rank_of }
+import ./core/kinds { Rank, max_needs, rank_of }
 import ./core/pacer { Pacer }
 import ./core/pool
 import ./core/queue { Queue }
@@ -177,12 +177,14 @@ fn SendBuffer.push(edit self, kind: Kind, bytes: [u8], needs: [Id], deadline: Mo
   id = @history.next_id
   rank = rank_of(kind)
   cost = @queue.cost_with(@pacer, rank, bytes.size)
-  if (@missing_need(needs) else @obstacle(bytes.size, cost, deadline)) is some(reason) {
+  if (@missing_need(needs) else @obstacle(rank, bytes.size, cost, deadline)) is some(reason) {
     @history.add(Entry { kind, fate: :dropped(reason) })
     return id
   }
 
+  // What the new item makes late goes first, since that may free enough memory.
   @shed(rank + 1, cost)
+  @queue.make_room(@pacer, bytes.size, (item, reason) => @history.settle(item.id, :dropped(reason)))
   slot = @queue.add(@pacer, id, rank, bytes, deadline)
   for need in needs {
     if @history.get(need) is some(entry) and entry.fate is :waiting {
@@ -205,11 +207,17 @@ fn SendBuffer.missing_need(self, needs: [Id]) -> Reason? {
 }
 
 // Why there's no time or no room for a new item, if there isn't.
-fn SendBuffer.obstacle(self, size: Size, cost: Int, deadline: MonotonicTime) -> Reason? {
+fn SendBuffer.obstacle(
+  self,
+  rank: Rank,
+  size: Size,
+  cost: Int,
+  deadline: MonotonicTime,
+) -> Reason? {
   if forecast.start_after(@pacer, 0) > forecast.latest_start(@pacer, cost, deadline) {
     return :late
   }
 
-  if not @queue.has_room(size) { return :no_room }
+  if not @queue.can_make_room(rank, size) { return :no_room }
   none
 }

@@ -28,6 +28,8 @@ type Lane {
   first: Slot? = none,
   last: Slot? = none,
   count: Size = 0,
+  // The whole sizes of its payloads, which keep their memory until they're finished.
+  held_bytes: Size = 0,
   // The bytes that the link has to carry for this lane, with headers.
   cost: Int = 0,
   // If the link gets to this lane by here, all of its items are on time, and needn't be looked at.
@@ -61,7 +63,27 @@ pub fn Queue.new(capacity: Capacity, max_items: ItemLimit) -> Queue {
 
 pub fn Queue.count(self, rank: Rank) -> Size { @lanes[rank].count }
 
-pub fn Queue.has_room(self, size: Size) -> Bool { @pool.has_room(size) }
+// Whether an item would fit if everything less important were dropped.
+pub fn Queue.can_make_room(self, rank: Rank, size: Size) -> Bool {
+  if @pool.has_room(size) { return true }
+  lesser = @lanes[rank + 1..]
+  lesser.any(lane => lane.count > 0)
+    and size <= @pool.free_bytes + lesser.sum(lane => lane.held_bytes)
+}
+
+// Drops items from the very back until there's room. Nothing that's waiting can depend on the last
+// item, so no other frame has to go with it.
+pub fn Queue.make_room(edit self, pacer: Pacer, size: Size, on_drop: fn(Item, Reason)) {
+  var rank = @lanes_used - 1
+  while not @pool.has_room(size) {
+    if @lanes[rank].last is some(slot) {
+      @lanes[rank].cost -= forecast.cost(pacer, @items[slot].payload.remaining())
+      @drop(slot, :no_room, on_drop)
+    } else {
+      rank -= 1
+    }
+  }
+}
 
 // The bytes that the link has to carry until an item that was added now would be through.
 pub fn Queue.cost_with(self, pacer: Pacer, rank: Rank, size: Size) -> Int {
@@ -87,6 +109,7 @@ pub fn Queue.add(
   latest_start = forecast.latest_start(pacer, lane.cost, deadline)
   if lane.count == 0 or latest_start < lane.latest_start { lane.latest_start = latest_start }
   lane.count += 1
+  lane.held_bytes += bytes.size
   @lanes_used = max(@lanes_used, rank + 1)
   slot
 }
@@ -123,6 +146,7 @@ fn Queue.remove(edit self, slot: Slot) {
   }
 
   lane.count -= 1
+  lane.held_bytes -= item.payload.size
   @pool.free(item.payload)
   @items[slot].next = @first_free
   @first_free = slot
