@@ -9,6 +9,7 @@ pub module
 import ./core/forecast
 import ./core/history { Entry, History }
 import ./core/kinds { Rank, max_needs, rank_of }
+import ./core/losses { Losses }
 import ./core/pacer { Pacer }
 import ./core/pool
 import ./core/queue { Queue }
@@ -19,6 +20,8 @@ pub type Kind = kinds.Kind
 pub type Reason = kinds.Reason
 pub type Fate = kinds.Fate
 pub type SliceInfo = kinds.SliceInfo
+pub type Loss = losses.Loss
+pub type Totals = losses.Totals
 pub type Link = pacer.Link
 pub type Pacing = pacer.Pacing
 
@@ -39,6 +42,8 @@ pub data Options {
   // How many of the latest pushes have their fate remembered. A frame that names an older one is
   // dropped, since that one may not have been sent.
   history: HistorySize = 16_384,
+  // How many losses can wait for `next_loss`.
+  max_reports: Size = 2048,
   pacing: Pacing = Pacing {},
 }
 
@@ -55,7 +60,7 @@ BadNeeds is Shown {
   }
 }
 
-pub type SendBuffer { pacer: Pacer, queue: Queue, history: History }
+pub type SendBuffer { pacer: Pacer, queue: Queue, history: History, losses: Losses }
 
 // Takes all the memory that the buffer will ever use.
 pub fn SendBuffer.new(now: MonotonicTime, link: Link, options: Options = Options {}) -> SendBuffer {
@@ -63,6 +68,7 @@ pub fn SendBuffer.new(now: MonotonicTime, link: Link, options: Options = Options
     pacer: Pacer.new(now, link, options.pacing),
     queue: Queue.new(options.capacity, options.max_items),
     history: History.new(options.history),
+    losses: Losses.new(options.max_reports),
   }
 }
 
@@ -120,7 +126,11 @@ pub fn SendBuffer.next_slice(edit self, now: MonotonicTime, edit out: [u8]) -> S
   slice = try @queue.peek(@pacer.slice_size)
   if not @pacer.try_release(slice.size) { return none }
   @queue.release(@pacer, slice, edit out)
-  if slice.is_last() { @history.settle(slice.id, :sent) }
+  if slice.is_last() {
+    @history.settle(slice.id, :sent)
+    @losses.add_sent(slice.kind, slice.item_size)
+  }
+
   slice
 }
 
@@ -143,6 +153,19 @@ pub fn SendBuffer.waiting(self, kind: Kind) -> Size { @queue.count(rank_of(kind)
 // Returns none for an id that hasn't been given out, or that's older than `Options.history`.
 pub fn SendBuffer.fate(self, id: Id) -> Fate? { @history.get(id)?.fate }
 
+// Returns each drop once, oldest first.
+pub fn SendBuffer.next_loss(edit self) -> Loss? {
+  claim never allocates
+
+  @losses.next()
+}
+
+// How many drops `next_loss` left out, because `Options.max_reports` were waiting for it already.
+pub fn SendBuffer.unreported_losses(self) -> Int { @losses.unreported }
+
+// Everything of this kind that has been sent or dropped so far, whether or not it was reported.
+pub fn SendBuffer.totals(self, kind: Kind) -> Totals { @losses.totals_for(kind) }
+
 // Lets time pass. Every other call that takes the time does this first.
 pub fn SendBuffer.advance(edit self, now: MonotonicTime) {
   claim never allocates
@@ -153,12 +176,7 @@ pub fn SendBuffer.advance(edit self, now: MonotonicTime) {
 }
 
 fn SendBuffer.shed(edit self, first_rank: Int, ahead: Int) {
-  @queue.shed(
-    @pacer,
-    first_rank,
-    ahead,
-    (item, reason) => @history.settle(item.id, :dropped(reason)),
-  )
+  @queue.shed(@pacer, first_rank, ahead, loss => record_loss(edit @history, edit @losses, loss))
 }
 
 fn SendBuffer.check_needs(self, layer: Layer, needs: [Id]) fails BadNeeds {
@@ -179,12 +197,13 @@ fn SendBuffer.push(edit self, kind: Kind, bytes: [u8], needs: [Id], deadline: Mo
   cost = @queue.cost_with(@pacer, rank, bytes.size)
   if (@missing_need(needs) else @obstacle(rank, bytes.size, cost, deadline)) is some(reason) {
     @history.add(Entry { kind, fate: :dropped(reason) })
+    @losses.add(Loss { id, kind, reason, size: bytes.size, released: 0 })
     return id
   }
 
   // What the new item makes late goes first, since that may free enough memory.
   @shed(rank + 1, cost)
-  @queue.make_room(@pacer, bytes.size, (item, reason) => @history.settle(item.id, :dropped(reason)))
+  @queue.make_room(@pacer, bytes.size, loss => record_loss(edit @history, edit @losses, loss))
   slot = @queue.add(@pacer, id, rank, bytes, deadline)
   for need in needs {
     if @history.get(need) is some(entry) and entry.fate is :waiting {
@@ -220,4 +239,9 @@ fn SendBuffer.obstacle(
 
   if not @queue.can_make_room(rank, size) { return :no_room }
   none
+}
+
+fn record_loss(edit history: History, edit losses: Losses, loss: Loss) {
+  history.settle(loss.id, :dropped(loss.reason))
+  losses.add(loss)
 }

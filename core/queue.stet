@@ -10,13 +10,14 @@
 
 import ./forecast { Position }
 import ./kinds { Id, Rank, Reason, SliceInfo, Slot, kind_at, max_needs, rank_count, rank_of }
+import ./losses { Loss }
 import ./pacer { Pacer }
 import ./pool { Capacity, ItemLimit, Payload, Pool }
 
-pub type Item {
-  pub readonly id: Id,
-  pub readonly rank: Rank,
-  pub readonly payload: Payload,
+type Item {
+  id: Id,
+  rank: Rank,
+  payload: Payload,
   deadline: MonotonicTime,
   need_count: u8 = 0,
   was_dropped: Bool = false,
@@ -73,7 +74,7 @@ pub fn Queue.can_make_room(self, rank: Rank, size: Size) -> Bool {
 
 // Drops items from the very back until there's room. Nothing that's waiting can depend on the last
 // item, so no other frame has to go with it.
-pub fn Queue.make_room(edit self, pacer: Pacer, size: Size, on_drop: fn(Item, Reason)) {
+pub fn Queue.make_room(edit self, pacer: Pacer, size: Size, on_drop: fn(Loss)) {
   var rank = @lanes_used - 1
   while not @pool.has_room(size) {
     if @lanes[rank].last is some(slot) {
@@ -184,7 +185,7 @@ pub fn Queue.release(edit self, pacer: Pacer, slice: SliceInfo, edit out: [u8]) 
 
 // Drops what will be late in the lanes from `first_rank` on, if `ahead` bytes go before them, along
 // with everything that depends on it.
-pub fn Queue.shed(edit self, pacer: Pacer, first_rank: Int, ahead: Int, on_drop: fn(Item, Reason)) {
+pub fn Queue.shed(edit self, pacer: Pacer, first_rank: Int, ahead: Int, on_drop: fn(Loss)) {
   var start = forecast.start_after(pacer, ahead), has_dropped = false
   for rank in first_rank..@lanes_used {
     count = @lanes[rank].count
@@ -204,7 +205,7 @@ pub fn Queue.forget_forecast(edit self) {
 }
 
 // Works out a lane's forecast from scratch, given where the link will get to it.
-fn Queue.sweep(edit self, pacer: Pacer, rank: Rank, start: Position, on_drop: fn(Item, Reason)) {
+fn Queue.sweep(edit self, pacer: Pacer, rank: Rank, start: Position, on_drop: fn(Loss)) {
   var cost = 0, lane_start = i128.max_value(), next = @lanes[rank].first
   while next is some(slot) {
     item = @items[slot]
@@ -225,8 +226,16 @@ fn Queue.sweep(edit self, pacer: Pacer, rank: Rank, start: Position, on_drop: fn
   @lanes[rank].latest_start = lane_start
 }
 
-fn Queue.drop(edit self, slot: Slot, reason: Reason, on_drop: fn(Item, Reason)) {
-  on_drop(@items[slot], reason)
-  @items[slot].was_dropped = true
+fn Queue.drop(edit self, slot: Slot, reason: Reason, on_drop: fn(Loss)) {
+  edit item = @items[slot]
+  item.was_dropped = true
+  on_drop(Loss {
+    id: item.id,
+    kind: kind_at(item.rank),
+    reason,
+    size: item.payload.size,
+    released: item.payload.offset,
+  })
+
   @remove(slot)
 }

@@ -1,0 +1,58 @@
+// Reports what was sacrificed: each drop while there's room to keep it, and totals that miss none.
+
+import ./kinds { Id, Kind, Reason, rank_count, rank_of }
+
+// `released` is how much of it had gone out already. The receiver should throw that part away.
+pub data Loss { id: Id, kind: Kind, reason: Reason, size: Size, released: Size }
+
+// Counts of items, and of their whole payloads' bytes.
+pub data Totals { sent: Int = 0, sent_bytes: Int = 0, dropped: Int = 0, dropped_bytes: Int = 0 }
+
+pub type Losses {
+  ring: List<Loss>,
+  oldest: Size = 0,
+  count: Size = 0,
+  pub readonly unreported: Int = 0,
+  totals: [Totals; rank_count] = [Totals {}; rank_count],
+} where count <= ring.size
+
+pub fn Losses.new(max_reports: Size) -> Losses {
+  placeholder = Loss { id: 0, kind: :voice, reason: :late, size: 0, released: 0 }
+  Losses { ring: List.filled(max_reports, placeholder) }
+}
+
+pub fn Losses.totals_for(self, kind: Kind) -> Totals { @totals[rank_of(kind)] }
+
+pub fn Losses.add_sent(edit self, kind: Kind, size: Size) {
+  edit totals = @totals[rank_of(kind)]
+  totals.sent += 1
+  totals.sent_bytes += size
+}
+
+// When the ring is full, it keeps the older reports, since a cause comes before its effects.
+pub fn Losses.add(edit self, loss: Loss) {
+  claim @count + @unreported == old @count + old @unreported + 1
+
+  edit totals = @totals[rank_of(loss.kind)]
+  totals.dropped += 1
+  totals.dropped_bytes += loss.size
+  if @count == @ring.size {
+    @unreported += 1
+  } else {
+    @ring[@place(@count)] = loss
+    @count += 1
+  }
+}
+
+pub fn Losses.next(edit self) -> Loss? {
+  if @count == 0 { return none }
+  loss = @ring[@oldest]
+  @oldest = @place(1)
+  @count -= 1
+  loss
+}
+
+fn Losses.place(self, after_oldest: Size) -> Size {
+  place = @oldest + after_oldest
+  if place >= @ring.size { place - @ring.size } else { place }
+}

@@ -1,0 +1,32 @@
+import sendbuffer { Loss, Options, Totals }
+import ./helpers { at, bytes, drain, new_buffer, no_hurry, one_slice, plain }
+
+test "a drop is reported with its reason and what had gone out, before the drops that it causes" {
+  var buffer = new_buffer()
+  key = buffer.push_frame(at(0), bytes(250), 0, [], at(250))
+  detail = buffer.push_frame(at(0), bytes(30), 1, [key], no_hurry)
+  expect one_slice(edit buffer, at(0))?.id == key and buffer.next_loss() is none
+  buffer.push_voice(at(0), bytes(10), no_hurry)
+  _ = drain(edit buffer)
+
+  expect buffer.next_loss()
+    == Loss { id: key, kind: :video(0), reason: :late, size: 250, released: 100 }
+  expect buffer.next_loss()
+    == Loss { id: detail, kind: :video(1), reason: :need_dropped, size: 30, released: 0 }
+  expect buffer.next_loss() is none
+  expect buffer.totals(:voice) == Totals { sent: 1, sent_bytes: 10 }
+  expect buffer.totals(:video(0)) == Totals { dropped: 1, dropped_bytes: 250 }
+}
+
+test "losses that find no room for a report are still counted" {
+  max_reports = each(0, 1, 3)
+  var buffer = new_buffer(Options { ..plain, max_reports })
+  for round in 0..3 {
+    for _ in 0..5 { buffer.push_voice(at(0), bytes(10), at(0)) }
+    for i in 0..max_reports { expect buffer.next_loss()?.id == round * 5 + i }
+    expect buffer.next_loss() is none
+  }
+
+  expect buffer.unreported_losses() == 3 * (5 - max_reports)
+  expect buffer.totals(:voice) == Totals { dropped: 15, dropped_bytes: 150 }
+}
