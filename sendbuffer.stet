@@ -13,6 +13,7 @@ import ./core/losses { Losses }
 import ./core/pacer { Pacer }
 import ./core/pool
 import ./core/queue { Queue }
+import ./core/refresh { Refresher }
 
 pub type Id = kinds.Id
 pub type Layer = kinds.Layer
@@ -22,6 +23,7 @@ pub type Fate = kinds.Fate
 pub type SliceInfo = kinds.SliceInfo
 pub type Loss = losses.Loss
 pub type Totals = losses.Totals
+pub type Refresh = refresh.Refresh
 pub type Link = pacer.Link
 pub type Pacing = pacer.Pacing
 
@@ -34,6 +36,7 @@ pub type HeaderSize = pacer.HeaderSize
 pub type Capacity = pool.Capacity
 pub type ItemLimit = pool.ItemLimit
 pub type HistorySize = history.HistorySize
+pub type Interval = refresh.Interval
 
 pub data Options {
   // The most payload bytes, and the most voice packets and frames, that can wait at once.
@@ -44,6 +47,8 @@ pub data Options {
   history: HistorySize = 16_384,
   // How many losses can wait for `next_loss`.
   max_reports: Size = 2048,
+  // The least time between two requests for the same refresh.
+  refresh_interval: Interval = 500ms,
   pacing: Pacing = Pacing {},
 }
 
@@ -60,7 +65,13 @@ BadNeeds is Shown {
   }
 }
 
-pub type SendBuffer { pacer: Pacer, queue: Queue, history: History, losses: Losses }
+pub type SendBuffer {
+  pacer: Pacer,
+  queue: Queue,
+  history: History,
+  losses: Losses,
+  refresher: Refresher,
+}
 
 // Takes all the memory that the buffer will ever use.
 pub fn SendBuffer.new(now: MonotonicTime, link: Link, options: Options = Options {}) -> SendBuffer {
@@ -69,6 +80,7 @@ pub fn SendBuffer.new(now: MonotonicTime, link: Link, options: Options = Options
     queue: Queue.new(options.capacity, options.max_items),
     history: History.new(options.history),
     losses: Losses.new(options.max_reports),
+    refresher: Refresher.new(options.refresh_interval),
   }
 }
 
@@ -153,6 +165,17 @@ pub fn SendBuffer.waiting(self, kind: Kind) -> Size { @queue.count(rank_of(kind)
 // Returns none for an id that hasn't been given out, or that's older than `Options.history`.
 pub fn SendBuffer.fate(self, id: Id) -> Fate? { @history.get(id)?.fate }
 
+// What the encoder should make next, if the picture can't recover without it. Ask before encoding
+// each frame. A request is returned once, and again after each interval for as long as it's needed.
+pub fn SendBuffer.next_refresh(edit self, now: MonotonicTime) -> Refresh? {
+  claim never allocates
+
+  @advance(now)
+
+  // A frame that was made during an outage would most likely be stale by the end of it.
+  if @pacer.is_up() { @refresher.next(@pacer.now) } else { none }
+}
+
 // Returns each drop once, oldest first.
 pub fn SendBuffer.next_loss(edit self) -> Loss? {
   claim never allocates
@@ -176,7 +199,12 @@ pub fn SendBuffer.advance(edit self, now: MonotonicTime) {
 }
 
 fn SendBuffer.shed(edit self, first_rank: Int, ahead: Int) {
-  @queue.shed(@pacer, first_rank, ahead, loss => record_loss(edit @history, edit @losses, loss))
+  @queue.shed(
+    @pacer,
+    first_rank,
+    ahead,
+    loss => record_loss(edit @history, edit @losses, edit @refresher, loss),
+  )
 }
 
 fn SendBuffer.check_needs(self, layer: Layer, needs: [Id]) fails BadNeeds {
@@ -195,7 +223,9 @@ fn SendBuffer.push(edit self, kind: Kind, bytes: [u8], needs: [Id], deadline: Mo
   id = @history.next_id
   rank = rank_of(kind)
   cost = @queue.cost_with(@pacer, rank, bytes.size)
-  if (@missing_need(needs) else @obstacle(rank, bytes.size, cost, deadline)) is some(reason) {
+  refusal = @missing_need(needs) else @obstacle(rank, bytes.size, cost, deadline)
+  if kind is :video(layer) { @refresher.note_frame(@pacer.now, id, layer, needs, refusal) }
+  if refusal is some(reason) {
     @history.add(Entry { kind, fate: :dropped(reason) })
     @losses.add(Loss { id, kind, reason, size: bytes.size, released: 0 })
     return id
@@ -203,7 +233,11 @@ fn SendBuffer.push(edit self, kind: Kind, bytes: [u8], needs: [Id], deadline: Mo
 
   // What the new item makes late goes first, since that may free enough memory.
   @shed(rank + 1, cost)
-  @queue.make_room(@pacer, bytes.size, loss => record_loss(edit @history, edit @losses, loss))
+  @queue.make_room(
+    @pacer,
+    bytes.size,
+    loss => record_loss(edit @history, edit @losses, edit @refresher, loss),
+  )
   slot = @queue.add(@pacer, id, rank, bytes, deadline)
   for need in needs {
     if @history.get(need) is some(entry) and entry.fate is :waiting {
@@ -241,7 +275,8 @@ fn SendBuffer.obstacle(
   none
 }
 
-fn record_loss(edit history: History, edit losses: Losses, loss: Loss) {
+fn record_loss(edit history: History, edit losses: Losses, edit refresher: Refresher, loss: Loss) {
   history.settle(loss.id, :dropped(loss.reason))
   losses.add(loss)
+  refresher.note_drop(loss.id)
 }

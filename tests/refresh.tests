@@ -1,0 +1,64 @@
+import sendbuffer { Id, SendBuffer }
+import ./helpers { at, bytes, drain, new_buffer, no_hurry, no_link, slow_link }
+
+fn push_late(edit buffer: SendBuffer, layer: Int, needs: [Id]) -> Id {
+  buffer.push_frame(at(0), bytes(10), layer, needs, at(0))
+}
+
+test "a broken picture is asked for at once, and then once an interval until it's mended" {
+  var buffer = new_buffer()
+  key = buffer.push_frame(at(0), bytes(10), 0, [], no_hurry)
+  expect buffer.next_refresh(at(0)) is none
+  _ = push_late(edit buffer, 0, [key])
+  expect [0, 0, 499, 500, 501].map(ms => buffer.next_refresh(at(ms)))
+    == [:keyframe, none, none, :keyframe, none]
+
+  _ = buffer.push_frame(at(600), bytes(10), 0, [], no_hurry)
+  expect buffer.next_refresh(at(5000)) is none
+}
+
+test "no keyframe is asked for if a later basic frame does without the lost one" {
+  var buffer = new_buffer()
+  key = buffer.push_frame(at(0), bytes(10), 0, [], no_hurry)
+  lost = buffer.push_frame(at(0), bytes(10), 0, [key], at(20))
+  _ = buffer.push_frame(at(0), bytes(10), 0, each<List<Id>>([key], []), no_hurry)
+  buffer.push_voice(at(0), bytes(10), no_hurry)
+  expect buffer.fate(lost) == :dropped(:late) and buffer.next_refresh(at(0)) is none
+}
+
+test "a keyframe that's lost in an outage is asked for when the link returns" {
+  var buffer = new_buffer()
+  buffer.set_link(at(0), no_link)
+  key = buffer.push_frame(at(0), bytes(10), 0, [], at(400))
+  expect buffer.next_refresh(at(2000)) is none and buffer.fate(key) == :dropped(:late)
+  buffer.set_link(at(2100), slow_link)
+  expect buffer.next_refresh(at(2100)) == :keyframe
+}
+
+test "lost voice, and detail that recovers by itself, call for nothing" {
+  var buffer = new_buffer()
+  key = buffer.push_frame(at(0), bytes(10), 0, [], no_hurry)
+  buffer.push_voice(at(0), bytes(10), at(0))
+  lost = push_late(edit buffer, 1, [key])
+  for ms in 0..2000 by 200 {
+    _ = buffer.push_frame(at(ms), bytes(10), 1, [lost], no_hurry)
+    _ = buffer.push_frame(at(ms + 100), bytes(10), 1, [key], no_hurry)
+    expect buffer.next_refresh(at(ms + 100)) is none
+    _ = drain(edit buffer)
+  }
+}
+
+test "a layer that stays cut off is asked to start again" {
+  var buffer = new_buffer(), asked_at = List<Int>()
+  key = buffer.push_frame(at(0), bytes(10), 0, [], no_hurry)
+  var previous = push_late(edit buffer, 2, [key])
+  for ms in 0..1500 by 100 {
+    previous = buffer.push_frame(at(ms), bytes(10), 2, [key, previous], no_hurry)
+    if buffer.next_refresh(at(ms)) is some(refresh) {
+      expect refresh == :detail(2)
+      asked_at.push(ms)
+    }
+  }
+
+  expect asked_at == [500, 1100]
+}
