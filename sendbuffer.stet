@@ -7,8 +7,9 @@
 pub module
 
 import ./core/forecast
-import ./core/history { Entry, History }
+import ./core/history { History }
 import ./core/kinds { Rank, max_needs, rank_of }
+import ./core/ledger { Ledger }
 import ./core/losses { Losses }
 import ./core/pacer { Pacer }
 import ./core/pool
@@ -65,22 +66,18 @@ BadNeeds is Shown {
   }
 }
 
-pub type SendBuffer {
-  pacer: Pacer,
-  queue: Queue,
-  history: History,
-  losses: Losses,
-  refresher: Refresher,
-}
+pub type SendBuffer { pacer: Pacer, queue: Queue, ledger: Ledger }
 
 // Takes all the memory that the buffer will ever use.
 pub fn SendBuffer.new(now: MonotonicTime, link: Link, options: Options = Options {}) -> SendBuffer {
   SendBuffer {
     pacer: Pacer.new(now, link, options.pacing),
     queue: Queue.new(options.capacity, options.max_items),
-    history: History.new(options.history),
-    losses: Losses.new(options.max_reports),
-    refresher: Refresher.new(options.refresh_interval),
+    ledger: Ledger {
+      history: History.new(options.history),
+      losses: Losses.new(options.max_reports),
+      refresher: Refresher.new(options.refresh_interval),
+    },
   }
 }
 
@@ -138,11 +135,7 @@ pub fn SendBuffer.next_slice(edit self, now: MonotonicTime, edit out: [u8]) -> S
   slice = try @queue.peek(@pacer.slice_size)
   if not @pacer.try_release(slice.size) { return none }
   @queue.release(@pacer, slice, edit out)
-  if slice.is_last() {
-    @history.settle(slice.id, :sent)
-    @losses.add_sent(slice.kind, slice.item_size)
-  }
-
+  if slice.is_last() { @ledger.settle_sent(slice) }
   slice
 }
 
@@ -163,7 +156,7 @@ pub fn SendBuffer.allowance(self) -> Size { @pacer.allowance() }
 pub fn SendBuffer.waiting(self, kind: Kind) -> Size { @queue.count(rank_of(kind)) }
 
 // Returns none for an id that hasn't been given out, or that's older than `Options.history`.
-pub fn SendBuffer.fate(self, id: Id) -> Fate? { @history.get(id)?.fate }
+pub fn SendBuffer.fate(self, id: Id) -> Fate? { @ledger.history.get(id)?.fate }
 
 // What the encoder should make next, if the picture can't recover without it. Ask before encoding
 // each frame. A request is returned once, and again after each interval for as long as it's needed.
@@ -173,21 +166,21 @@ pub fn SendBuffer.next_refresh(edit self, now: MonotonicTime) -> Refresh? {
   @advance(now)
 
   // A frame that was made during an outage would most likely be stale by the end of it.
-  if @pacer.is_up() { @refresher.next(@pacer.now) } else { none }
+  if @pacer.is_up() { @ledger.refresher.next(@pacer.now) } else { none }
 }
 
 // Returns each drop once, oldest first.
 pub fn SendBuffer.next_loss(edit self) -> Loss? {
   claim never allocates
 
-  @losses.next()
+  @ledger.losses.next()
 }
 
 // How many drops `next_loss` left out, because `Options.max_reports` were waiting for it already.
-pub fn SendBuffer.unreported_losses(self) -> Int { @losses.unreported }
+pub fn SendBuffer.unreported_losses(self) -> Int { @ledger.losses.unreported }
 
 // Everything of this kind that has been sent or dropped so far, whether or not it was reported.
-pub fn SendBuffer.totals(self, kind: Kind) -> Totals { @losses.totals_for(kind) }
+pub fn SendBuffer.totals(self, kind: Kind) -> Totals { @ledger.losses.totals_for(kind) }
 
 // Lets time pass. Every other call that takes the time does this first.
 pub fn SendBuffer.advance(edit self, now: MonotonicTime) {
@@ -199,19 +192,14 @@ pub fn SendBuffer.advance(edit self, now: MonotonicTime) {
 }
 
 fn SendBuffer.shed(edit self, first_rank: Int, ahead: Int) {
-  @queue.shed(
-    @pacer,
-    first_rank,
-    ahead,
-    loss => record_loss(edit @history, edit @losses, edit @refresher, loss),
-  )
+  @queue.shed(@pacer, first_rank, ahead, loss => @ledger.settle_dropped(loss))
 }
 
 fn SendBuffer.check_needs(self, layer: Layer, needs: [Id]) fails BadNeeds {
   if needs.size > max_needs { fail :too_many }
   for need in needs {
-    if not 0 <= need < @history.next_id { fail :not_a_frame(need) }
-    entry = @history.get(need) else continue  // The frame will be dropped for this one.
+    if not 0 <= need < @ledger.history.next_id { fail :not_a_frame(need) }
+    entry = @ledger.history.get(need) else continue  // The frame will be dropped for this one.
     :video(needed_layer) = entry.kind else fail :not_a_frame(need)
 
     // Dropping that detail would take this more important frame with it.
@@ -220,43 +208,31 @@ fn SendBuffer.check_needs(self, layer: Layer, needs: [Id]) fails BadNeeds {
 }
 
 fn SendBuffer.push(edit self, kind: Kind, bytes: [u8], needs: [Id], deadline: MonotonicTime) -> Id {
-  id = @history.next_id
+  id = @ledger.history.next_id
   rank = rank_of(kind)
   cost = @queue.cost_with(@pacer, rank, bytes.size)
-  refusal = @missing_need(needs) else @obstacle(rank, bytes.size, cost, deadline)
-  if kind is :video(layer) { @refresher.note_frame(@pacer.now, id, layer, needs, refusal) }
+  refusal = @ledger.missing_need(needs) else @obstacle(rank, bytes.size, cost, deadline)
+  if kind is :video(layer) {
+    @ledger.refresher.note_frame(@pacer.now, id, layer, needs, refusal)
+  }
+
   if refusal is some(reason) {
-    @history.add(Entry { kind, fate: :dropped(reason) })
-    @losses.add(Loss { id, kind, reason, size: bytes.size, released: 0 })
+    @ledger.add_dropped(kind, bytes.size, reason)
     return id
   }
 
   // What the new item makes late goes first, since that may free enough memory.
   @shed(rank + 1, cost)
-  @queue.make_room(
-    @pacer,
-    bytes.size,
-    loss => record_loss(edit @history, edit @losses, edit @refresher, loss),
-  )
+  @queue.make_room(@pacer, bytes.size, loss => @ledger.settle_dropped(loss))
   slot = @queue.add(@pacer, id, rank, bytes, deadline)
   for need in needs {
-    if @history.get(need) is some(entry) and entry.fate is :waiting {
+    if @ledger.history.get(need) is some(entry) and entry.fate is :waiting {
       @queue.add_need(slot, entry.slot)
     }
   }
 
-  @history.add(Entry { kind, fate: :waiting, slot })
+  @ledger.add_waiting(kind, slot)
   id
-}
-
-// Why a frame with these needs could never be decoded, judging by the first one that's missing.
-fn SendBuffer.missing_need(self, needs: [Id]) -> Reason? {
-  for need in needs {
-    fate = @fate(need) else return :need_forgotten
-    if fate is :dropped(_) { return :need_dropped }
-  }
-
-  none
 }
 
 // Why there's no time or no room for a new item, if there isn't.
@@ -273,10 +249,4 @@ fn SendBuffer.obstacle(
 
   if not @queue.can_make_room(rank, size) { return :no_room }
   none
-}
-
-fn record_loss(edit history: History, edit losses: Losses, edit refresher: Refresher, loss: Loss) {
-  history.settle(loss.id, :dropped(loss.reason))
-  losses.add(loss)
-  refresher.note_drop(loss.id)
 }
