@@ -1,0 +1,182 @@
+// Compares the buffer with a plain version, which keeps everything that was ever pushed in one list
+// and works every answer out from scratch.
+
+import sendbuffer { Fate, Id, Kind, Link, Loss, Options, Reason, SendBuffer, SliceInfo, Totals }
+import ./helpers { at, bytes }
+import ./traffic { Push, apply_push, random_run }
+
+data Item { push: Push, deadline: MonotonicTime, offset: Size = 0, fate: Fate = :waiting }
+
+data Model {
+  options: Options,
+  link: Link,
+  now: MonotonicTime,
+  backlog: Int = 0,  // In millionths of a byte.
+  items: List<Item> = [],
+  losses: List<Loss> = [],
+  asked_at: MonotonicTime? = none,
+}
+
+fn importance(kind: Kind) -> Int {
+  if kind is :video(layer) { -layer } else { 1 }
+}
+
+fn Model.in_order(self) -> List<Id> {
+  waiting = @items.filter_map(item => if item.fate == :waiting { item.push.index } else { none })
+  waiting.sorted_by(id => -importance(@items[id].push.kind))
+}
+
+fn Model.burst(self) -> Int { @link.bytes_per_second * @options.pacing.burst.micros() }
+
+fn Model.slice_size(self) -> Size {
+  max(@options.pacing.min_slice, min(@options.pacing.max_slice, @burst() / 1_000_000))
+}
+
+fn Model.cost(self, id: Id) -> Int {
+  left = @items[id].push.bytes.size - @items[id].offset
+  left + max(1, left.ceil_div(@slice_size())) * @options.pacing.header_size
+}
+
+fn Model.is_late(self, id: Id, ahead: [Id]) -> Bool {
+  var arrival = @now + @link.delay
+  if @link.bytes_per_second > 0 {
+    work = @backlog + (ahead.sum(other => @cost(other)) + @cost(id)) * 1_000_000
+    arrival += work.ceil_div(@link.bytes_per_second) * 1us
+  }
+
+  arrival > @items[id].deadline
+}
+
+fn Model.fits(self, ids: [Id]) -> Bool {
+  ids.size <= @options.max_items and ids.sum(id => @items[id].push.bytes.size) <= @options.capacity
+}
+
+fn Model.drop(edit self, id: Id, reason: Reason) {
+  @items[id].fate = :dropped(reason)
+  item = @items[id]
+  size = item.push.bytes.size
+  @losses.push(Loss { id, kind: item.push.kind, reason, size, released: item.offset })
+}
+
+fn Model.shed(edit self) {
+  var kept = List<Id>()
+  for id in @in_order() {
+    if @items[id].push.needs.any(need => @items[need].fate is :dropped(_)) {
+      @drop(id, :need_dropped)
+    } else if @is_late(id, kept) {
+      @drop(id, :late)
+    } else {
+      kept.push(id)
+    }
+  }
+}
+
+fn Model.update(edit self, now: MonotonicTime, link: Link) {
+  if now > @now {
+    @backlog = max(0, @backlog - (now - @now).micros() * @link.bytes_per_second)
+    @now = now
+  }
+
+  @link = link
+  @shed()
+}
+
+fn Model.refusal(self, push: Push) -> Reason? {
+  for need in push.needs {
+    if push.index - need > @options.history { return :need_forgotten }
+    if @items[need].fate is :dropped(_) { return :need_dropped }
+  }
+
+  order = @in_order()
+  ahead = order[..order.find(push.index) else panic("it was just pushed")]
+  if @is_late(push.index, ahead) { return :late }
+  if @fits(ahead + [push.index]) { none } else { :no_room }
+}
+
+fn Model.push(edit self, push: Push, deadline: MonotonicTime) {
+  @items.push(Item { push, deadline })
+  if @refusal(push) is some(reason) { return @drop(push.index, reason) }
+  @shed()
+  while not @fits(@in_order()) {
+    @drop(@in_order().last() else panic("nothing always fits"), :no_room)
+    @shed()
+  }
+}
+
+fn Model.next_slice(edit self) -> SliceInfo? {
+  id = try @in_order().first()
+  item = @items[id]
+  size = min(item.push.bytes.size - item.offset, @slice_size())
+  is_allowed = @backlog + size * 1_000_000 <= @slice_size() * 1_000_000 + @burst()
+  if @link.bytes_per_second == 0 or not is_allowed { return none }
+
+  @backlog += (size + @options.pacing.header_size) * 1_000_000
+  @items[id].offset += size
+  if item.offset + size == item.push.bytes.size { @items[id].fate = :sent }
+  SliceInfo { id, kind: item.push.kind, offset: item.offset, size, item_size: item.push.bytes.size }
+}
+
+fn Model.asks_for_keyframe(edit self) -> Bool {
+  newest = @items.last_where(item => item.push.kind == :video(0)) else return false
+  if newest.fate is not :dropped(_) or @link.bytes_per_second == 0 { return false }
+  if @asked_at is some(time) and @now < time + @options.refresh_interval { return false }
+  @asked_at = @now
+  true
+}
+
+fn Model.totals(self, kind: Kind) -> Totals {
+  sent = @items.filter(item => item.push.kind == kind and item.fate == :sent)
+  dropped = @items.filter(item => item.push.kind == kind and item.fate is :dropped(_))
+  Totals {
+    sent: sent.size,
+    sent_bytes: sent.sum(item => item.push.bytes.size),
+    dropped: dropped.size,
+    dropped_bytes: dropped.sum(item => item.push.bytes.size),
+  }
+}
+
+test "the buffer agrees with the plain version" (seed: u64) {
+  set_time_limit(120s)
+  run = random_run(seed)
+  var now = at(0), out = bytes(run.options.pacing.max_slice)
+  var buffer = SendBuffer.new(now, run.link, run.options)
+  var model = Model { options: run.options, link: run.link, now }
+  for step in run.steps {
+    match step {
+      :wait(time) => {
+        now += time
+        continue  // The next call is the one that notices.
+      }
+      :set_link(link) => {
+        model.update(now, link)
+        buffer.set_link(now, link)
+      }
+      :push(push) => {
+        model.update(now, model.link)
+        model.push(push, now + push.due_in)
+        expect apply_push(edit buffer, now, push) == push.index
+      }
+      :send(count) => for _ in 0..count {
+        model.update(now, model.link)
+        expected = model.next_slice()
+        expect buffer.next_slice(now, edit out) == expected
+        slice = expected else break
+        expect out[..slice.size] == model.items[slice.id].push.bytes[slice.offset..][..slice.size]
+      }
+    }
+
+    for loss in model.losses { expect buffer.next_loss() == loss }
+    model.losses.clear()
+    expect buffer.next_loss() is none
+    expect (buffer.next_refresh(now) == :keyframe) == model.asks_for_keyframe()
+    for id, item in model.items {
+      is_remembered = model.items.size - id <= run.options.history
+      expect buffer.fate(id) == if is_remembered { item.fate } else { none }
+    }
+  }
+
+  for kind in [Kind.voice, :video(0), :video(1), :video(2), :video(15)] {
+    expect buffer.totals(kind) == model.totals(kind)
+    expect buffer.waiting(kind) == model.in_order().count(id => model.items[id].push.kind == kind)
+  }
+}

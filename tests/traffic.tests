@@ -1,0 +1,72 @@
+// Makes long, busy runs of calls, in which time, memory and history all run short.
+
+import random
+import sendbuffer { Id, Kind, Link, Options, Pacing, SendBuffer }
+
+// `index` is the id that it gets if every push of the run is made.
+pub data Push { index: Id, kind: Kind, bytes: List<u8>, needs: List<Id>, due_in: Duration }
+
+pub type Step = push(Push) | wait(Duration) | set_link(Link) | send(Size)
+
+pub data Run { options: Options, link: Link, steps: List<Step> }
+
+pub fn random_run(seed: u64) -> Run {
+  var rng = random.new(seed), pushes = List<Push>(), steps = List<Step>()
+  for _ in 0..300 {
+    steps.push(match rng.below(20) {
+      0..=9 => {
+        push = random_push(edit rng, pushes)
+        pushes.push(push)
+        :push(push)
+      }
+      10..=13 => :wait(pick(edit rng, [-5ms, 1us, 3333us, 10ms, 40ms, 150ms]))
+      14 => :set_link(random_link(edit rng))
+      else => :send(pick(edit rng, [1, 1, 3, 100]))
+    })
+  }
+
+  options = Options {
+    capacity: pick(edit rng, [700, 2000, 100_000]),
+    max_items: pick(edit rng, [1, 5, 12, 200]),
+    history: pick(edit rng, [4, 20, 1000]),
+    refresh_interval: pick(edit rng, [0s, 50ms, 200ms]),
+    pacing: Pacing {
+      burst: pick(edit rng, [0s, 10ms, 50ms]),
+      min_slice: pick(edit rng, [20, 100]),
+      max_slice: pick(edit rng, [100, 300]),
+      header_size: pick(edit rng, [0, 12]),
+    },
+  }
+
+  Run { options, link: random_link(edit rng), steps }
+}
+
+fn pick<T: Copy>(edit rng: random.Rng, choices: [T]) -> T { choices[rng.below(choices.size)] }
+
+fn random_link(edit rng: random.Rng) -> Link {
+  Link {
+    bytes_per_second: pick(edit rng, [0, 1000, 3001, 10_000, 10_000, 25_000, 100_000]),
+    delay: pick(edit rng, [0s, 0s, 10ms, 45ms]),
+  }
+}
+
+fn random_push(edit rng: random.Rng, earlier: [Push]) -> Push {
+  kind: Kind = if rng.below(4) == 0 { :voice } else { :video(pick(edit rng, [0, 0, 1, 1, 2, 15])) }
+  var needs = List<Id>()
+  for other in earlier.last_items(8) {
+    if kind is :video(layer) and other.kind is :video(other_layer) and other_layer <= layer {
+      if rng.below(4) == 0 { needs.push(other.index) }
+    }
+  }
+
+  size = pick(edit rng, [0, 1, 50, 50, 100, 100, 256, 301, 600])
+  due_in = pick(edit rng, [0s, 30ms, 60ms, 100ms, 200ms, 200ms, 500ms, 500ms, 1h])
+  Push { index: earlier.size, kind, bytes: rng.bytes(size), needs, due_in }
+}
+
+pub fn apply_push(edit buffer: SendBuffer, now: MonotonicTime, push: Push) -> Id {
+  match push.kind {
+    :voice => buffer.push_voice(now, push.bytes, now + push.due_in)
+    :video(layer) => buffer.push_frame(now, push.bytes, layer, push.needs, now + push.due_in)
+  }
+}
