@@ -130,6 +130,15 @@ pub fn SendBuffer.next_slice(edit self, now: MonotonicTime, edit out: [u8]) -> S
   require out.size >= @max_slice()
 
   claim never allocates
+  claim if result is some(slice) and slice.kind is :video(layer) {
+    @waiting(:voice) == 0 and every lower in 0..layer { @waiting(:video(lower)) == 0 }
+  }
+
+  // The slice and its header are within the allowance as of `now`, and are taken out of it.
+  claim if result is some(slice) {
+    @pacer.is_up()
+      and @allowance() == (old @pacer).allowance_at(now) - slice.size - @pacer.pacing.header_size
+  }
 
   @advance(now)
   slice = try @queue.peek(@pacer.slice_size)

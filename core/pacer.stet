@@ -96,6 +96,12 @@ pub fn Pacer.allowance(self) -> Size {
   if @is_up() { max(@window - @backlog, 0) / parts_per_byte } else { 0 }
 }
 
+// What the allowance will be at a later time, if nothing is released and the link stays as it is.
+pub spec fn Pacer.allowance_at(self, time: MonotonicTime) -> Int {
+  carried = max(0, (time - @now).micros()) * @link.bytes_per_second
+  if @is_up() { max(@window - max(@backlog - carried, 0), 0) / 1_000_000 } else { 0 }
+}
+
 // Charges for a slice of this size and its header, or returns false if it has to wait.
 pub fn Pacer.try_release(edit self, size: Size) -> Bool {
   require size <= @slice_size
