@@ -1,0 +1,96 @@
+// Runs the buffer at full size, checks what comes out, and prints how long each load took.
+
+import random
+import sendbuffer { BadNeeds, Link, Options, Pacing, SendBuffer }
+
+fn check(is_true: Bool, rule: Str) {
+  if not is_true { panic("broken: {rule}") }
+}
+
+// An hour at 12 Mbit/s in three layers. The link's speed changes ten times a second, and is always
+// enough for voice and the basic picture.
+fn long_call(start: MonotonicTime) -> Text {
+  options = Options { capacity: 2 << 20, pacing: Pacing { header_size: 28 } }
+  var buffer = SendBuffer.new(start, Link { bytes_per_second: 0 }, options), rng = random.new(1)
+  var packet = [u8(0); 1200], basic = [0], slices = 0, bytes = 0
+  source = rng.bytes(40_000)
+  for step in 0..360_000 {
+    now = start + step * 10ms
+    deadline = now + 1700ms
+    if step % 10 == 0 {
+      buffer.set_link(now, Link {
+        bytes_per_second: rng.between(200_000, 2_500_000),
+        delay: 1300ms,
+      })
+    }
+
+    if step % 2 == 0 { buffer.push_voice(now, source[..80], deadline) }
+    if step % 4 == 0 {
+      check(buffer.next_refresh(now) != :keyframe, "the basic picture never breaks")
+      basic[0] = buffer.push_frame(now, source[..4000], 0, basic[..min(step, 1)], deadline)
+      middle = buffer.push_frame(now, source[..16_000], 1, basic, deadline)
+      _ = buffer.push_frame(now, source, 2, [middle], deadline)
+    }
+
+    while buffer.next_slice(now, edit packet) is some(slice) {
+      check(packet[slice.size - 1] == source[slice.offset + slice.size - 1], "payloads are intact")
+      slices += 1
+      bytes += slice.size
+    }
+
+    while buffer.next_loss() is some(loss) {
+      check(loss.kind is :video(1 | 2), "only detail is dropped")
+    }
+  }
+
+  dropped = buffer.totals(:video(2)).dropped
+  "an hour's call: {slices} slices, {bytes / 1_000_000} MB, {dropped} of the finest frames dropped"
+}
+
+// A million frames wait in one chain, and then the first of them becomes late.
+fn long_chain(start: MonotonicTime) -> Text {
+  count = 1_000_000
+  options = Options { capacity: count * 100, max_items: count }
+  var buffer = SendBuffer.new(start, Link { bytes_per_second: 1000 }, options)
+  frame = [u8(0); 100]
+  var previous = buffer.push_frame(start, frame, 0, [], start + 100ms)
+  for _ in 1..count {
+    previous = buffer.push_frame(start, frame, 0, [previous], start + 100h)
+  }
+
+  check(buffer.waiting(:video(0)) == count, "the whole capacity is usable")
+  buffer.push_voice(start, frame, start + 1s)
+  check(buffer.totals(:video(0)).dropped == count, "a drop reaches the end of its chain")
+  "a chain of {count} frames, pushed and dropped"
+}
+
+// The link is too slow by half, and deadlines are a minute away, so the queue stays deep and at the
+// edge of being late. That's the case in which the forecast is redone most often.
+fn deep_overload(start: MonotonicTime) -> Text {
+  options = Options { capacity: 16 << 20, max_items: 20_000 }
+  var buffer = SendBuffer.new(start, Link { bytes_per_second: 50_000 }, options)
+  var packet = [u8(0); 1200], deepest = 0
+  source = [u8(0); 920]
+  for step in 0..60_000 {
+    now = start + step * 10ms
+    buffer.push_voice(now, source[..80], now + 400ms)
+    _ = buffer.push_frame(now, source, 1, [], now + 60s)
+    while buffer.next_slice(now, edit packet) is not none {}
+    deepest = max(deepest, buffer.waiting(:video(1)))
+  }
+
+  check(buffer.totals(:voice).dropped == 0, "voice keeps flowing")
+  "ten minutes of overload: {deepest} frames deep, {buffer.totals(:video(1)).sent} sent"
+}
+
+fn timed(load: fn(MonotonicTime) -> Text fails BadNeeds) {
+  start = Clock.monotonic()
+  summary = load(start)
+  Console.print("{summary}, in {(Clock.monotonic() - start).ms()} ms")
+}
+
+fn main() {
+  timed(long_call)
+  timed(long_chain)
+  timed(deep_overload)
+}
