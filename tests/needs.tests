@@ -1,4 +1,4 @@
-import sendbuffer { Link, Options }
+import sendbuffer { BadNeeds, Link, Options }
 import ./helpers { at, bytes, drain, new_buffer, no_hurry, one_slice, plain }
 
 test "a late frame takes along all that depends on it, and nothing else" {
@@ -64,4 +64,10 @@ test "needs that make no sense are refused" {
   expect buffer.push_frame(at(0), [], 0, [detail], no_hurry) fails :in_higher_layer(1)
   expect buffer.push_frame(at(0), [], 1, [detail; 17], no_hurry) fails :too_many
   expect buffer.push_frame(at(0), [], 1, [detail; 16], no_hurry) == 2
+}
+
+test "a refusal says what was wrong" {
+  expect "{BadNeeds.too_many}" == "a frame can need at most 16 others"
+  expect "{BadNeeds.not_a_frame(7)}" == "7 isn't the id of an earlier frame"
+  expect "{BadNeeds.in_higher_layer(7)}".starts_with("frame 7 is in a higher layer")
 }

@@ -1,5 +1,5 @@
-import sendbuffer { Id, SendBuffer }
-import ./helpers { at, bytes, drain, new_buffer, no_hurry, no_link, slow_link }
+import sendbuffer { Id, Options, SendBuffer }
+import ./helpers { at, bytes, drain, new_buffer, no_hurry, no_link, plain, slow_link }
 
 fn push_late(edit buffer: SendBuffer, layer: Int, needs: [Id]) -> Id {
   buffer.push_frame(at(0), bytes(10), layer, needs, at(0))
@@ -61,4 +61,27 @@ test "a layer that stays cut off is asked to start again" {
   }
 
   expect asked_at == [500, 1100]
+}
+
+test "a frame that names a forgotten one leads to a request" {
+  layer = each(0, 1)
+  var buffer = new_buffer(Options { ..plain, history: 1 })
+  key = buffer.push_frame(at(0), bytes(10), 0, [], no_hurry)
+  buffer.push_voice(at(0), bytes(10), no_hurry)
+  for ms in [0, 500] {
+    _ = buffer.push_frame(at(ms), bytes(10), layer, [key], no_hurry)
+  }
+
+  expect buffer.next_refresh(at(500)) == if layer == 0 { :keyframe } else { :detail(1) }
+}
+
+test "a keyframe answers a request for detail" {
+  var buffer = new_buffer()
+  lost = push_late(edit buffer, 1, [])
+  for ms in [0, 500] {
+    _ = buffer.push_frame(at(ms), bytes(10), 1, [lost], no_hurry)
+  }
+
+  _ = buffer.push_frame(at(500), bytes(10), 0, [], no_hurry)
+  expect buffer.next_refresh(at(500)) is none
 }
