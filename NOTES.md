@@ -8,8 +8,22 @@
 ## Rules that must always hold
 1. I'm never sent the start of a frame that I can't decode: everything that it needs went out in full before it.
 2. My voice never waits behind video that's still in the buffer.
-3. I never lose the basic picture, or my voice, to make time or room for extra detail.
+3. I never lose the basic picture, or my voice, to make time or room for extra detail that's still in the buffer.
 4. The link is never handed more than its current allowance, and nothing while it's down.
 5. Everything that I queue either goes out byte for byte, or is reported as dropped. Nothing goes out that's already expected to be late.
 6. If my picture breaks, a fresh one is asked for as soon as it could help, without flooding the encoder.
 7. The buffer takes no more memory after it's made.
+
+## Other rules that a user would notice
+- Voice packets and frames share one run of ids, from 0. An item that's dropped at once still gets an id, and one that's refused with `BadNeeds` doesn't.
+- Late voice is dropped too, and a voice packet that's larger than a slice is split like a frame.
+- Arriving exactly at the deadline is on time. An empty payload goes as one empty slice.
+- A frame is dropped for being late even if later frames that need it could have been shown.
+- An item counts as sent once its last slice is released. Losses on the link itself aren't seen.
+- An item keeps all of its memory until it's finished. If memory is full of items that are at least as important, the newcomer is the one that's dropped.
+- A frame that names one from before the history is dropped as `need_forgotten`, even if that one was sent.
+- A keyframe is asked for while the newest frame of layer 0 is a dropped one. So a frame that nothing will need belongs in a higher layer.
+- A layer of detail is asked to start again once every frame pushed to it for a whole `refresh_interval` has lacked a need.
+- Nothing is asked for while the link is down, and no detail while the basic picture is broken.
+- When `max_reports` losses are unread, the newer ones are only counted.
+- A time that's earlier than one already given counts as that later one.
