@@ -1,4 +1,4 @@
-import sendbuffer { BadNeeds, Link, Options }
+import sendbuffer { BadNeeds, Id, Link, Options }
 import ./helpers { at, bytes, drain, new_buffer, no_hurry, one_slice, plain }
 
 test "a late frame takes along all that depends on it, and nothing else" {
@@ -14,6 +14,45 @@ test "a late frame takes along all that depends on it, and nothing else" {
   expect buffer.fate(late) == :dropped(:late)
   for id in [child, grandchild, newcomer] { expect buffer.fate(id) == :dropped(:need_dropped) }
   expect drain(edit buffer) == [key, cousin]
+}
+
+type Trouble = dropped_before | dropped_after | forgotten
+
+test "a frame is dropped for the loss of any one of its needs, however many it names" {
+  count = each(1..=16)
+  position = each(0..count)
+  trouble = each(Trouble.all)
+  history = if trouble is :forgotten { count } else { 64 }
+  var buffer = new_buffer(Options { ..plain, max_items: 20, history })
+  lost = buffer.push_frame(at(0), bytes(10), 0, [], at(10))
+  var others = List<Id>()
+  for _ in 0..count {
+    others.push(buffer.push_frame(at(0), bytes(10), 0, [], no_hurry))
+  }
+
+  var needs = copy others
+  needs[position] = lost
+
+  if trouble is :dropped_before { buffer.advance(at(1)) }
+  frame = buffer.push_frame(at(0), bytes(10), 1, needs, no_hurry)
+  if trouble is :dropped_after { expect buffer.fate(frame) == :waiting }
+  buffer.advance(at(1))
+
+  expect buffer.fate(frame)
+    == :dropped(if trouble is :forgotten { :need_forgotten } else { :need_dropped })
+  expect drain(edit buffer) == others
+}
+
+test "a frame with 16 needs goes once they all have, whichever had gone when it was pushed" {
+  var buffer = new_buffer(Options { ..plain, max_items: 20 }), needs = List<Id>()
+  for _ in 0..16 {
+    needs.push(buffer.push_frame(at(0), bytes(100), 0, [], no_hurry))
+  }
+
+  gone = each(0..=16)
+  for i in 0..gone { expect one_slice(edit buffer, at(i * 100))?.id == needs[i] }
+  frame = buffer.push_frame(at(0), bytes(10), 0, needs, no_hurry)
+  expect drain(edit buffer) == needs[gone..] + [frame]
 }
 
 test "a frame that's abandoned halfway counts as dropped" {
@@ -64,6 +103,15 @@ test "needs that make no sense are refused" {
   expect buffer.push_frame(at(0), [], 0, [detail], no_hurry) fails :in_higher_layer(1)
   expect buffer.push_frame(at(0), [], 1, [detail; 17], no_hurry) fails :too_many
   expect buffer.push_frame(at(0), [], 1, [detail; 16], no_hurry) == 2
+}
+
+test "a bad need is refused wherever it is in the list" {
+  var buffer = new_buffer()
+  key = buffer.push_frame(at(0), bytes(10), 0, [], no_hurry)
+  detail = buffer.push_frame(at(0), bytes(10), 1, [], no_hurry)
+  var needs = [key; 16]
+  needs[each(0..16)] = detail
+  expect buffer.push_frame(at(0), [], 0, needs, no_hurry) fails :in_higher_layer(1)
 }
 
 test "a refusal says what was wrong" {

@@ -12,7 +12,14 @@ pub data Run { options: Options, link: Link, steps: List<Step> }
 
 pub fn random_run(seed: u64) -> Run {
   var rng = random.new(seed), pushes = List<Push>(), steps = List<Step>()
-  for _ in 0..300 {
+  while steps.size < 300 {
+    if rng.below(100) == 0 {
+      for push in wide_frame(edit rng, pushes.size) {
+        pushes.push(push)
+        steps.push(:push(push))
+      }
+    }
+
     steps.push(match rng.below(20) {
       0..=9 => {
         push = random_push(edit rng, pushes)
@@ -62,6 +69,24 @@ fn random_push(edit rng: random.Rng, earlier: [Push]) -> Push {
   size = pick(edit rng, [0, 1, 50, 50, 100, 100, 256, 301, 600])
   due_in = pick(edit rng, [0s, 30ms, 60ms, 100ms, 200ms, 200ms, 500ms, 500ms, 1h])
   Push { index: earlier.size, kind, bytes: rng.bytes(size), needs, due_in }
+}
+
+// Up to 16 small frames, and then one that needs them all, in any order. Just one of them is in a
+// hurry, since a frame that had lost several needs would hide a need that was overlooked.
+fn wide_frame(edit rng: random.Rng, first: Id) -> List<Push> {
+  count = pick(edit rng, [16, 16, rng.between(1, 16)])
+  urgent = rng.below(count)
+  var pushes = List<Push>()
+  for i in 0..count {
+    due_in = if i == urgent { pick(edit rng, [0s, 60ms, 100ms, 200ms]) } else { 1h }
+    kind = Kind.video(rng.below(2))
+    pushes.push(Push { index: first + i, kind, bytes: rng.bytes(10), needs: [], due_in })
+  }
+
+  var needs = pushes.map(push => push.index)
+  rng.shuffle(edit needs)
+  kind = Kind.video(pick(edit rng, [1, 2]))
+  pushes + [Push { index: first + count, kind, bytes: rng.bytes(10), needs, due_in: 1h }]
 }
 
 pub fn apply_push(edit buffer: SendBuffer, now: MonotonicTime, push: Push) -> Id {
