@@ -171,6 +171,8 @@ pub fn SendBuffer.fate(self, id: Id) -> Fate? { @ledger.history.get(id)?.fate }
 // each frame. A request is returned once, and again after each interval for as long as it's needed.
 pub fn SendBuffer.next_refresh(edit self, now: MonotonicTime) -> Refresh? {
   claim never allocates
+  claim if result is not none { @pacer.is_up() }
+  claim if result is some(:detail(_)) { not @ledger.refresher.is_broken }
 
   @advance(now)
 

@@ -34,6 +34,19 @@ pub fn Refresher.note_frame(
   needs: [Id],
   refusal: Reason?,
 ) {
+  // Only a keyframe that was queued answers the requests of layers other than its own.
+  spec is_fresh_start = layer == 0 and needs.is_empty() and refusal is none
+
+  claim every other in 1..layer_count {
+    if is_fresh_start {
+      @details[other] is :flowing
+    } else {
+      other == layer or @details[other] == old @details[other]
+    }
+  }
+
+  claim @is_broken == if layer == 0 { refusal is not none } else { old @is_broken }
+
   if layer == 0 {
     @newest_basic = id
     @is_broken = refusal is not none
@@ -62,6 +75,17 @@ pub fn Refresher.next(edit self, now: MonotonicTime) -> Refresh? {
     })
 
   claim @keyframe_asked_at == if result == :keyframe { some(now) } else { old @keyframe_asked_at }
+
+  // Detail is asked for just when the basic picture is whole, and it's the lowest stuck layer.
+  claim every layer in 0..layer_count {
+    (result == :detail(layer))
+      == (not @is_broken and (old @details).find_where(detail => detail is :stuck) == layer)
+  }
+
+  // A layer isn't asked for again until it has got stuck again, and the others keep their turn.
+  claim every layer in 0..layer_count {
+    @details[layer] == if result == :detail(layer) { :flowing } else { old @details[layer] }
+  }
 
   if @is_broken {
     if @keyframe_asked_at is some(asked_at) and now - asked_at < @interval { return none }

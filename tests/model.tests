@@ -1,11 +1,20 @@
 // Compares the buffer with a plain version, which keeps everything that was ever pushed in one list
 // and works every answer out from scratch.
 
-import sendbuffer { Fate, Id, Kind, Link, Loss, Options, Reason, SendBuffer, SliceInfo, Totals }
+import sendbuffer {
+  Fate, Id, Kind, Link, Loss, Options, Reason, Refresh, SendBuffer, SliceInfo, Totals,
+}
 import ./helpers { at, bytes }
 import ./traffic { Push, apply_push, random_run }
 
-data Item { push: Push, deadline: MonotonicTime, offset: Size = 0, fate: Fate = :waiting }
+data Item {
+  push: Push,
+  pushed_at: MonotonicTime,
+  deadline: MonotonicTime,
+  refusal: Reason? = none,
+  offset: Size = 0,
+  fate: Fate = :waiting,
+}
 
 data Model {
   options: Options,
@@ -15,6 +24,8 @@ data Model {
   items: List<Item> = [],
   losses: List<Loss> = [],
   asked_at: MonotonicTime? = none,
+  // For each layer, how many items had been pushed when it was last asked for.
+  detail_asked_after: [Size; 16] = [0; 16],
 }
 
 fn importance(kind: Kind) -> Int {
@@ -94,8 +105,12 @@ fn Model.refusal(self, push: Push) -> Reason? {
 }
 
 fn Model.push(edit self, push: Push, deadline: MonotonicTime) {
-  @items.push(Item { push, deadline })
-  if @refusal(push) is some(reason) { return @drop(push.index, reason) }
+  @items.push(Item { push, pushed_at: @now, deadline })
+  if @refusal(push) is some(reason) {
+    @items[push.index].refusal = reason
+    return @drop(push.index, reason)
+  }
+
   @shed()
   while not @fits(@in_order()) {
     @drop(@in_order().last() else panic("nothing always fits"), :no_room)
@@ -116,12 +131,36 @@ fn Model.next_slice(edit self) -> SliceInfo? {
   SliceInfo { id, kind: item.push.kind, offset: item.offset, size, item_size: item.push.bytes.size }
 }
 
-fn Model.asks_for_keyframe(edit self) -> Bool {
-  newest = @items.last_where(item => item.push.kind == :video(0)) else return false
-  if newest.fate is not :dropped(_) or @link.bytes_per_second == 0 { return false }
-  if @asked_at is some(time) and @now < time + @options.refresh_interval { return false }
-  @asked_at = @now
-  true
+// Looks back over the frames of a layer that lacked a need, as far as one that didn't, the last
+// request for the layer, or a keyframe that was queued.
+fn Model.is_stuck(self, layer: Int) -> Bool {
+  var times = List<MonotonicTime>()
+  for item in reverse @items[@detail_asked_after[layer]..] {
+    if item.push.kind == :video(0) and item.push.needs.is_empty() and item.refusal is none { break }
+    if item.push.kind != :video(layer) { continue }
+    if item.refusal is not some(:need_dropped | :need_forgotten) { break }
+    times.push(item.pushed_at)
+  }
+
+  times.size >= 2 and times[0] - times[times.size - 1] >= @options.refresh_interval
+}
+
+fn Model.next_refresh(edit self) -> Refresh? {
+  if @link.bytes_per_second == 0 { return none }
+  if @items.last_where(item => item.push.kind == :video(0))?.fate is some(:dropped(_)) {
+    if @asked_at is some(time) and @now < time + @options.refresh_interval { return none }
+    @asked_at = @now
+    return :keyframe
+  }
+
+  for layer in 1..16 {
+    if @is_stuck(layer) {
+      @detail_asked_after[layer] = @items.size
+      return :detail(layer)
+    }
+  }
+
+  none
 }
 
 fn Model.totals(self, kind: Kind) -> Totals {
@@ -141,7 +180,7 @@ test "the buffer agrees with the plain version" (seed: u64) {
   var now = at(0), out = bytes(run.options.pacing.max_slice)
   var buffer = SendBuffer.new(now, run.link, run.options)
   var model = Model { options: run.options, link: run.link, now }
-  for step in run.steps {
+  for number, step in run.steps {
     match step {
       :wait(time) => {
         now += time
@@ -168,7 +207,7 @@ test "the buffer agrees with the plain version" (seed: u64) {
     for loss in model.losses { expect buffer.next_loss() == loss }
     model.losses.clear()
     expect buffer.next_loss() is none
-    expect (buffer.next_refresh(now) == :keyframe) == model.asks_for_keyframe()
+    if number % run.ask_every == 0 { expect buffer.next_refresh(now) == model.next_refresh() }
     for id, item in model.items {
       is_remembered = model.items.size - id <= run.options.history
       expect buffer.fate(id) == if is_remembered { item.fate } else { none }

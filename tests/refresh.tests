@@ -85,3 +85,47 @@ test "a keyframe answers a request for detail" {
   _ = buffer.push_frame(at(500), bytes(10), 0, [], no_hurry)
   expect buffer.next_refresh(at(500)) is none
 }
+
+// Leaves these layers stuck, as of 500 ms.
+fn stuck_buffer(layers: [Int]) -> SendBuffer {
+  var buffer = new_buffer()
+  lost = push_late(edit buffer, 1, [])
+  for ms in [0, 500] {
+    for layer in layers {
+      _ = buffer.push_frame(at(ms), bytes(10), layer, [lost], no_hurry)
+    }
+  }
+
+  buffer
+}
+
+test "stuck layers are asked for once each, from the lowest up" {
+  var buffer = stuck_buffer([15, 1, 7])
+  expect [0, 1, 2, 3].map(_ => buffer.next_refresh(at(500)))
+    == [:detail(1), :detail(7), :detail(15), none]
+}
+
+test "no detail is asked for while the basic picture is broken, or the link is down" {
+  var buffer = stuck_buffer([1])
+  _ = push_late(edit buffer, 0, [])
+  expect buffer.next_refresh(at(500)) == :keyframe and buffer.next_refresh(at(500)) is none
+
+  buffer = stuck_buffer([1])
+  buffer.set_link(at(500), no_link)
+  expect buffer.next_refresh(at(500)) is none
+  buffer.set_link(at(600), slow_link)
+  expect buffer.next_refresh(at(600)) == :detail(1)
+}
+
+test "a keyframe that's dropped at once doesn't answer a request for detail" {
+  var buffer = new_buffer()
+  key = buffer.push_frame(at(0), bytes(10), 0, [], no_hurry)
+  lost = push_late(edit buffer, 1, [key])
+  for ms in [0, 500] {
+    _ = buffer.push_frame(at(ms), bytes(10), 1, [lost], no_hurry)
+  }
+
+  _ = push_late(edit buffer, 0, [])
+  _ = buffer.push_frame(at(500), bytes(10), 0, [key], no_hurry)  // This mends the basic picture.
+  expect buffer.next_refresh(at(500)) == :detail(1)
+}

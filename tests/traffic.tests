@@ -8,7 +8,8 @@ pub data Push { index: Id, kind: Kind, bytes: List<u8>, needs: List<Id>, due_in:
 
 pub type Step = push(Push) | wait(Duration) | set_link(Link) | send(Size)
 
-pub data Run { options: Options, link: Link, steps: List<Step> }
+// The encoder asks for refreshes once in `ask_every` steps, so that requests can pile up.
+pub data Run { options: Options, link: Link, steps: List<Step>, ask_every: Int }
 
 pub fn random_run(seed: u64) -> Run {
   var rng = random.new(seed), pushes = List<Push>(), steps = List<Step>()
@@ -45,7 +46,7 @@ pub fn random_run(seed: u64) -> Run {
     },
   }
 
-  Run { options, link: random_link(edit rng), steps }
+  Run { options, link: random_link(edit rng), steps, ask_every: pick(edit rng, [1, 1, 7, 40]) }
 }
 
 fn pick<T: Copy>(edit rng: random.Rng, choices: [T]) -> T { choices[rng.below(choices.size)] }
