@@ -67,6 +67,7 @@ BadNeeds is Shown {
 }
 
 pub type SendBuffer { pacer: Pacer, queue: Queue, ledger: Ledger }
+  claim every pub method except [set_link] { @pacer.link == old @pacer.link }
 
 // Takes all the memory that the buffer will ever use.
 pub fn SendBuffer.new(now: MonotonicTime, link: Link, options: Options = Options {}) -> SendBuffer {
@@ -84,6 +85,7 @@ pub fn SendBuffer.new(now: MonotonicTime, link: Link, options: Options = Options
 // Reports the link's speed and delay, from `now` on, and drops what that makes late.
 pub fn SendBuffer.set_link(edit self, now: MonotonicTime, link: Link) {
   claim never allocates
+  claim @pacer.has_idled(old @pacer, now) and @pacer.link == link
 
   if link == @pacer.link { return @advance(now) }
   @pacer.set_link(now, link)
@@ -100,6 +102,7 @@ pub fn SendBuffer.push_voice(
   deadline: MonotonicTime,
 ) -> ignorable Id {
   claim never allocates
+  claim @pacer.has_idled(old @pacer, now)
 
   @advance(now)
   @push(:voice, bytes, [], deadline)
@@ -117,7 +120,7 @@ pub fn SendBuffer.push_frame(
   deadline: MonotonicTime,
 ) -> Id fails BadNeeds {
   claim never allocates
-  claim if fails { identical(self, old self) }
+  claim if fails { identical(self, old self) } else { @pacer.has_idled(old @pacer, now) }
 
   @check_needs(layer, needs)
   @advance(now)
@@ -138,6 +141,14 @@ pub fn SendBuffer.next_slice(edit self, now: MonotonicTime, edit out: [u8]) -> S
   claim if result is some(slice) {
     @pacer.is_up()
       and @allowance() == (old @pacer).allowance_at(now) - slice.size - @pacer.pacing.header_size
+  }
+
+  // From any earlier slice to this one, the link gets at most one window more than it could carry.
+  claim if result is some(slice) {
+    @pacer.has_released(old @pacer, now, slice.size)
+      and every mark in @pacer.marks { @pacer.totals.lead_since(mark) <= @pacer.window }
+  } else {
+    @pacer.has_idled(old @pacer, now)
   }
 
   @advance(now)
@@ -171,6 +182,7 @@ pub fn SendBuffer.fate(self, id: Id) -> Fate? { @ledger.history.get(id)?.fate }
 // each frame. A request is returned once, and again after each interval for as long as it's needed.
 pub fn SendBuffer.next_refresh(edit self, now: MonotonicTime) -> Refresh? {
   claim never allocates
+  claim @pacer.has_idled(old @pacer, now)
   claim if result is not none { @pacer.is_up() }
   claim if result is some(:detail(_)) { not @ledger.refresher.is_broken }
 
@@ -183,6 +195,7 @@ pub fn SendBuffer.next_refresh(edit self, now: MonotonicTime) -> Refresh? {
 // Returns each drop once, oldest first.
 pub fn SendBuffer.next_loss(edit self) -> Loss? {
   claim never allocates
+  claim identical(@pacer, old @pacer)
 
   @ledger.losses.next()
 }
@@ -196,6 +209,7 @@ pub fn SendBuffer.totals(self, kind: Kind) -> Totals { @ledger.losses.totals_for
 // Lets time pass. Every other call that takes the time does this first.
 pub fn SendBuffer.advance(edit self, now: MonotonicTime) {
   claim never allocates
+  claim @pacer.has_idled(old @pacer, now)
 
   if now <= @pacer.now { return }
   @pacer.advance(now)

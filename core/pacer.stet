@@ -38,7 +38,7 @@ type Parts = Int where 0 <= it <= 1 << 61
 
 // Running totals that only the proofs see: the bytes that were released, and the millionths of a
 // byte that the link had time to carry.
-spec data Totals { released: Int, capacity: Int }
+pub spec data Totals { released: Int, capacity: Int }
 
 pub type Pacer {
   pub readonly pacing: Pacing,
@@ -47,7 +47,9 @@ pub type Pacer {
   pub readonly slice_size: SliceSize,
   pub readonly window: Parts,
   pub readonly backlog: Parts = 0,
-  totals: ProofOnly<Totals> = proof_only(Totals { released: 0, capacity: 0 }),
+  pub readonly totals: ProofOnly<Totals> = proof_only(Totals { released: 0, capacity: 0 }),
+  // The totals just before each release, which is where a stretch of the call can start.
+  pub readonly marks: ProofOnly<List<Totals>> = proof_only([]),
 }
   claim @pacing.min_slice <= @slice_size <= @pacing.max_slice
   claim @window
@@ -55,6 +57,31 @@ pub type Pacer {
       + @link.bytes_per_second * @pacing.burst.micros()
   // The backlog never understates how far the releases have run ahead of the link.
   claim @totals.released * 1_000_000 - @totals.capacity <= @backlog
+  claim every mark in @marks { @totals.lead_since(mark) <= @backlog }
+
+// How far the releases since a mark have run ahead of the link, in millionths of a byte.
+pub spec fn Totals.lead_since(self, mark: Totals) -> Int {
+  (@released - mark.released) * 1_000_000 - (@capacity - mark.capacity)
+}
+
+// The totals at a later time, if nothing is released and the link stays as it is.
+pub spec fn Pacer.totals_at(self, time: MonotonicTime) -> Totals {
+  carried = max(0, (time - @now).micros()) * @link.bytes_per_second
+  Totals { ..@totals, capacity: @totals.capacity + carried }
+}
+
+// Time has passed until `time`, and nothing was released.
+pub spec fn Pacer.has_idled(self, before: Pacer, time: MonotonicTime) -> Bool {
+  @now == max(time, before.now) and @totals == before.totals_at(time) and @marks == before.marks
+}
+
+// Time has passed until `time`, and then one slice of this size was released, with its header.
+pub spec fn Pacer.has_released(self, before: Pacer, time: MonotonicTime, size: Int) -> Bool {
+  mark = before.totals_at(time)
+  @now == max(time, before.now)
+    and @totals == Totals { ..mark, released: mark.released + size + @pacing.header_size }
+    and @marks == before.marks + [mark]
+}
 
 pub fn Pacer.new(now: MonotonicTime, link: Link, pacing: Pacing) -> Pacer {
   (slice_size, window) = slice_and_window(link, pacing)
@@ -118,9 +145,15 @@ pub fn Pacer.try_release(edit self, size: Size) -> Bool {
   // Over the whole call, the releases are at most one window ahead of what the link could carry.
   claim if result { @totals.released * 1_000_000 <= @totals.capacity + @window }
 
+  // The same goes for any stretch that ends here, so time that the link spent idle earns nothing.
+  claim if result {
+    every mark in @marks { @totals.lead_since(mark) <= @window }
+  }
+
   backlog = @backlog + (size + @pacing.header_size) * parts_per_byte
   if not @is_up() or backlog > @window { return false }
   @backlog = backlog
+  @marks = proof_only(@marks + [@totals])
   @totals = proof_only(Totals { ..@totals, released: @totals.released + cost })
   true
 }
