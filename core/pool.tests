@@ -2,7 +2,7 @@ import random
 
 type Length = Int where 0 <= it <= 800
 type Step = store(Length) | read(u8, Length) | free(u8)
-data Stored { payload: Payload, unread: List<u8> }
+data Kept { payload: Payload, unread: List<u8> }
 
 test "the whole capacity can be used, however it's divided" {
   size = each(0, 1, 255, 256, 257, 512)
@@ -16,14 +16,14 @@ test "the whole capacity can be used, however it's divided" {
 }
 
 test "payloads read back intact, while others come and go" (steps: List<Step>) {
-  var pool = Pool.new(1500, 4), stored = List<Stored>(), rng = random.new(1)
+  var pool = Pool.new(1500, 4), stored = List<Kept>(), rng = random.new(1)
   for step in steps {
     match step {
       :store(size) => {
         fits = stored.size < 4 and stored.sum(item => item.payload.size) + size <= 1500
         expect pool.has_room(size) == fits
         unread = rng.bytes(size)
-        if fits { stored.push(Stored { payload: pool.store(unread), unread }) }
+        if fits { stored.push(Kept { payload: pool.store(unread), unread }) }
       }
       :read(choice, size) => if not stored.is_empty() {
         edit item = stored[choice % stored.size]
@@ -38,7 +38,7 @@ test "payloads read back intact, while others come and go" (steps: List<Step>) {
   for edit item in stored { expect_next(pool, edit item, item.unread.size) }
 }
 
-fn expect_next(pool: Pool, edit item: Stored, size: Size) {
+fn expect_next(pool: Pool, edit item: Kept, size: Size) {
   var out = List.filled(size, u8(0))
   pool.read(edit item.payload, edit out)
   expect out == item.unread[..size]
