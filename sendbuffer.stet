@@ -90,7 +90,7 @@ pub fn SendBuffer.set_link(edit self, now: MonotonicTime, link: Link) {
   if link == @pacer.link { return @advance(now) }
   @pacer.set_link(now, link)
   @queue.forget_forecast()
-  @shed(0, 0)
+  @queue.shed(@pacer, 0, 0, edit @ledger)
 }
 
 // Queues a copy of a voice packet, which has to arrive by `deadline`. It may be dropped at once,
@@ -213,11 +213,7 @@ pub fn SendBuffer.advance(edit self, now: MonotonicTime) {
 
   if now <= @pacer.now { return }
   @pacer.advance(now)
-  @shed(0, 0)
-}
-
-fn SendBuffer.shed(edit self, first_rank: Int, ahead: Int) {
-  @queue.shed(@pacer, first_rank, ahead, loss => @ledger.settle_dropped(loss))
+  @queue.shed(@pacer, 0, 0, edit @ledger)
 }
 
 fn SendBuffer.check_needs(self, layer: Layer, needs: [Id]) fails BadNeeds {
@@ -247,8 +243,8 @@ fn SendBuffer.push(edit self, kind: Kind, bytes: [u8], needs: [Id], deadline: Mo
   }
 
   // What the new item makes late goes first, since that may free enough memory.
-  @shed(rank + 1, cost)
-  @queue.make_room(@pacer, bytes.size, loss => @ledger.settle_dropped(loss))
+  @queue.shed(@pacer, rank + 1, cost, edit @ledger)
+  @queue.make_room(@pacer, bytes.size, edit @ledger)
   slot = @queue.add(@pacer, id, rank, bytes, deadline)
   for need in needs {
     if @ledger.history.get(need) is some(entry) and entry.fate is :waiting {

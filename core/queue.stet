@@ -10,6 +10,7 @@
 
 import ./forecast { Position }
 import ./kinds { Id, Rank, Reason, SliceInfo, Slot, kind_at, max_needs, rank_count, rank_of }
+import ./ledger { Ledger }
 import ./losses { Loss }
 import ./pacer { Pacer }
 import ./pool { Capacity, ItemLimit, Payload, Pool }
@@ -74,12 +75,12 @@ pub fn Queue.can_make_room(self, rank: Rank, size: Size) -> Bool {
 
 // Drops items from the very back until there's room. Nothing that's waiting can depend on the last
 // item, so no other frame has to go with it.
-pub fn Queue.make_room(edit self, pacer: Pacer, size: Size, on_drop: fn(Loss)) {
+pub fn Queue.make_room(edit self, pacer: Pacer, size: Size, edit ledger: Ledger) {
   var rank = @lanes_used - 1
   while not @pool.has_room(size) {
     if @lanes[rank].last is some(slot) {
       @lanes[rank].cost -= forecast.cost(pacer, @items[slot].payload.remaining())
-      @drop(slot, :no_room, on_drop)
+      @drop(slot, :no_room, edit ledger)
     } else {
       rank -= 1
     }
@@ -185,13 +186,13 @@ pub fn Queue.release(edit self, pacer: Pacer, slice: SliceInfo, edit out: [u8]) 
 
 // Drops what will be late in the lanes from `first_rank` on, if `ahead` bytes go before them, along
 // with everything that depends on it.
-pub fn Queue.shed(edit self, pacer: Pacer, first_rank: Int, ahead: Int, on_drop: fn(Loss)) {
+pub fn Queue.shed(edit self, pacer: Pacer, first_rank: Int, ahead: Int, edit ledger: Ledger) {
   var start = forecast.start_after(pacer, ahead), has_dropped = false
   for rank in first_rank..@lanes_used {
     count = @lanes[rank].count
     if count == 0 { continue }
     if has_dropped or start > @lanes[rank].latest_start {
-      @sweep(pacer, rank, start, on_drop)
+      @sweep(pacer, rank, start, edit ledger)
       if @lanes[rank].count < count { has_dropped = true }
     }
 
@@ -205,7 +206,7 @@ pub fn Queue.forget_forecast(edit self) {
 }
 
 // Works out a lane's forecast from scratch, given where the link will get to it.
-fn Queue.sweep(edit self, pacer: Pacer, rank: Rank, start: Position, on_drop: fn(Loss)) {
+fn Queue.sweep(edit self, pacer: Pacer, rank: Rank, start: Position, edit ledger: Ledger) {
   var cost = 0, lane_start = i128.max_value(), next = @lanes[rank].first
   while next is some(slot) {
     item = @items[slot]
@@ -213,9 +214,9 @@ fn Queue.sweep(edit self, pacer: Pacer, rank: Rank, start: Position, on_drop: fn
     cost_with_item = cost + forecast.cost(pacer, item.payload.remaining())
     latest_start = forecast.latest_start(pacer, cost_with_item, item.deadline)
     if @has_lost_a_need(slot) {
-      @drop(slot, :need_dropped, on_drop)
+      @drop(slot, :need_dropped, edit ledger)
     } else if start > latest_start {
-      @drop(slot, :late, on_drop)
+      @drop(slot, :late, edit ledger)
     } else {
       cost = cost_with_item
       lane_start = min(lane_start, latest_start)
@@ -226,10 +227,10 @@ fn Queue.sweep(edit self, pacer: Pacer, rank: Rank, start: Position, on_drop: fn
   @lanes[rank].latest_start = lane_start
 }
 
-fn Queue.drop(edit self, slot: Slot, reason: Reason, on_drop: fn(Loss)) {
+fn Queue.drop(edit self, slot: Slot, reason: Reason, edit ledger: Ledger) {
   edit item = @items[slot]
   item.was_dropped = true
-  on_drop(Loss {
+  ledger.settle_dropped(Loss {
     id: item.id,
     kind: kind_at(item.rank),
     reason,
