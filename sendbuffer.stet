@@ -67,6 +67,7 @@ BadNeeds is Shown {
 }
 
 pub type SendBuffer { pacer: Pacer, queue: Queue, ledger: Ledger }
+  claim @queue.ids_are_below(@ledger.history.next_id)
   claim every pub method except [set_link] { @pacer.link == old @pacer.link }
 
 // Takes all the memory that the buffer will ever use.

@@ -8,6 +8,8 @@
 // important one. So it can't start before those have gone, and the same pass finds all that a drop
 // takes along.
 
+part queue_links
+
 import ./forecast { Position }
 import ./kinds { Id, Rank, Reason, SliceInfo, Slot, kind_at, max_needs, rank_count, rank_of }
 import ./ledger { Ledger }
@@ -24,6 +26,7 @@ type Item {
   was_dropped: Bool = false,
   previous: Slot? = none,
   next: Slot? = none,  // In a free slot, this is the next free one.
+  is_waiting: ProofOnly<Bool> = proof_only(false),
 }
 
 type Lane {
@@ -45,10 +48,21 @@ pub type Queue {
   // For each item, the slots of those of its needs that were still waiting when it was added.
   needs: List<[Slot; max_needs]>,
   first_free: Slot?,
+  free_slots: ProofOnly<List<Slot>>,
   lanes: [Lane; rank_count] = [Lane {}; rank_count],
   // No lane from here on has ever been used, so loops can stop early.
   lanes_used: Int = 0,
 } where 0 <= lanes_used <= rank_count
+  claim @needs.size == @items.size and @items.size <= 1 << 30
+  claim are_linked(@items, @lanes) and are_in_order(@items, @lanes)
+  claim every rank in 0..rank_count {
+    @lanes[rank].count == @items.count(item => item.is_in_lane(rank))
+  }
+  claim every item in @items {
+    if item.is_waiting { item.rank < @lanes_used }
+  }
+  claim are_free(@items, @free_slots, @first_free) and @free_slots.size == @pool.free_items
+  claim own_their_payloads(@items, @pool.stored)
 
 pub fn Queue.new(capacity: Capacity, max_items: ItemLimit) -> Queue {
   items = List.filled_by(max_items, slot => Item {
@@ -60,7 +74,13 @@ pub fn Queue.new(capacity: Capacity, max_items: ItemLimit) -> Queue {
   })
 
   needs = List.filled(max_items, [u32(0); max_needs])
-  Queue { pool: Pool.new(capacity, max_items), items, needs, first_free: 0 }
+  Queue {
+    pool: Pool.new(capacity, max_items),
+    items,
+    needs,
+    first_free: 0,
+    free_slots: proof_only(range_list(0, max_items).map(slot => u32(slot))),
+  }
 }
 
 pub fn Queue.count(self, rank: Rank) -> Size { @lanes[rank].count }
@@ -76,6 +96,8 @@ pub fn Queue.can_make_room(self, rank: Rank, size: Size) -> Bool {
 // Drops items from the very back until there's room. Nothing that's waiting can depend on the last
 // item, so no other frame has to go with it.
 pub fn Queue.make_room(edit self, pacer: Pacer, size: Size, edit ledger: Ledger) {
+  claim @has_room(size)
+
   var rank = @lanes_used - 1
   while not @pool.has_room(size) {
     if @lanes[rank].last is some(slot) {
@@ -101,10 +123,23 @@ pub fn Queue.add(
   bytes: [u8],
   deadline: MonotonicTime,
 ) -> Slot {
+  proved require @has_room(bytes.size), @ids_are_below(id)
+
+  claim @ids_are_below(id + 1)
+
   slot = @first_free else panic("the caller made room")
   @first_free = @items[slot].next
+  @free_slots = proof_only(@free_slots[1..])
   edit lane = @lanes[rank]
-  @items[slot] = Item { id, rank, payload: @pool.store(bytes), deadline, previous: lane.last }
+  @items[slot] = Item {
+    id,
+    rank,
+    payload: @pool.store(bytes),
+    deadline,
+    previous: lane.last,
+    is_waiting: proof_only(true),
+  }
+
   if lane.last is some(last) { @items[last].next = slot } else { lane.first = slot }
   lane.last = slot
   lane.cost += forecast.cost(pacer, bytes.size)
@@ -133,6 +168,14 @@ fn Queue.has_lost_a_need(self, slot: Slot) -> Bool {
 
 // The caller keeps the lane's cost right.
 fn Queue.remove(edit self, slot: Slot) {
+  proved require @is_waiting(slot)
+
+  claim @items.size == old @items.size
+    and @items[slot].unlinked() == Item { ..(old @items)[slot].unlinked(), is_waiting: false }
+  claim every other in 0..@items.size {
+    other == slot or @items[other].unlinked() == (old @items)[other].unlinked()
+  }
+
   item = @items[slot]
   edit lane = @lanes[item.rank]
   if item.previous is some(previous) {
@@ -151,11 +194,21 @@ fn Queue.remove(edit self, slot: Slot) {
   lane.held_bytes -= item.payload.size
   @pool.free(item.payload)
   @items[slot].next = @first_free
+  @items[slot].is_waiting = proof_only(false)
   @first_free = slot
+  @free_slots = proof_only([slot] + @free_slots)
 }
 
 // The slice that goes next: the front of the first item in the most important lane that has one.
 pub fn Queue.peek(self, slice_size: Size) -> SliceInfo? {
+  claim if result is some(slice) {
+    every item in @items {
+      if item.is_waiting { item.rank >= rank_of(slice.kind) }
+    }
+  } else {
+    every item in @items { not item.is_waiting }
+  }
+
   for rank in 0..@lanes_used {
     if @lanes[rank].count == 0 { continue }
     item = @items[@front(rank)]
@@ -209,6 +262,8 @@ pub fn Queue.forget_forecast(edit self) {
 fn Queue.sweep(edit self, pacer: Pacer, rank: Rank, start: Position, edit ledger: Ledger) {
   var cost = 0, lane_start = i128.max_value(), next = @lanes[rank].first
   while next is some(slot) {
+    invariant if next is some(slot) { @is_waiting(slot) }
+
     item = @items[slot]
     next = item.next
     cost_with_item = cost + forecast.cost(pacer, item.payload.remaining())
@@ -228,6 +283,8 @@ fn Queue.sweep(edit self, pacer: Pacer, rank: Rank, start: Position, edit ledger
 }
 
 fn Queue.drop(edit self, slot: Slot, reason: Reason, edit ledger: Ledger) {
+  proved require @is_waiting(slot)
+
   edit item = @items[slot]
   item.was_dropped = true
   ledger.settle_dropped(Loss {
