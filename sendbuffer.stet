@@ -7,14 +7,15 @@
 pub module
 
 import ./core/forecast
-import ./core/history { History }
+import ./core/history
 import ./core/kinds { Rank, max_needs, rank_of }
 import ./core/ledger { Ledger }
-import ./core/losses { Losses }
+import ./core/losses
 import ./core/pacer { Pacer }
 import ./core/pool
 import ./core/queue { Queue }
-import ./core/refresh { Refresher }
+import ./core/refresh
+import ./core/story { Story, ends_with_push, only_drops }
 
 pub type Id = kinds.Id
 pub type Layer = kinds.Layer
@@ -67,7 +68,12 @@ BadNeeds is Shown {
 }
 
 pub type SendBuffer { pacer: Pacer, queue: Queue, ledger: Ledger }
-  claim @queue.ids_are_below(@ledger.history.next_id)
+  claim @queue.matches(@ledger.stories)
+  // Nothing but a slice can change what has gone out, and a fate that's settled stays so.
+  claim every pub method except [next_slice] { only_drops(old @ledger.stories, @ledger.stories, 0) }
+  claim every pub method except [push_voice, push_frame] {
+    @ledger.stories.size == old @ledger.stories.size
+  }
   claim every pub method except [set_link] { @pacer.link == old @pacer.link }
 
 // Takes all the memory that the buffer will ever use.
@@ -75,11 +81,7 @@ pub fn SendBuffer.new(now: MonotonicTime, link: Link, options: Options = Options
   SendBuffer {
     pacer: Pacer.new(now, link, options.pacing),
     queue: Queue.new(options.capacity, options.max_items),
-    ledger: Ledger {
-      history: History.new(options.history),
-      losses: Losses.new(options.max_reports),
-      refresher: Refresher.new(options.refresh_interval),
-    },
+    ledger: Ledger.new(options.history, options.max_reports, options.refresh_interval),
   }
 }
 
@@ -104,6 +106,8 @@ pub fn SendBuffer.push_voice(
 ) -> ignorable Id {
   claim never allocates
   claim @pacer.has_idled(old @pacer, now)
+  claim result == old @ledger.stories.size and @ledger.stories.size == result + 1
+  claim ends_with_push(@ledger.stories, :voice, bytes, [], deadline)
 
   @advance(now)
   @push(:voice, bytes, [], deadline)
@@ -122,6 +126,11 @@ pub fn SendBuffer.push_frame(
 ) -> Id fails BadNeeds {
   claim never allocates
   claim if fails { identical(self, old self) } else { @pacer.has_idled(old @pacer, now) }
+  claim if succeeds {
+    result == old @ledger.stories.size
+      and @ledger.stories.size == result + 1
+      and ends_with_push(@ledger.stories, :video(layer), bytes, needs, deadline)
+  }
 
   @check_needs(layer, needs)
   @advance(now)
@@ -136,6 +145,27 @@ pub fn SendBuffer.next_slice(edit self, now: MonotonicTime, edit out: [u8]) -> S
   claim never allocates
   claim if result is some(slice) and slice.kind is :video(layer) {
     @waiting(:voice) == 0 and every lower in 0..layer { @waiting(:video(lower)) == 0 }
+  }
+
+  // Nothing that's waiting was ahead of the slice's item.
+  claim if result is some(slice) {
+    every other in @ledger.stories {
+      if other.is_waiting() { not other.is_ahead_of(@ledger.stories[slice.id]) }
+    }
+  }
+
+  // The slice has the next of the bytes that were pushed, and its item is sent once it has the
+  // last.
+  claim if result is some(slice) {
+    (old @ledger.stories).get(slice.id) is some(story)
+      and story.goes_on_with(slice)
+      and slice.size <= out.size
+      and out[..slice.size] == story.bytes[slice.offset..slice.offset + slice.size]
+      and @ledger.stories[slice.id] == story.after(slice)
+  }
+
+  claim every id, before in old @ledger.stories {
+    result?.id == id or @ledger.stories[id].is_same_or_dropped(before)
   }
 
   // The slice and its header are within the allowance as of `now`, and are taken out of it.
@@ -154,9 +184,9 @@ pub fn SendBuffer.next_slice(edit self, now: MonotonicTime, edit out: [u8]) -> S
 
   @advance(now)
   slice = try @queue.peek(@pacer.slice_size)
+  proof queue.next_goes_first(@queue, @ledger.stories, slice)
   if not @pacer.try_release(slice.size) { return none }
-  @queue.release(@pacer, slice, edit out)
-  if slice.is_last() { @ledger.settle_sent(slice) }
+  @queue.release(@pacer, slice, edit out, edit @ledger)
   slice
 }
 
@@ -174,10 +204,18 @@ pub fn SendBuffer.max_slice(self) -> Size { @pacer.pacing.max_slice }
 pub fn SendBuffer.allowance(self) -> Size { @pacer.allowance() }
 
 // How many items of this kind are waiting, including one that's partly sent.
-pub fn SendBuffer.waiting(self, kind: Kind) -> Size { @queue.count(rank_of(kind)) }
+pub fn SendBuffer.waiting(self, kind: Kind) -> Size {
+  claim result == @ledger.stories.count(story => story.waits_in(rank_of(kind)))
+
+  @queue.count(rank_of(kind))
+}
 
 // Returns none for an id that hasn't been given out, or that's older than `Options.history`.
-pub fn SendBuffer.fate(self, id: Id) -> Fate? { @ledger.history.get(id)?.fate }
+pub fn SendBuffer.fate(self, id: Id) -> Fate? {
+  claim if result is some(fate) { @ledger.stories.get(id)?.fate == fate }
+
+  @ledger.history.get(id)?.fate
+}
 
 // What the encoder should make next, if the picture can't recover without it. Ask before encoding
 // each frame. A request is returned once, and again after each interval for as long as it's needed.
@@ -210,7 +248,7 @@ pub fn SendBuffer.totals(self, kind: Kind) -> Totals { @ledger.losses.totals_for
 // Lets time pass. Every other call that takes the time does this first.
 pub fn SendBuffer.advance(edit self, now: MonotonicTime) {
   claim never allocates
-  claim @pacer.has_idled(old @pacer, now)
+  claim @pacer.has_idled(old @pacer, now) and @allowance() == (old @pacer).allowance_at(now)
 
   if now <= @pacer.now { return }
   @pacer.advance(now)
@@ -230,6 +268,10 @@ fn SendBuffer.check_needs(self, layer: Layer, needs: [Id]) fails BadNeeds {
 }
 
 fn SendBuffer.push(edit self, kind: Kind, bytes: [u8], needs: [Id], deadline: MonotonicTime) -> Id {
+  claim result == old @ledger.stories.size and @ledger.stories.size == result + 1
+  claim ends_with_push(@ledger.stories, kind, bytes, needs, deadline)
+  claim only_drops(old @ledger.stories, @ledger.stories, 0)
+
   id = @ledger.history.next_id
   rank = rank_of(kind)
   cost = @queue.cost_with(@pacer, rank, bytes.size)
@@ -239,21 +281,19 @@ fn SendBuffer.push(edit self, kind: Kind, bytes: [u8], needs: [Id], deadline: Mo
   }
 
   if refusal is some(reason) {
-    @ledger.add_dropped(kind, bytes.size, reason)
+    @ledger.add_dropped(
+      kind,
+      bytes.size,
+      reason,
+      proof_only(Story { id, kind, bytes, needs, deadline }),
+    )
     return id
   }
 
   // What the new item makes late goes first, since that may free enough memory.
   @queue.shed(@pacer, rank + 1, cost, edit @ledger)
   @queue.make_room(@pacer, bytes.size, edit @ledger)
-  slot = @queue.add(@pacer, id, rank, bytes, deadline)
-  for need in needs {
-    if @ledger.history.get(need) is some(entry) and entry.fate is :waiting {
-      @queue.add_need(slot, entry.slot)
-    }
-  }
-
-  @ledger.add_waiting(kind, slot)
+  @queue.add(@pacer, kind, bytes, needs, deadline, edit @ledger)
   id
 }
 

@@ -26,6 +26,9 @@ pub fn History.get(self, id: Id) -> Entry? { @ring[try @place(id)] }
 
 // Records the entry under `next_id`, in place of the oldest one.
 pub fn History.add(edit self, entry: Entry) {
+  claim @next_id == old @next_id + 1 and @get(old @next_id) == entry
+  claim every id in 0..old @next_id { @get(id) is none or @get(id) == (old self).get(id) }
+
   @ring[@cursor] = entry
   @cursor = if @cursor + 1 == @ring.size { 0 } else { @cursor + 1 }
   @next_id += 1
@@ -33,5 +36,15 @@ pub fn History.add(edit self, entry: Entry) {
 
 // An item can wait for so long that it has been forgotten, and then there's nothing to update.
 pub fn History.settle(edit self, id: Id, fate: Fate) {
+  claim @next_id == old @next_id
+  claim every other in 0..@next_id {
+    @get(other)
+      == if other == id and (old self).get(id) is some(entry) {
+        some(Entry { ..entry, fate })
+      } else {
+        (old self).get(other)
+      }
+  }
+
   if @place(id) is some(place) { @ring[place].fate = fate }
 }

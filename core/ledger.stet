@@ -1,32 +1,86 @@
 // Keeps what becomes of each item in step across the three records that depend on it.
 
-import ./history { Entry, History }
+import ./history { Entry, History, HistorySize }
 import ./kinds { Id, Kind, Reason, SliceInfo, Slot }
 import ./losses { Loss, Losses }
-import ./refresh { Refresher }
+import ./refresh { Interval, Refresher }
+import ./story { Story }
 
-pub data Ledger { history: History, losses: Losses, refresher: Refresher }
+pub type Ledger {
+  pub readonly history: History,
+  pub losses: Losses,
+  pub refresher: Refresher,
+  pub readonly stories: ProofOnly<List<Story>> = proof_only([]),
+}
+  // What the history still remembers is true.
+  claim @stories.size == @history.next_id
+  claim every id, story in @stories {
+    story.id == id
+      and if @history.get(id) is some(entry) {
+        entry.kind == story.kind and entry.fate == story.fate and entry.slot == story.slot
+      }
+  }
+
+pub fn Ledger.new(history: HistorySize, max_reports: Size, refresh_interval: Interval) -> Ledger {
+  Ledger {
+    history: History.new(history),
+    losses: Losses.new(max_reports),
+    refresher: Refresher.new(refresh_interval),
+  }
+}
 
 // Records a new item that has been queued.
-pub fn Ledger.add_waiting(edit self, kind: Kind, slot: Slot) {
+pub fn Ledger.add_waiting(edit self, kind: Kind, slot: Slot, story: ProofOnly<Story>) {
+  proved require story.id == @stories.size and story.kind == kind and story.is_waiting()
+
+  claim @stories == old @stories + [Story { ..story, slot }]
+
   @history.add(Entry { kind, fate: :waiting, slot })
+  @stories = proof_only(@stories + [Story { ..story, slot }])
 }
 
 // Records a new item that was dropped at once.
-pub fn Ledger.add_dropped(edit self, kind: Kind, size: Size, reason: Reason) {
+pub fn Ledger.add_dropped(
+  edit self,
+  kind: Kind,
+  size: Size,
+  reason: Reason,
+  story: ProofOnly<Story>,
+) {
+  proved require story.id == @stories.size and story.kind == kind and story.slot == 0
+
+  claim @stories == old @stories + [Story { ..story, fate: :dropped(reason) }]
+
   @losses.add(Loss { id: @history.next_id, kind, reason, size, released: 0 })
   @history.add(Entry { kind, fate: :dropped(reason) })
+  @stories = proof_only(@stories + [Story { ..story, fate: :dropped(reason) }])
 }
 
-pub fn Ledger.settle_sent(edit self, last_slice: SliceInfo) {
-  @history.settle(last_slice.id, :sent)
-  @losses.add_sent(last_slice.kind, last_slice.item_size)
+// An item is sent once its last slice has been released.
+pub fn Ledger.note_slice(edit self, slice: SliceInfo) {
+  proved require @stories.get(slice.id) is some(story) and story.goes_on_with(slice)
+
+  claim @stories == (old @stories).with_item_at(slice.id, (old @stories)[slice.id].after(slice))
+
+  if slice.is_last() {
+    @history.settle(slice.id, :sent)
+    @losses.add_sent(slice.kind, slice.item_size)
+  }
+
+  @stories = proof_only(@stories.with_item_at(slice.id, @stories[slice.id].after(slice)))
 }
 
 pub fn Ledger.settle_dropped(edit self, loss: Loss) {
+  proved require 0 <= loss.id < @stories.size
+
+  spec dropped = Story { ..(old @stories)[loss.id], fate: :dropped(loss.reason) }
+
+  claim @stories == (old @stories).with_item_at(loss.id, dropped)
+
   @history.settle(loss.id, :dropped(loss.reason))
   @losses.add(loss)
   @refresher.note_drop(loss.id)
+  @stories = proof_only(@stories.with_item_at(loss.id, dropped))
 }
 
 // Why a frame with these needs could never be decoded, judging by the first one that's missing.

@@ -8,14 +8,15 @@
 // important one. So it can't start before those have gone, and the same pass finds all that a drop
 // takes along.
 
-part queue_links
+part queue_links, queue_stories
 
 import ./forecast { Position }
-import ./kinds { Id, Rank, Reason, SliceInfo, Slot, kind_at, max_needs, rank_count, rank_of }
+import ./kinds { Id, Kind, Rank, Reason, SliceInfo, Slot, kind_at, max_needs, rank_count, rank_of }
 import ./ledger { Ledger }
 import ./losses { Loss }
 import ./pacer { Pacer }
 import ./pool { Capacity, ItemLimit, Payload, Pool }
+import ./story { Story, ends_with_push, only_drops }
 
 type Item {
   id: Id,
@@ -65,6 +66,8 @@ pub type Queue {
   claim own_their_payloads(@items, @pool.stored)
 
 pub fn Queue.new(capacity: Capacity, max_items: ItemLimit) -> Queue {
+  claim result.matches([])
+
   items = List.filled_by(max_items, slot => Item {
     id: 0,
     rank: 0,
@@ -96,10 +99,18 @@ pub fn Queue.can_make_room(self, rank: Rank, size: Size) -> Bool {
 // Drops items from the very back until there's room. Nothing that's waiting can depend on the last
 // item, so no other frame has to go with it.
 pub fn Queue.make_room(edit self, pacer: Pacer, size: Size, edit ledger: Ledger) {
-  claim @has_room(size)
+  proved require @matches(ledger.stories)
+
+  claim @has_room(size) and @matches(ledger.stories)
+  claim only_drops(old ledger.stories, ledger.stories, 0)
+    and ledger.stories.size == old ledger.stories.size
 
   var rank = @lanes_used - 1
   while not @pool.has_room(size) {
+    invariant @matches(ledger.stories)
+    invariant only_drops(old ledger.stories, ledger.stories, 0)
+      and ledger.stories.size == old ledger.stories.size
+
     if @lanes[rank].last is some(slot) {
       @lanes[rank].cost -= forecast.cost(pacer, @items[slot].payload.remaining())
       @drop(slot, :no_room, edit ledger)
@@ -114,8 +125,40 @@ pub fn Queue.cost_with(self, pacer: Pacer, rank: Rank, size: Size) -> Int {
   @lanes[..rank + 1].sum(lane => lane.cost) + forecast.cost(pacer, size)
 }
 
-// Puts an item at the back of its lane.
+// Queues an item under the next id, and records that in the ledger.
 pub fn Queue.add(
+  edit self,
+  pacer: Pacer,
+  kind: Kind,
+  bytes: [u8],
+  needs: [Id],
+  deadline: MonotonicTime,
+  edit ledger: Ledger,
+) {
+  proved require @has_room(bytes.size), @matches(ledger.stories)
+
+  claim @matches(ledger.stories)
+  claim ledger.stories.size == old ledger.stories.size + 1
+    and (old ledger.stories).is_prefix_of(ledger.stories)
+  claim ends_with_push(ledger.stories, kind, bytes, needs, deadline)
+    and ledger.stories[ledger.stories.size - 1].is_waiting()
+
+  id = ledger.history.next_id
+  slot = @append(pacer, id, rank_of(kind), bytes, deadline)
+  spec story = Story { id, kind, bytes, needs, deadline, slot }
+  for need in needs {
+    invariant @matches(ledger.stories + [story])
+
+    if ledger.history.get(need) is some(entry) and entry.fate is :waiting {
+      @add_need(slot, entry.slot)
+    }
+  }
+
+  ledger.add_waiting(kind, slot, proof_only(story))
+}
+
+// Puts an item at the back of its lane.
+fn Queue.append(
   edit self,
   pacer: Pacer,
   id: Id,
@@ -123,9 +166,18 @@ pub fn Queue.add(
   bytes: [u8],
   deadline: MonotonicTime,
 ) -> Slot {
-  proved require @has_room(bytes.size), @ids_are_below(id)
+  proved require @has_room(bytes.size), every item in @items { item.id < id or not item.is_waiting }
 
-  claim @ids_are_below(id + 1)
+  claim @is_waiting(result)
+    and not (old self).is_waiting(result)
+    and @keeps_others(old self, result)
+  claim @items[result].id == id
+    and @items[result].rank == rank
+    and @items[result].deadline == deadline
+  claim @items[result].payload.offset == 0
+    and @items[result].payload.contents(@pool.stored) == bytes
+  claim every other in 0..rank_count { other == rank or @lanes[other] == old @lanes[other] }
+  claim @lanes[rank].count == old @lanes[rank].count + 1
 
   slot = @first_free else panic("the caller made room")
   @first_free = @items[slot].next
@@ -152,7 +204,7 @@ pub fn Queue.add(
 }
 
 // Records that the item that was just added needs another one that's waiting.
-pub fn Queue.add_need(edit self, slot: Slot, need: Slot) {
+fn Queue.add_need(edit self, slot: Slot, need: Slot) {
   @needs[slot][@items[slot].need_count] = need
   @items[slot].need_count += 1
 }
@@ -170,11 +222,12 @@ fn Queue.has_lost_a_need(self, slot: Slot) -> Bool {
 fn Queue.remove(edit self, slot: Slot) {
   proved require @is_waiting(slot)
 
-  claim @items.size == old @items.size
-    and @items[slot].unlinked() == Item { ..(old @items)[slot].unlinked(), is_waiting: false }
-  claim every other in 0..@items.size {
-    other == slot or @items[other].unlinked() == (old @items)[other].unlinked()
-  }
+  spec rank = (old @items)[slot].rank
+
+  claim @keeps_others(old self, slot)
+  claim @items[slot].unlinked() == Item { ..(old @items)[slot].unlinked(), is_waiting: false }
+  claim every other in 0..rank_count { other == rank or @lanes[other] == old @lanes[other] }
+  claim @lanes[rank].count == old @lanes[rank].count - 1
 
   item = @items[slot]
   edit lane = @lanes[item.rank]
@@ -202,9 +255,7 @@ fn Queue.remove(edit self, slot: Slot) {
 // The slice that goes next: the front of the first item in the most important lane that has one.
 pub fn Queue.peek(self, slice_size: Size) -> SliceInfo? {
   claim if result is some(slice) {
-    every item in @items {
-      if item.is_waiting { item.rank >= rank_of(slice.kind) }
-    }
+    @goes_next(slice) and slice.size == min(slice_size, slice.item_size - slice.offset)
   } else {
     every item in @items { not item.is_waiting }
   }
@@ -227,7 +278,23 @@ pub fn Queue.peek(self, slice_size: Size) -> SliceInfo? {
 fn Queue.front(self, rank: Rank) -> Slot { @lanes[rank].first else panic("the lane has an item") }
 
 // Copies out the slice that `peek` returned, and removes its item if that was the end of it.
-pub fn Queue.release(edit self, pacer: Pacer, slice: SliceInfo, edit out: [u8]) {
+pub fn Queue.release(
+  edit self,
+  pacer: Pacer,
+  slice: SliceInfo,
+  edit out: [u8],
+  edit ledger: Ledger,
+) {
+  proved require @matches(ledger.stories), @goes_next(slice)
+
+  spec before = old ledger.stories
+
+  claim @matches(ledger.stories)
+  claim every rank in 0..rank_of(slice.kind) { @count(rank) == 0 }
+  claim ledger.stories == before.with_item_at(slice.id, before[slice.id].after(slice))
+  claim slice.size <= out.size
+    and out[..slice.size] == before[slice.id].bytes[slice.offset..slice.offset + slice.size]
+
   rank = rank_of(slice.kind)
   cost = forecast.cost(pacer, slice.size)
   @lanes[rank].cost -= cost
@@ -235,13 +302,24 @@ pub fn Queue.release(edit self, pacer: Pacer, slice: SliceInfo, edit out: [u8]) 
   slot = @front(rank)
   @pool.read(edit @items[slot].payload, edit out[..slice.size])
   if slice.is_last() { @remove(slot) }
+  ledger.note_slice(slice)
 }
 
 // Drops what will be late in the lanes from `first_rank` on, if `ahead` bytes go before them, along
 // with everything that depends on it.
 pub fn Queue.shed(edit self, pacer: Pacer, first_rank: Int, ahead: Int, edit ledger: Ledger) {
+  proved require @matches(ledger.stories)
+
+  claim @matches(ledger.stories)
+  claim only_drops(old ledger.stories, ledger.stories, first_rank)
+    and ledger.stories.size == old ledger.stories.size
+
   var start = forecast.start_after(pacer, ahead), has_dropped = false
   for rank in first_rank..@lanes_used {
+    invariant @matches(ledger.stories)
+    invariant only_drops(old ledger.stories, ledger.stories, first_rank)
+      and ledger.stories.size == old ledger.stories.size
+
     count = @lanes[rank].count
     if count == 0 { continue }
     if has_dropped or start > @lanes[rank].latest_start {
@@ -260,9 +338,18 @@ pub fn Queue.forget_forecast(edit self) {
 
 // Works out a lane's forecast from scratch, given where the link will get to it.
 fn Queue.sweep(edit self, pacer: Pacer, rank: Rank, start: Position, edit ledger: Ledger) {
+  proved require @matches(ledger.stories)
+
+  claim @matches(ledger.stories)
+  claim only_drops(old ledger.stories, ledger.stories, rank)
+    and ledger.stories.size == old ledger.stories.size
+
   var cost = 0, lane_start = i128.max_value(), next = @lanes[rank].first
   while next is some(slot) {
-    invariant if next is some(slot) { @is_waiting(slot) }
+    invariant if next is some(slot) { @is_waiting(slot) and @items[slot].rank == rank }
+    invariant @matches(ledger.stories)
+    invariant only_drops(old ledger.stories, ledger.stories, rank)
+      and ledger.stories.size == old ledger.stories.size
 
     item = @items[slot]
     next = item.next
@@ -283,7 +370,13 @@ fn Queue.sweep(edit self, pacer: Pacer, rank: Rank, start: Position, edit ledger
 }
 
 fn Queue.drop(edit self, slot: Slot, reason: Reason, edit ledger: Ledger) {
-  proved require @is_waiting(slot)
+  proved require @is_waiting(slot), @matches(ledger.stories)
+
+  spec id = (old @items)[slot].id
+  spec before = old ledger.stories
+
+  claim @matches(ledger.stories) and @keeps_others(old self, slot)
+  claim ledger.stories == before.with_item_at(id, Story { ..before[id], fate: :dropped(reason) })
 
   edit item = @items[slot]
   item.was_dropped = true

@@ -14,8 +14,32 @@ pub spec fn Queue.has_room(self, size: Int) -> Bool {
   @pool.free_items > 0 and size <= @pool.free_bytes
 }
 
-pub spec fn Queue.ids_are_below(self, id: Int) -> Bool {
-  every item in @items { item.id < id or not item.is_waiting }
+// Only their links have changed, for the items in all the other slots.
+spec fn Queue.keeps_others(self, before: Queue, slot: Int) -> Bool {
+  @items.size == before.items.size and every other in 0..@items.size {
+    if other != slot {
+      @items[other].unlinked() == before.items[other].unlinked()
+        and if @items[other].is_waiting {
+          @items[other].payload.contents(@pool.stored)
+            == before.items[other].payload.contents(before.pool.stored)
+        }
+    }
+  }
+}
+
+// The slice is the front of the first item in the most important lane that has one.
+pub spec fn Queue.goes_next(self, slice: SliceInfo) -> Bool {
+  opaque
+  rank = rank_of(slice.kind)
+  slot = @lanes[rank].first else return false
+  item = @items[slot]
+  slice.id == item.id
+    and slice.offset == item.payload.offset
+    and slice.item_size == item.payload.size
+    and slice.offset + slice.size <= slice.item_size
+    and every other in @items {
+      if other.is_waiting { other.rank >= rank }
+    }
 }
 
 // Each link leads to a waiting item of the same lane, which links back.

@@ -1,0 +1,74 @@
+// The whole truth about each item that was ever pushed, as the claims see it. None of it is kept at
+// run time. A list of stories is indexed by id.
+
+import ./kinds { Fate, Id, Kind, SliceInfo, Slot, rank_of }
+
+pub spec data Story {
+  id: Id,
+  kind: Kind,
+  bytes: List<u8>,
+  needs: List<Id>,
+  deadline: MonotonicTime,
+  fate: Fate = :waiting,
+  released: Int = 0,  // How many of its bytes have gone out.
+  slot: Slot = 0,
+}
+
+pub spec fn Story.rank(self) -> Int { rank_of(@kind) }
+
+pub spec fn Story.is_waiting(self) -> Bool { @fate is :waiting }
+
+pub spec fn Story.is_dropped(self) -> Bool { @fate is :dropped(_) }
+
+pub spec fn Story.waits_in(self, rank: Int) -> Bool { @is_waiting() and @rank() == rank }
+
+// The order of sending: voice, then each layer, and within those the order of pushing.
+pub spec fn Story.is_ahead_of(self, other: Story) -> Bool {
+  @rank() < other.rank() or (@rank() == other.rank() and @id < other.id)
+}
+
+// Nothing has happened to the item, unless it was waiting and has been dropped.
+pub spec fn Story.is_same_or_dropped(self, before: Story) -> Bool {
+  self == before
+    or (before.is_waiting() and @is_dropped() and self == Story { ..before, fate: @fate })
+}
+
+// Nothing has happened to these items, except that some from `first_rank` on may have been dropped.
+pub spec fn only_drops(before: [Story], after: [Story], first_rank: Int) -> Bool {
+  after.size >= before.size and every id in 0..before.size {
+    after[id].is_same_or_dropped(before[id])
+      and (before[id].rank() >= first_rank or after[id] == before[id])
+  }
+}
+
+// The slice is of this item, and starts where the last one ended.
+pub spec fn Story.goes_on_with(self, slice: SliceInfo) -> Bool {
+  @is_waiting()
+    and slice.id == @id
+    and slice.kind == @kind
+    and slice.item_size == @bytes.size
+    and slice.offset == @released
+    and @released + slice.size <= @bytes.size
+}
+
+pub spec fn Story.after(self, slice: SliceInfo) -> Story {
+  released = @released + slice.size
+  Story { ..self, released, fate: if released == @bytes.size { :sent } else { :waiting } }
+}
+
+// The last story is of an item that has just been pushed with these arguments.
+pub spec fn ends_with_push(
+  stories: [Story],
+  kind: Kind,
+  bytes: [u8],
+  needs: [Id],
+  deadline: MonotonicTime,
+) -> Bool {
+  stories.last() is some(story)
+    and story.kind == kind
+    and story.bytes == bytes
+    and story.needs == needs
+    and story.deadline == deadline
+    and story.released == 0
+    and story.fate is not :sent
+}
