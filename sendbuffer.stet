@@ -15,6 +15,7 @@ import ./core/pacer { Pacer }
 import ./core/pool
 import ./core/queue { Queue }
 import ./core/refresh
+import ./core/room { Limits, would_fit }
 import ./core/story { Story, ends_with_push, only_drops }
 
 pub type Id = kinds.Id
@@ -74,10 +75,14 @@ pub type SendBuffer { pacer: Pacer, queue: Queue, ledger: Ledger }
   claim every pub method except [push_voice, push_frame] {
     @ledger.stories.size == old @ledger.stories.size
   }
+  claim every pub method { @queue.limits == old @queue.limits }
   claim every pub method except [set_link] { @pacer.link == old @pacer.link }
 
 // Takes all the memory that the buffer will ever use.
 pub fn SendBuffer.new(now: MonotonicTime, link: Link, options: Options = Options {}) -> SendBuffer {
+  claim result.queue.limits == Limits { capacity: options.capacity, max_items: options.max_items }
+  claim result.ledger.stories.is_empty()
+
   SendBuffer {
     pacer: Pacer.new(now, link, options.pacing),
     queue: Queue.new(options.capacity, options.max_items),
@@ -270,8 +275,14 @@ fn SendBuffer.check_needs(self, layer: Layer, needs: [Id]) fails BadNeeds {
 fn SendBuffer.push(edit self, kind: Kind, bytes: [u8], needs: [Id], deadline: MonotonicTime) -> Id {
   claim result == old @ledger.stories.size and @ledger.stories.size == result + 1
   claim ends_with_push(@ledger.stories, kind, bytes, needs, deadline)
-  claim only_drops(old @ledger.stories, @ledger.stories, 0)
 
+  // Only what's less important makes way for it.
+  claim only_drops(old @ledger.stories, @ledger.stories, rank_of(kind) + 1)
+  claim if @ledger.stories[result].fate is :dropped(:no_room) {
+    not would_fit(old @ledger.stories, @queue.limits, rank_of(kind), bytes.size)
+  }
+
+  proof queue.room_is_judged_rightly(@queue, @ledger.stories, rank_of(kind), bytes.size)
   id = @ledger.history.next_id
   rank = rank_of(kind)
   cost = @queue.cost_with(@pacer, rank, bytes.size)
@@ -292,7 +303,8 @@ fn SendBuffer.push(edit self, kind: Kind, bytes: [u8], needs: [Id], deadline: Mo
 
   // What the new item makes late goes first, since that may free enough memory.
   @queue.shed(@pacer, rank + 1, cost, edit @ledger)
-  @queue.make_room(@pacer, bytes.size, edit @ledger)
+  proof room.lesser_drops_free_nothing(old @ledger.stories, @ledger.stories, rank)
+  @queue.make_room(@pacer, proof_only(rank), bytes.size, edit @ledger)
   @queue.add(@pacer, kind, bytes, needs, deadline, edit @ledger)
   id
 }

@@ -11,11 +11,14 @@
 part queue_links, queue_stories
 
 import ./forecast { Position }
-import ./kinds { Id, Kind, Rank, Reason, SliceInfo, Slot, kind_at, max_needs, rank_count, rank_of }
+import ./kinds {
+  Id, Kind, Rank, Reason, SliceInfo, Slot, kind_at, layer_count, max_needs, rank_count, rank_of,
+}
 import ./ledger { Ledger }
 import ./losses { Loss }
 import ./pacer { Pacer }
 import ./pool { Capacity, ItemLimit, Payload, Pool }
+import ./room { Limits, count_through, held_in, held_through, would_fit }
 import ./story { Story, ends_with_push, only_drops }
 
 type Item {
@@ -44,6 +47,7 @@ type Lane {
 }
 
 pub type Queue {
+  pub readonly limits: ProofOnly<Limits>,
   pool: Pool,
   items: List<Item>,
   // For each item, the slots of those of its needs that were still waiting when it was added.
@@ -66,7 +70,7 @@ pub type Queue {
   claim own_their_payloads(@items, @pool.stored)
 
 pub fn Queue.new(capacity: Capacity, max_items: ItemLimit) -> Queue {
-  claim result.matches([])
+  claim result.matches([]) and result.limits == Limits { capacity, max_items }
 
   items = List.filled_by(max_items, slot => Item {
     id: 0,
@@ -78,6 +82,7 @@ pub fn Queue.new(capacity: Capacity, max_items: ItemLimit) -> Queue {
 
   needs = List.filled(max_items, [u32(0); max_needs])
   Queue {
+    limits: proof_only(Limits { capacity, max_items }),
     pool: Pool.new(capacity, max_items),
     items,
     needs,
@@ -98,19 +103,31 @@ pub fn Queue.can_make_room(self, rank: Rank, size: Size) -> Bool {
 
 // Drops items from the very back until there's room. Nothing that's waiting can depend on the last
 // item, so no other frame has to go with it.
-pub fn Queue.make_room(edit self, pacer: Pacer, size: Size, edit ledger: Ledger) {
-  proved require @matches(ledger.stories)
+pub fn Queue.make_room(
+  edit self,
+  pacer: Pacer,
+  for_rank: ProofOnly<Rank>,
+  size: Size,
+  edit ledger: Ledger,
+) {
+  proved require @matches(ledger.stories), would_fit(ledger.stories, @limits, for_rank, size)
 
   claim @has_room(size) and @matches(ledger.stories)
-  claim only_drops(old ledger.stories, ledger.stories, 0)
+  claim only_drops(old ledger.stories, ledger.stories, for_rank + 1)
     and ledger.stories.size == old ledger.stories.size
 
   var rank = @lanes_used - 1
   while not @pool.has_room(size) {
     invariant @matches(ledger.stories)
-    invariant only_drops(old ledger.stories, ledger.stories, 0)
+    invariant only_drops(old ledger.stories, ledger.stories, for_rank + 1)
       and ledger.stories.size == old ledger.stories.size
+    invariant rank < rank_count and every story in ledger.stories {
+      if story.is_waiting() { story.rank() <= rank }
+    }
 
+    proof room.lesser_drops_free_nothing(old ledger.stories, ledger.stories, for_rank)
+    proof something_is_in_the_way(self, ledger.stories, for_rank, size)
+    prove rank > for_rank
     if @lanes[rank].last is some(slot) {
       @lanes[rank].cost -= forecast.cost(pacer, @items[slot].payload.remaining())
       @drop(slot, :no_room, edit ledger)
@@ -178,6 +195,9 @@ fn Queue.append(
     and @items[result].payload.contents(@pool.stored) == bytes
   claim every other in 0..rank_count { other == rank or @lanes[other] == old @lanes[other] }
   claim @lanes[rank].count == old @lanes[rank].count + 1
+  claim @lanes[rank].held_bytes == old @lanes[rank].held_bytes + bytes.size
+  claim @pool.free_bytes == old @pool.free_bytes - bytes.size
+    and @pool.free_items == old @pool.free_items - 1
 
   slot = @first_free else panic("the caller made room")
   @first_free = @items[slot].next
@@ -223,11 +243,23 @@ fn Queue.remove(edit self, slot: Slot) {
   proved require @is_waiting(slot)
 
   spec rank = (old @items)[slot].rank
+  spec size = (old @items)[slot].payload.size
 
   claim @keeps_others(old self, slot)
   claim @items[slot].unlinked() == Item { ..(old @items)[slot].unlinked(), is_waiting: false }
   claim every other in 0..rank_count { other == rank or @lanes[other] == old @lanes[other] }
+  claim @lanes[rank] == Lane {
+    ..old @lanes[rank],
+    first: @lanes[rank].first,
+    last: @lanes[rank].last,
+    count: @lanes[rank].count,
+    held_bytes: @lanes[rank].held_bytes,
+  }
+
   claim @lanes[rank].count == old @lanes[rank].count - 1
+  claim @lanes[rank].held_bytes == old @lanes[rank].held_bytes - size
+  claim @pool.free_bytes == old @pool.free_bytes + size
+    and @pool.free_items == old @pool.free_items + 1
 
   item = @items[slot]
   edit lane = @lanes[item.rank]

@@ -22,6 +22,8 @@ pub spec fn Story.is_dropped(self) -> Bool { @fate is :dropped(_) }
 
 pub spec fn Story.waits_in(self, rank: Int) -> Bool { @is_waiting() and @rank() == rank }
 
+pub spec fn Story.waits_through(self, rank: Int) -> Bool { @is_waiting() and @rank() <= rank }
+
 // The order of sending: voice, then each layer, and within those the order of pushing.
 pub spec fn Story.is_ahead_of(self, other: Story) -> Bool {
   @rank() < other.rank() or (@rank() == other.rank() and @id < other.id)
