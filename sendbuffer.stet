@@ -16,7 +16,7 @@ import ./core/pool
 import ./core/queue { Queue }
 import ./core/refresh
 import ./core/room { Limits, would_fit }
-import ./core/story { Story, ends_with_push, only_drops }
+import ./core/story { Story, are_decodable, ends_with_push, only_drops }
 
 pub type Id = kinds.Id
 pub type Layer = kinds.Layer
@@ -69,7 +69,9 @@ BadNeeds is Shown {
 }
 
 pub type SendBuffer { pacer: Pacer, queue: Queue, ledger: Ledger }
-  claim @queue.matches(@ledger.stories)
+  claim @queue.agrees_with(@ledger.stories)
+  // No frame is left waiting once something that it needs has been dropped.
+  claim are_decodable(@ledger.stories)
   // Nothing but a slice can change what has gone out, and a fate that's settled stays so.
   claim every pub method except [next_slice] { only_drops(old @ledger.stories, @ledger.stories, 0) }
   claim every pub method except [push_voice, push_frame] {
@@ -150,6 +152,12 @@ pub fn SendBuffer.next_slice(edit self, now: MonotonicTime, edit out: [u8]) -> S
   claim never allocates
   claim if result is some(slice) and slice.kind is :video(layer) {
     @waiting(:voice) == 0 and every lower in 0..layer { @waiting(:video(lower)) == 0 }
+  }
+
+  // Every frame that the slice's own frame named had gone out in full before this call.
+  claim if result is some(slice) {
+    (old @ledger.stories).get(slice.id) is some(story)
+      and every need in story.needs { (old @ledger.stories).get(need)?.fate == :sent }
   }
 
   // Nothing that's waiting was ahead of the slice's item.
@@ -254,13 +262,22 @@ pub fn SendBuffer.totals(self, kind: Kind) -> Totals { @ledger.losses.totals_for
 pub fn SendBuffer.advance(edit self, now: MonotonicTime) {
   claim never allocates
   claim @pacer.has_idled(old @pacer, now) and @allowance() == (old @pacer).allowance_at(now)
+  claim @ledger.only_dropped(old @ledger, 0)
 
   if now <= @pacer.now { return }
   @pacer.advance(now)
   @queue.shed(@pacer, 0, 0, edit @ledger)
 }
 
+spec fn SendBuffer.are_valid_needs(self, rank: Int, needs: [Id]) -> Bool {
+  needs.size <= max_needs and every need in needs {
+    if @ledger.remembers(need) { @ledger.stories[need].rank() <= rank }
+  }
+}
+
 fn SendBuffer.check_needs(self, layer: Layer, needs: [Id]) fails BadNeeds {
+  claim if succeeds { @are_valid_needs(rank_of(:video(layer)), needs) }
+
   if needs.size > max_needs { fail :too_many }
   for need in needs {
     if not 0 <= need < @ledger.history.next_id { fail :not_a_frame(need) }
@@ -273,6 +290,8 @@ fn SendBuffer.check_needs(self, layer: Layer, needs: [Id]) fails BadNeeds {
 }
 
 fn SendBuffer.push(edit self, kind: Kind, bytes: [u8], needs: [Id], deadline: MonotonicTime) -> Id {
+  proved require @are_valid_needs(rank_of(kind), needs)
+
   claim result == old @ledger.stories.size and @ledger.stories.size == result + 1
   claim ends_with_push(@ledger.stories, kind, bytes, needs, deadline)
 

@@ -15,6 +15,9 @@ pub fn History.new(size: HistorySize) -> History {
   History { ring: List.filled(size, Entry { kind: :voice, fate: :sent }) }
 }
 
+// The first id that's still remembered.
+pub spec fn History.oldest(self) -> Int { max(0, @next_id - @ring.size) }
+
 fn History.place(self, id: Id) -> Size? {
   if id < 0 or id >= @next_id or @next_id - id > @ring.size { return none }
   place = @cursor - (@next_id - id)
@@ -36,7 +39,7 @@ pub fn History.add(edit self, entry: Entry) {
 
 // An item can wait for so long that it has been forgotten, and then there's nothing to update.
 pub fn History.settle(edit self, id: Id, fate: Fate) {
-  claim @next_id == old @next_id
+  claim @next_id == old @next_id and @oldest() == (old self).oldest()
   claim every other in 0..@next_id {
     @get(other)
       == if other == id and (old self).get(id) is some(entry) {

@@ -4,7 +4,7 @@ import ./history { Entry, History, HistorySize }
 import ./kinds { Id, Kind, Reason, SliceInfo, Slot }
 import ./losses { Loss, Losses }
 import ./refresh { Interval, Refresher }
-import ./story { Story }
+import ./story { Story, lacks_a_need, only_drops }
 
 pub type Ledger {
   pub readonly history: History,
@@ -20,6 +20,15 @@ pub type Ledger {
         entry.kind == story.kind and entry.fate == story.fate and entry.slot == story.slot
       }
   }
+
+pub spec fn Ledger.remembers(self, id: Id) -> Bool { @history.oldest() <= id < @stories.size }
+
+// Nothing has happened, except that some items from `first_rank` on may have been dropped.
+pub spec fn Ledger.only_dropped(self, before: Ledger, first_rank: Int) -> Bool {
+  only_drops(before.stories, @stories, first_rank)
+    and @stories.size == before.stories.size
+    and @history.oldest() == before.history.oldest()
+}
 
 pub fn Ledger.new(history: HistorySize, max_reports: Size, refresh_interval: Interval) -> Ledger {
   Ledger {
@@ -76,6 +85,7 @@ pub fn Ledger.settle_dropped(edit self, loss: Loss) {
   spec dropped = Story { ..(old @stories)[loss.id], fate: :dropped(loss.reason) }
 
   claim @stories == (old @stories).with_item_at(loss.id, dropped)
+  claim @history.oldest() == (old @history).oldest()
 
   @history.settle(loss.id, :dropped(loss.reason))
   @losses.add(loss)
@@ -85,6 +95,13 @@ pub fn Ledger.settle_dropped(edit self, loss: Loss) {
 
 // Why a frame with these needs could never be decoded, judging by the first one that's missing.
 pub fn Ledger.missing_need(self, needs: [Id]) -> Reason? {
+  claim match result {
+    none => every need in needs { @remembers(need) and not @stories[need].is_dropped() }
+    some(:need_dropped) => lacks_a_need(needs, @stories)
+    some(:need_forgotten) => any need in needs { not @remembers(need) }
+    some(:late | :no_room) => false
+  }
+
   for need in needs {
     entry = @history.get(need) else return :need_forgotten
     if entry.fate is :dropped(_) { return :need_dropped }

@@ -8,7 +8,7 @@
 // important one. So it can't start before those have gone, and the same pass finds all that a drop
 // takes along.
 
-part queue_links, queue_stories
+part queue_links, queue_needs, queue_stories
 
 import ./forecast { Position }
 import ./kinds {
@@ -19,7 +19,9 @@ import ./losses { Loss }
 import ./pacer { Pacer }
 import ./pool { Capacity, ItemLimit, Payload, Pool }
 import ./room { Limits, count_through, held_in, held_through, would_fit }
-import ./story { Story, ends_with_push, only_drops }
+import ./story {
+  Story, are_decodable, are_decodable_before, ends_with_push, lacks_a_need, only_drops,
+}
 
 type Item {
   id: Id,
@@ -27,6 +29,7 @@ type Item {
   payload: Payload,
   deadline: MonotonicTime,
   need_count: u8 = 0,
+  watched: ProofOnly<List<Id>> = proof_only([]),  // The ids of the needs that `need_count` counts.
   was_dropped: Bool = false,
   previous: Slot? = none,
   next: Slot? = none,  // In a free slot, this is the next free one.
@@ -70,7 +73,7 @@ pub type Queue {
   claim own_their_payloads(@items, @pool.stored)
 
 pub fn Queue.new(capacity: Capacity, max_items: ItemLimit) -> Queue {
-  claim result.matches([]) and result.limits == Limits { capacity, max_items }
+  claim result.agrees_with([]) and result.limits == Limits { capacity, max_items }
 
   items = List.filled_by(max_items, slot => Item {
     id: 0,
@@ -110,17 +113,16 @@ pub fn Queue.make_room(
   size: Size,
   edit ledger: Ledger,
 ) {
-  proved require @matches(ledger.stories), would_fit(ledger.stories, @limits, for_rank, size)
+  proved require @agrees_with(ledger.stories), would_fit(ledger.stories, @limits, for_rank, size)
+  proved require are_decodable(ledger.stories)
 
-  claim @has_room(size) and @matches(ledger.stories)
-  claim only_drops(old ledger.stories, ledger.stories, for_rank + 1)
-    and ledger.stories.size == old ledger.stories.size
+  claim @has_room(size) and @agrees_with(ledger.stories) and are_decodable(ledger.stories)
+  claim ledger.only_dropped(old ledger, for_rank + 1)
 
   var rank = @lanes_used - 1
   while not @pool.has_room(size) {
-    invariant @matches(ledger.stories)
-    invariant only_drops(old ledger.stories, ledger.stories, for_rank + 1)
-      and ledger.stories.size == old ledger.stories.size
+    invariant @agrees_with(ledger.stories) and are_decodable(ledger.stories)
+    invariant ledger.only_dropped(old ledger, for_rank + 1)
     invariant rank < rank_count and every story in ledger.stories {
       if story.is_waiting() { story.rank() <= rank }
     }
@@ -129,6 +131,7 @@ pub fn Queue.make_room(
     proof something_is_in_the_way(self, ledger.stories, for_rank, size)
     prove rank > for_rank
     if @lanes[rank].last is some(slot) {
+      proof last_is_not_needed(self, ledger.stories, rank, slot)
       @lanes[rank].cost -= forecast.cost(pacer, @items[slot].payload.remaining())
       @drop(slot, :no_room, edit ledger)
     } else {
@@ -152,9 +155,14 @@ pub fn Queue.add(
   deadline: MonotonicTime,
   edit ledger: Ledger,
 ) {
-  proved require @has_room(bytes.size), @matches(ledger.stories)
+  proved require @has_room(bytes.size), @agrees_with(ledger.stories), are_decodable(ledger.stories)
+  proved require needs.size <= max_needs and every need in needs {
+    ledger.remembers(need)
+      and not ledger.stories[need].is_dropped()
+      and ledger.stories[need].rank() <= rank_of(kind)
+  }
 
-  claim @matches(ledger.stories)
+  claim @agrees_with(ledger.stories) and are_decodable(ledger.stories)
   claim ledger.stories.size == old ledger.stories.size + 1
     and (old ledger.stories).is_prefix_of(ledger.stories)
   claim ends_with_push(ledger.stories, kind, bytes, needs, deadline)
@@ -163,11 +171,18 @@ pub fn Queue.add(
   id = ledger.history.next_id
   slot = @append(pacer, id, rank_of(kind), bytes, deadline)
   spec story = Story { id, kind, bytes, needs, deadline, slot }
-  for need in needs {
-    invariant @matches(ledger.stories + [story])
+  spec stories = ledger.stories + [story]
+  for done, need in needs {
+    invariant @matches(stories) and @is_waiting(slot) and not @items[slot].was_dropped
+    invariant @watches(slot, needs[..done], stories)
+    invariant every other, item in @items {
+      if item.is_waiting and other != slot {
+        not item.was_dropped and @watches(other, stories[item.id].needs, stories)
+      }
+    }
 
     if ledger.history.get(need) is some(entry) and entry.fate is :waiting {
-      @add_need(slot, entry.slot)
+      @add_need(slot, entry.slot, proof_only(need))
     }
   }
 
@@ -191,6 +206,9 @@ fn Queue.append(
   claim @items[result].id == id
     and @items[result].rank == rank
     and @items[result].deadline == deadline
+  claim @items[result].need_count == 0
+    and @items[result].watched.is_empty()
+    and not @items[result].was_dropped
   claim @items[result].payload.offset == 0
     and @items[result].payload.contents(@pool.stored) == bytes
   claim every other in 0..rank_count { other == rank or @lanes[other] == old @lanes[other] }
@@ -224,15 +242,26 @@ fn Queue.append(
 }
 
 // Records that the item that was just added needs another one that's waiting.
-fn Queue.add_need(edit self, slot: Slot, need: Slot) {
+fn Queue.add_need(edit self, slot: Slot, need: Slot, id: ProofOnly<Id>) {
   @needs[slot][@items[slot].need_count] = need
   @items[slot].need_count += 1
+  @items[slot].watched = proof_only(@items[slot].watched + [id])
 }
 
 // A drop reaches everything that depends on it before any slot is used again. So if a need's slot
 // has since gone to a newer item, that need was sent.
-fn Queue.has_lost_a_need(self, slot: Slot) -> Bool {
+fn Queue.has_lost_a_need(self, slot: Slot, stories: ProofOnly<List<Story>>) -> Bool {
+  proved require @agrees_with(stories), @is_waiting(slot)
+
+  claim result == lacks_a_need(stories[@items[slot].id].needs, stories)
+
   item = @items[slot]
+  prove @watches(slot, stories[item.id].needs, stories)
+  prove every k, need in item.watched {
+    stories[need].is_dropped()
+      == (@items[@needs[slot][k]].was_dropped and @items[@needs[slot][k]].id < item.id)
+  }
+
   @needs[slot][..item.need_count].any(
     need => @items[need].was_dropped and @items[need].id < item.id
   )
@@ -317,11 +346,11 @@ pub fn Queue.release(
   edit out: [u8],
   edit ledger: Ledger,
 ) {
-  proved require @matches(ledger.stories), @goes_next(slice)
+  proved require @agrees_with(ledger.stories), @goes_next(slice), are_decodable(ledger.stories)
 
   spec before = old ledger.stories
 
-  claim @matches(ledger.stories)
+  claim @agrees_with(ledger.stories) and are_decodable(ledger.stories)
   claim every rank in 0..rank_of(slice.kind) { @count(rank) == 0 }
   claim ledger.stories == before.with_item_at(slice.id, before[slice.id].after(slice))
   claim slice.size <= out.size
@@ -332,25 +361,45 @@ pub fn Queue.release(
   @lanes[rank].cost -= cost
   @lanes[rank].latest_start += forecast.span(pacer, cost)
   slot = @front(rank)
-  @pool.read(edit @items[slot].payload, edit out[..slice.size])
+  prove before[slice.id].slot == slot and @items[slot].matches(before[slice.id], @pool.stored)
+  @read(slot, edit out[..slice.size])
   if slice.is_last() { @remove(slot) }
+  proof still_matched(old self, self, before, slot, before[slice.id].after(slice))
+  proof still_watched(old self, self, before, slot, before[slice.id].after(slice))
   ledger.note_slice(slice)
+}
+
+// Fills `out` with an item's next bytes.
+fn Queue.read(edit self, slot: Slot, edit out: [u8]) {
+  proved require @is_waiting(slot), out.size <= @items[slot].payload.remaining()
+
+  spec was = (old @items)[slot]
+
+  claim @keeps_others(old self, slot)
+    and @items[slot] == Item { ..was, payload: @items[slot].payload }
+  claim @items[slot].payload.offset == was.payload.offset + out.size
+    and @items[slot].payload.first == was.payload.first
+  claim out == was.payload.contents(@pool.stored)[was.payload.offset..was.payload.offset + out.size]
+
+  @pool.read(edit @items[slot].payload, edit out)
 }
 
 // Drops what will be late in the lanes from `first_rank` on, if `ahead` bytes go before them, along
 // with everything that depends on it.
 pub fn Queue.shed(edit self, pacer: Pacer, first_rank: Int, ahead: Int, edit ledger: Ledger) {
-  proved require @matches(ledger.stories)
+  proved require @agrees_with(ledger.stories),
+    are_decodable(ledger.stories),
+    0 <= first_rank <= rank_count
 
-  claim @matches(ledger.stories)
-  claim only_drops(old ledger.stories, ledger.stories, first_rank)
-    and ledger.stories.size == old ledger.stories.size
+  claim @agrees_with(ledger.stories) and are_decodable(ledger.stories)
+  claim ledger.only_dropped(old ledger, first_rank)
 
   var start = forecast.start_after(pacer, ahead), has_dropped = false
   for rank in first_rank..@lanes_used {
-    invariant @matches(ledger.stories)
-    invariant only_drops(old ledger.stories, ledger.stories, first_rank)
-      and ledger.stories.size == old ledger.stories.size
+    invariant @agrees_with(ledger.stories)
+    invariant ledger.only_dropped(old ledger, first_rank)
+    invariant are_decodable_before(ledger.stories, rank)
+    invariant has_dropped or are_decodable(ledger.stories)
 
     count = @lanes[rank].count
     if count == 0 { continue }
@@ -370,24 +419,32 @@ pub fn Queue.forget_forecast(edit self) {
 
 // Works out a lane's forecast from scratch, given where the link will get to it.
 fn Queue.sweep(edit self, pacer: Pacer, rank: Rank, start: Position, edit ledger: Ledger) {
-  proved require @matches(ledger.stories)
+  proved require @agrees_with(ledger.stories), are_decodable_before(ledger.stories, rank)
 
-  claim @matches(ledger.stories)
-  claim only_drops(old ledger.stories, ledger.stories, rank)
-    and ledger.stories.size == old ledger.stories.size
+  claim @lanes[rank].count < old @lanes[rank].count or ledger.stories == old ledger.stories
+  claim @agrees_with(ledger.stories) and are_decodable_before(ledger.stories, rank + 1)
+  claim ledger.only_dropped(old ledger, rank)
 
   var cost = 0, lane_start = i128.max_value(), next = @lanes[rank].first
   while next is some(slot) {
     invariant if next is some(slot) { @is_waiting(slot) and @items[slot].rank == rank }
-    invariant @matches(ledger.stories)
-    invariant only_drops(old ledger.stories, ledger.stories, rank)
-      and ledger.stories.size == old ledger.stories.size
+    invariant @agrees_with(ledger.stories)
+    invariant ledger.only_dropped(old ledger, rank)
+    invariant @lanes[rank].count <= old @lanes[rank].count
+    invariant @lanes[rank].count < old @lanes[rank].count or ledger.stories == old ledger.stories
+    invariant every story in ledger.stories {
+      if story.waits_through(rank)
+          and (story.rank() < rank or story.id < @id_at(next, ledger.stories)) {
+        not lacks_a_need(story.needs, ledger.stories)
+      }
+    }
 
+    proof needs_are_ahead(self, ledger.stories)
     item = @items[slot]
     next = item.next
     cost_with_item = cost + forecast.cost(pacer, item.payload.remaining())
     latest_start = forecast.latest_start(pacer, cost_with_item, item.deadline)
-    if @has_lost_a_need(slot) {
+    if @has_lost_a_need(slot, ledger.stories) {
       @drop(slot, :need_dropped, edit ledger)
     } else if start > latest_start {
       @drop(slot, :late, edit ledger)
@@ -402,13 +459,15 @@ fn Queue.sweep(edit self, pacer: Pacer, rank: Rank, start: Position, edit ledger
 }
 
 fn Queue.drop(edit self, slot: Slot, reason: Reason, edit ledger: Ledger) {
-  proved require @is_waiting(slot), @matches(ledger.stories)
+  proved require @is_waiting(slot), @agrees_with(ledger.stories)
 
   spec id = (old @items)[slot].id
   spec before = old ledger.stories
 
-  claim @matches(ledger.stories) and @keeps_others(old self, slot)
+  claim @agrees_with(ledger.stories) and @keeps_others(old self, slot)
   claim ledger.stories == before.with_item_at(id, Story { ..before[id], fate: :dropped(reason) })
+  claim ledger.history.oldest() == (old ledger).history.oldest()
+  claim @lanes[(old @items)[slot].rank].count == old @lanes[@items[slot].rank].count - 1
 
   edit item = @items[slot]
   item.was_dropped = true
@@ -421,4 +480,6 @@ fn Queue.drop(edit self, slot: Slot, reason: Reason, edit ledger: Ledger) {
   })
 
   @remove(slot)
+  proof still_matched(old self, self, before, slot, ledger.stories[id])
+  proof still_watched(old self, self, before, slot, ledger.stories[id])
 }

@@ -16,7 +16,7 @@ pub spec fn Queue.has_room(self, size: Int) -> Bool {
 
 // Only their links have changed, for the items in all the other slots.
 spec fn Queue.keeps_others(self, before: Queue, slot: Int) -> Bool {
-  @items.size == before.items.size and every other in 0..@items.size {
+  @items.size == before.items.size and @needs == before.needs and every other in 0..@items.size {
     if other != slot {
       @items[other].unlinked() == before.items[other].unlinked()
         and if @items[other].is_waiting {

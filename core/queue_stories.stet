@@ -2,6 +2,11 @@
 
 part of queue
 
+// All that holds between two steps of a call, although a drop may not have reached its dependents.
+pub spec fn Queue.agrees_with(self, stories: [Story]) -> Bool {
+  @matches(stories) and @watches_needs(stories)
+}
+
 pub spec fn Queue.matches(self, stories: [Story]) -> Bool {
   opaque
   (every slot, item in @items {
@@ -30,14 +35,42 @@ spec fn Item.matches(self, story: Story, stored: [pool.Stored]) -> Bool {
     and story.bytes == @payload.contents(stored)
 }
 
+// Moving one item on, to any fate, keeps the match if the queue's totals follow it.
+proof fn still_matched(before: Queue, after: Queue, stories: [Story], slot: Slot, story: Story) {
+  require before.matches(stories), before.is_waiting(slot), after.keeps_others(before, slot)
+
+  spec was = before.items[slot]
+  spec gone = if story.is_waiting() { 0 } else { 1 }
+
+  require story == Story { ..stories[was.id], fate: story.fate, released: story.released }
+  require after.items[slot].is_waiting == story.is_waiting() and after.items[slot].id == was.id
+  require if story.is_waiting() { after.items[slot].matches(story, after.pool.stored) }
+  require after.limits == before.limits and after.pool.free_items == before.pool.free_items + gone
+  require after.pool.free_bytes
+    == before.pool.free_bytes + if story.is_waiting() { 0 } else { story.bytes.size }
+  require every rank in 0..rank_count {
+    is_freed = rank == was.rank and not story.is_waiting()
+    after.lanes[rank].count == before.lanes[rank].count - (if is_freed { 1 } else { 0 })
+      and after.lanes[rank].held_bytes
+        == before.lanes[rank].held_bytes - (if is_freed { story.bytes.size } else { 0 })
+  }
+
+  claim after.matches(stories.with_item_at(was.id, story))
+}
+
 // What the links put first is what ought to go first.
 pub proof fn next_goes_first(queue: Queue, stories: [Story], slice: SliceInfo) {
   require queue.matches(stories), queue.goes_next(slice)
+  require queue.watches_needs(stories), are_decodable(stories)
 
   claim stories.get(slice.id) is some(story) and story.goes_on_with(slice)
   claim every other in stories {
     if other.is_waiting() { not other.is_ahead_of(stories[slice.id]) }
   }
+
+  claim every need in stories[slice.id].needs { stories.get(need)?.fate == :sent }
+
+  needs_are_ahead(queue, stories)
 }
 
 // The lanes after `rank` hold all that's less important.

@@ -1,7 +1,7 @@
 // The whole truth about each item that was ever pushed, as the claims see it. None of it is kept at
 // run time. A list of stories is indexed by id.
 
-import ./kinds { Fate, Id, Kind, SliceInfo, Slot, rank_of }
+import ./kinds { Fate, Id, Kind, SliceInfo, Slot, rank_count, rank_of }
 
 pub spec data Story {
   id: Id,
@@ -28,6 +28,19 @@ pub spec fn Story.waits_through(self, rank: Int) -> Bool { @is_waiting() and @ra
 pub spec fn Story.is_ahead_of(self, other: Story) -> Bool {
   @rank() < other.rank() or (@rank() == other.rank() and @id < other.id)
 }
+
+pub spec fn lacks_a_need(needs: [Id], stories: [Story]) -> Bool {
+  any need in needs { 0 <= need < stories.size and stories[need].is_dropped() }
+}
+
+// No frame that's waiting, in a rank before this one, needs one that was dropped.
+pub spec fn are_decodable_before(stories: [Story], rank: Int) -> Bool {
+  every story in stories {
+    if story.waits_through(rank - 1) { not lacks_a_need(story.needs, stories) }
+  }
+}
+
+pub spec fn are_decodable(stories: [Story]) -> Bool { are_decodable_before(stories, rank_count) }
 
 // Nothing has happened to the item, unless it was waiting and has been dropped.
 pub spec fn Story.is_same_or_dropped(self, before: Story) -> Bool {
