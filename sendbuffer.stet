@@ -6,7 +6,7 @@
 
 pub module
 
-import ./core/forecast
+import ./core/forecast { is_on_time, terms_of, wire_size }
 import ./core/history
 import ./core/kinds { Rank, max_needs, rank_of }
 import ./core/ledger { Ledger }
@@ -17,6 +17,7 @@ import ./core/queue { Queue }
 import ./core/refresh
 import ./core/room { Limits, would_fit }
 import ./core/story { Story, are_decodable, ends_with_push, only_drops }
+import ./core/timing { Newcomer, are_on_time, work_above }
 
 pub type Id = kinds.Id
 pub type Layer = kinds.Layer
@@ -72,6 +73,9 @@ pub type SendBuffer { pacer: Pacer, queue: Queue, ledger: Ledger }
   claim @queue.agrees_with(@ledger.stories)
   // No frame is left waiting once something that it needs has been dropped.
   claim are_decodable(@ledger.stories)
+  // Nothing is left waiting that would be late, if the link stayed as it is.
+  claim @queue.is_forecast(@ledger.stories, terms_of(@pacer))
+    and are_on_time(@ledger.stories, @pacer, none)
   // Nothing but a slice can change what has gone out, and a fate that's settled stays so.
   claim every pub method except [next_slice] { only_drops(old @ledger.stories, @ledger.stories, 0) }
   claim every pub method except [push_voice, push_frame] {
@@ -99,8 +103,12 @@ pub fn SendBuffer.set_link(edit self, now: MonotonicTime, link: Link) {
 
   if link == @pacer.link { return @advance(now) }
   @pacer.set_link(now, link)
-  @queue.forget_forecast()
-  @queue.shed(@pacer, 0, 0, edit @ledger)
+  @queue.forget_forecast(
+    @ledger.stories,
+    proof_only(terms_of(old @pacer)),
+    proof_only(terms_of(@pacer)),
+  )
+  @queue.shed(@pacer, 0, 0, edit @ledger, proof_only(none))
 }
 
 // Queues a copy of a voice packet, which has to arrive by `deadline`. It may be dropped at once,
@@ -198,7 +206,9 @@ pub fn SendBuffer.next_slice(edit self, now: MonotonicTime, edit out: [u8]) -> S
   @advance(now)
   slice = try @queue.peek(@pacer.slice_size)
   proof queue.next_goes_first(@queue, @ledger.stories, slice)
+  spec pacer = @pacer
   if not @pacer.try_release(slice.size) { return none }
+  proof timing.a_slice_delays_nothing(@ledger.stories, pacer, @pacer, slice)
   @queue.release(@pacer, slice, edit out, edit @ledger)
   slice
 }
@@ -266,7 +276,7 @@ pub fn SendBuffer.advance(edit self, now: MonotonicTime) {
 
   if now <= @pacer.now { return }
   @pacer.advance(now)
-  @queue.shed(@pacer, 0, 0, edit @ledger)
+  @queue.shed(@pacer, 0, 0, edit @ledger, proof_only(none))
 }
 
 spec fn SendBuffer.are_valid_needs(self, rank: Int, needs: [Id]) -> Bool {
@@ -302,6 +312,7 @@ fn SendBuffer.push(edit self, kind: Kind, bytes: [u8], needs: [Id], deadline: Mo
   }
 
   proof queue.room_is_judged_rightly(@queue, @ledger.stories, rank_of(kind), bytes.size)
+  proof queue.costs_add_up(@queue, @ledger.stories, terms_of(@pacer), rank_of(kind) + 1)
   id = @ledger.history.next_id
   rank = rank_of(kind)
   cost = @queue.cost_with(@pacer, rank, bytes.size)
@@ -317,14 +328,29 @@ fn SendBuffer.push(edit self, kind: Kind, bytes: [u8], needs: [Id], deadline: Mo
       reason,
       proof_only(Story { id, kind, bytes, needs, deadline }),
     )
+    prove @ledger.stories == old @ledger.stories + [@ledger.stories[id]]
+    proof queue.a_refusal_changes_nothing(@queue, old @ledger.stories, @pacer, @ledger.stories[id])
     return id
   }
 
+  spec newcomer = Newcomer { rank, size: bytes.size }
+
   // What the new item makes late goes first, since that may free enough memory.
-  @queue.shed(@pacer, rank + 1, cost, edit @ledger)
+  @queue.shed(@pacer, rank + 1, cost, edit @ledger, proof_only(newcomer))
+  spec after_shed = @ledger.stories
   proof room.lesser_drops_free_nothing(old @ledger.stories, @ledger.stories, rank)
   @queue.make_room(@pacer, proof_only(rank), bytes.size, edit @ledger)
+  proof timing.drops_delay_nothing(after_shed, @ledger.stories, @pacer, newcomer, kinds.rank_count)
+  proof timing.lesser_drops_save_no_work(
+    old @ledger.stories,
+    @ledger.stories,
+    terms_of(@pacer),
+    rank + 1,
+  )
+  spec others = @ledger.stories
   @queue.add(@pacer, kind, bytes, needs, deadline, edit @ledger)
+  prove @ledger.stories == others + [@ledger.stories[id]]
+  proof timing.pushing_keeps_all_on_time(others, @pacer, @ledger.stories[id], bytes.size)
   id
 }
 

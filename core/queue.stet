@@ -8,9 +8,9 @@
 // important one. So it can't start before those have gone, and the same pass finds all that a drop
 // takes along.
 
-part queue_links, queue_needs, queue_stories
+part queue_forecast, queue_links, queue_needs, queue_stories
 
-import ./forecast { Position }
+import ./forecast { Position, Terms, due, stretch, terms_of, wire_size }
 import ./kinds {
   Id, Kind, Rank, Reason, SliceInfo, Slot, kind_at, layer_count, max_needs, rank_count, rank_of,
 }
@@ -20,7 +20,12 @@ import ./pacer { Pacer }
 import ./pool { Capacity, ItemLimit, Payload, Pool }
 import ./room { Limits, count_through, held_in, held_through, would_fit }
 import ./story {
-  Story, are_decodable, are_decodable_before, ends_with_push, lacks_a_need, only_drops,
+  Story, are_decodable, are_decodable_before, are_numbered, only_changes_lane, ends_with_push,
+  lacks_a_need, only_drops,
+}
+import ./timing {
+  Newcomer, are_on_time, are_on_time_before, can_start_at, is_next_slice, start_of, work,
+  work_above, work_in, work_in_before, work_of_newcomer,
 }
 
 type Item {
@@ -73,6 +78,7 @@ pub type Queue {
   claim own_their_payloads(@items, @pool.stored)
 
 pub fn Queue.new(capacity: Capacity, max_items: ItemLimit) -> Queue {
+  claim every terms: Terms { result.is_forecast([], terms) }
   claim result.agrees_with([]) and result.limits == Limits { capacity, max_items }
 
   items = List.filled_by(max_items, slot => Item {
@@ -114,8 +120,9 @@ pub fn Queue.make_room(
   edit ledger: Ledger,
 ) {
   proved require @agrees_with(ledger.stories), would_fit(ledger.stories, @limits, for_rank, size)
-  proved require are_decodable(ledger.stories)
+  proved require are_decodable(ledger.stories), @is_forecast(ledger.stories, terms_of(pacer))
 
+  claim @is_forecast(ledger.stories, terms_of(pacer))
   claim @has_room(size) and @agrees_with(ledger.stories) and are_decodable(ledger.stories)
   claim ledger.only_dropped(old ledger, for_rank + 1)
 
@@ -123,6 +130,7 @@ pub fn Queue.make_room(
   while not @pool.has_room(size) {
     invariant @agrees_with(ledger.stories) and are_decodable(ledger.stories)
     invariant ledger.only_dropped(old ledger, for_rank + 1)
+    invariant @is_forecast(ledger.stories, terms_of(pacer))
     invariant rank < rank_count and every story in ledger.stories {
       if story.is_waiting() { story.rank() <= rank }
     }
@@ -132,16 +140,46 @@ pub fn Queue.make_room(
     prove rank > for_rank
     if @lanes[rank].last is some(slot) {
       proof last_is_not_needed(self, ledger.stories, rank, slot)
-      @lanes[rank].cost -= forecast.cost(pacer, @items[slot].payload.remaining())
-      @drop(slot, :no_room, edit ledger)
+      @evict(pacer, slot, edit ledger)
     } else {
       rank -= 1
     }
   }
 }
 
+// Drops one item for room, and takes it out of its lane's forecast.
+fn Queue.evict(edit self, pacer: Pacer, slot: Slot, edit ledger: Ledger) {
+  proved require @is_waiting(slot),
+    @agrees_with(ledger.stories),
+    @is_forecast(ledger.stories, terms_of(pacer))
+
+  spec id = (old @items)[slot].id
+  spec before = old ledger.stories
+
+  claim @agrees_with(ledger.stories) and @is_forecast(ledger.stories, terms_of(pacer))
+  claim ledger.stories == before.with_item_at(id, Story { ..before[id], fate: :dropped(:no_room) })
+  claim ledger.history.oldest() == (old ledger).history.oldest()
+
+  rank = @items[slot].rank
+  prove @lanes[rank].is_forecast(before, terms_of(pacer), rank)
+    and @items[slot].matches(before[id], @pool.stored)
+  @lanes[rank].cost -= forecast.cost(pacer, @items[slot].payload.remaining())
+  @drop(slot, :no_room, edit ledger)
+  proof timing.drops_keep_a_start(
+    before,
+    ledger.stories,
+    terms_of(pacer),
+    rank,
+    @lanes[rank].latest_start,
+    before.size,
+  )
+  proof other_lanes_stay_forecast(old self, self, before, ledger.stories, terms_of(pacer), rank)
+}
+
 // The bytes that the link has to carry until an item that was added now would be through.
 pub fn Queue.cost_with(self, pacer: Pacer, rank: Rank, size: Size) -> Int {
+  claim result == @cost_before(rank + 1) + wire_size(terms_of(pacer), size)
+
   @lanes[..rank + 1].sum(lane => lane.cost) + forecast.cost(pacer, size)
 }
 
@@ -156,6 +194,7 @@ pub fn Queue.add(
   edit ledger: Ledger,
 ) {
   proved require @has_room(bytes.size), @agrees_with(ledger.stories), are_decodable(ledger.stories)
+  proved require @is_forecast(ledger.stories, terms_of(pacer))
   proved require needs.size <= max_needs and every need in needs {
     ledger.remembers(need)
       and not ledger.stories[need].is_dropped()
@@ -163,6 +202,7 @@ pub fn Queue.add(
   }
 
   claim @agrees_with(ledger.stories) and are_decodable(ledger.stories)
+  claim @is_forecast(ledger.stories, terms_of(pacer))
   claim ledger.stories.size == old ledger.stories.size + 1
     and (old ledger.stories).is_prefix_of(ledger.stories)
   claim ends_with_push(ledger.stories, kind, bytes, needs, deadline)
@@ -172,6 +212,21 @@ pub fn Queue.add(
   slot = @append(pacer, id, rank_of(kind), bytes, deadline)
   spec story = Story { id, kind, bytes, needs, deadline, slot }
   spec stories = ledger.stories + [story]
+  spec rank = rank_of(kind)
+  prove (old @lanes)[rank].is_forecast(ledger.stories, terms_of(pacer), rank)
+  proof if (old @lanes)[rank].count == 0 {
+    empty_lanes_cost_nothing(old self, ledger.stories, terms_of(pacer), rank)
+  }
+
+  prove can_start_at(@lanes[rank].latest_start, ledger.stories, terms_of(pacer), rank, id)
+  proof timing.pushing_keeps_a_start(
+    ledger.stories,
+    terms_of(pacer),
+    story,
+    @lanes[rank].latest_start,
+  )
+  proof other_lanes_stay_forecast(old self, self, ledger.stories, stories, terms_of(pacer), rank)
+  prove @is_forecast(stories, terms_of(pacer))
   for done, need in needs {
     invariant @matches(stories) and @is_waiting(slot) and not @items[slot].was_dropped
     invariant @watches(slot, needs[..done], stories)
@@ -213,6 +268,10 @@ fn Queue.append(
     and @items[result].payload.contents(@pool.stored) == bytes
   claim every other in 0..rank_count { other == rank or @lanes[other] == old @lanes[other] }
   claim @lanes[rank].count == old @lanes[rank].count + 1
+  claim @lanes[rank].cost == old @lanes[rank].cost + wire_size(terms_of(pacer), bytes.size)
+  claim @lanes[rank].latest_start
+    <= due(pacer.link, deadline) - stretch(pacer.link, @lanes[rank].cost)
+  claim old @lanes[rank].count == 0 or @lanes[rank].latest_start <= old @lanes[rank].latest_start
   claim @lanes[rank].held_bytes == old @lanes[rank].held_bytes + bytes.size
   claim @pool.free_bytes == old @pool.free_bytes - bytes.size
     and @pool.free_items == old @pool.free_items - 1
@@ -347,16 +406,22 @@ pub fn Queue.release(
   edit ledger: Ledger,
 ) {
   proved require @agrees_with(ledger.stories), @goes_next(slice), are_decodable(ledger.stories)
+  proved require @is_forecast(ledger.stories, terms_of(pacer)),
+    is_next_slice(slice, ledger.stories, terms_of(pacer))
 
   spec before = old ledger.stories
 
   claim @agrees_with(ledger.stories) and are_decodable(ledger.stories)
+  claim @is_forecast(ledger.stories, terms_of(pacer))
   claim every rank in 0..rank_of(slice.kind) { @count(rank) == 0 }
   claim ledger.stories == before.with_item_at(slice.id, before[slice.id].after(slice))
   claim slice.size <= out.size
     and out[..slice.size] == before[slice.id].bytes[slice.offset..slice.offset + slice.size]
 
   rank = rank_of(slice.kind)
+  prove @lanes[rank].is_forecast(before, terms_of(pacer), rank)
+  proof timing.a_slice_saves_its_cost(before, terms_of(pacer), slice)
+  proof timing.a_slice_moves_a_start(before, terms_of(pacer), slice, @lanes[rank].latest_start)
   cost = forecast.cost(pacer, slice.size)
   @lanes[rank].cost -= cost
   @lanes[rank].latest_start += forecast.span(pacer, cost)
@@ -367,6 +432,7 @@ pub fn Queue.release(
   proof still_matched(old self, self, before, slot, before[slice.id].after(slice))
   proof still_watched(old self, self, before, slot, before[slice.id].after(slice))
   ledger.note_slice(slice)
+  proof other_lanes_stay_forecast(old self, self, before, ledger.stories, terms_of(pacer), rank)
 }
 
 // Fills `out` with an item's next bytes.
@@ -386,12 +452,26 @@ fn Queue.read(edit self, slot: Slot, edit out: [u8]) {
 
 // Drops what will be late in the lanes from `first_rank` on, if `ahead` bytes go before them, along
 // with everything that depends on it.
-pub fn Queue.shed(edit self, pacer: Pacer, first_rank: Int, ahead: Int, edit ledger: Ledger) {
+pub fn Queue.shed(
+  edit self,
+  pacer: Pacer,
+  first_rank: Int,
+  ahead: Int,
+  edit ledger: Ledger,
+  newcomer: ProofOnly<Newcomer?>,
+) {
+  spec terms = terms_of(pacer)
+
   proved require @agrees_with(ledger.stories),
     are_decodable(ledger.stories),
-    0 <= first_rank <= rank_count
+    @is_forecast_before(ledger.stories, terms, first_rank)
+  proved require first_rank == if newcomer is some(item) { item.rank + 1 } else { 0 }
+  proved require ahead
+    == work_above(ledger.stories, terms, first_rank) + work_of_newcomer(newcomer, terms, first_rank)
+  proved require are_on_time_before(ledger.stories, pacer, newcomer, first_rank)
 
   claim @agrees_with(ledger.stories) and are_decodable(ledger.stories)
+  claim @is_forecast(ledger.stories, terms) and are_on_time(ledger.stories, pacer, newcomer)
   claim ledger.only_dropped(old ledger, first_rank)
 
   var start = forecast.start_after(pacer, ahead), has_dropped = false
@@ -400,21 +480,61 @@ pub fn Queue.shed(edit self, pacer: Pacer, first_rank: Int, ahead: Int, edit led
     invariant ledger.only_dropped(old ledger, first_rank)
     invariant are_decodable_before(ledger.stories, rank)
     invariant has_dropped or are_decodable(ledger.stories)
+    invariant @is_forecast_before(ledger.stories, terms, rank)
+    invariant start == start_of(ledger.stories, pacer, newcomer, rank)
+    invariant are_on_time_before(ledger.stories, pacer, newcomer, rank)
 
     count = @lanes[rank].count
-    if count == 0 { continue }
-    if has_dropped or start > @lanes[rank].latest_start {
-      @sweep(pacer, rank, start, edit ledger)
-      if @lanes[rank].count < count { has_dropped = true }
+    proof timing.one_lane_more(ledger.stories, terms, rank)
+    if count == 0 {
+      proof empty_lanes_cost_nothing(self, ledger.stories, terms, rank)
+      continue
     }
 
+    if has_dropped or start > @lanes[rank].latest_start {
+      spec queue = self
+      spec before = ledger.stories
+      @sweep(pacer, rank, start, edit ledger)
+      if @lanes[rank].count < count { has_dropped = true }
+      proof other_lanes_stay_forecast(queue, self, before, ledger.stories, terms, rank)
+      proof timing.lesser_drops_save_no_work(before, ledger.stories, terms, rank)
+      proof timing.drops_delay_nothing(before, ledger.stories, pacer, newcomer, rank)
+    }
+
+    prove @lanes[rank].is_forecast(ledger.stories, terms, rank)
+    proof timing.one_lane_more(ledger.stories, terms, rank)
+    proof timing.one_lane_on_time(ledger.stories, pacer, newcomer, rank, @lanes[rank].latest_start)
     start += forecast.span(pacer, @lanes[rank].cost)
+  }
+
+  prove every story in ledger.stories {
+    if story.is_waiting() { story.rank() < @lanes_used }
   }
 }
 
 // Makes the next `shed` look at every item, as it must once the link has changed.
-pub fn Queue.forget_forecast(edit self) {
+pub fn Queue.forget_forecast(
+  edit self,
+  stories: ProofOnly<List<Story>>,
+  was: ProofOnly<Terms>,
+  now: ProofOnly<Terms>,
+) {
+  proved require @agrees_with(stories), @is_forecast(stories, was)
+
+  claim @agrees_with(stories) and @is_forecast_before(stories, now, 0)
+
   for edit lane in @lanes[..@lanes_used] { lane.latest_start = i128.min_value() }
+  prove every rank in 0..rank_count {
+    @lanes[rank] == Lane { ..old @lanes[rank], latest_start: @lanes[rank].latest_start }
+  }
+
+  prove @matches(stories)
+  prove every rank in 0..rank_count {
+    if @lanes[rank].count == 0 { @lanes[rank].is_forecast(stories, now, rank) }
+  } by {
+    empty_lanes_cost_nothing(old self, stories, was, rank)
+    empty_lanes_cost_nothing(self, stories, now, rank)
+  }
 }
 
 // Works out a lane's forecast from scratch, given where the link will get to it.
@@ -424,12 +544,23 @@ fn Queue.sweep(edit self, pacer: Pacer, rank: Rank, start: Position, edit ledger
   claim @lanes[rank].count < old @lanes[rank].count or ledger.stories == old ledger.stories
   claim @agrees_with(ledger.stories) and are_decodable_before(ledger.stories, rank + 1)
   claim ledger.only_dropped(old ledger, rank)
+    and only_changes_lane(old ledger.stories, ledger.stories, rank)
+  claim every other in 0..rank_count { other == rank or @lanes[other] == old @lanes[other] }
+  claim @lanes[rank].is_forecast(ledger.stories, terms_of(pacer), rank)
+    and start <= @lanes[rank].latest_start
 
+  spec terms = terms_of(pacer)
+  proof timing.lane_ends(ledger.stories, terms, rank, @id_at(@lanes[rank].first, ledger.stories))
   var cost = 0, lane_start = i128.max_value(), next = @lanes[rank].first
   while next is some(slot) {
     invariant if next is some(slot) { @is_waiting(slot) and @items[slot].rank == rank }
     invariant @agrees_with(ledger.stories)
     invariant ledger.only_dropped(old ledger, rank)
+      and only_changes_lane(old ledger.stories, ledger.stories, rank)
+    invariant every other in 0..rank_count { other == rank or @lanes[other] == old @lanes[other] }
+    invariant cost == work_in_before(ledger.stories, terms, rank, @id_at(next, ledger.stories))
+    invariant start <= lane_start
+      and can_start_at(lane_start, ledger.stories, terms, rank, @id_at(next, ledger.stories))
     invariant @lanes[rank].count <= old @lanes[rank].count
     invariant @lanes[rank].count < old @lanes[rank].count or ledger.stories == old ledger.stories
     invariant every story in ledger.stories {
@@ -442,6 +573,13 @@ fn Queue.sweep(edit self, pacer: Pacer, rank: Rank, start: Position, edit ledger
     proof needs_are_ahead(self, ledger.stories)
     item = @items[slot]
     next = item.next
+    spec before = ledger.stories
+    spec next_id = @id_at(next, before)
+    prove item.matches(before[item.id], @pool.stored)
+    prove item.id < next_id
+      and every story in before { not (story.waits_in(rank) and item.id < story.id < next_id) }
+    proof timing.one_item_more(before, terms, item.id, item.id + 1)
+    proof timing.one_item_more(before, terms, item.id, next_id)
     cost_with_item = cost + forecast.cost(pacer, item.payload.remaining())
     latest_start = forecast.latest_start(pacer, cost_with_item, item.deadline)
     if @has_lost_a_need(slot, ledger.stories) {
@@ -452,8 +590,11 @@ fn Queue.sweep(edit self, pacer: Pacer, rank: Rank, start: Position, edit ledger
       cost = cost_with_item
       lane_start = min(lane_start, latest_start)
     }
+
+    proof timing.drops_keep_a_start(before, ledger.stories, terms, rank, lane_start, item.id)
   }
 
+  proof timing.lane_ends(ledger.stories, terms, rank, ledger.stories.size)
   @lanes[rank].cost = cost
   @lanes[rank].latest_start = lane_start
 }
@@ -462,12 +603,16 @@ fn Queue.drop(edit self, slot: Slot, reason: Reason, edit ledger: Ledger) {
   proved require @is_waiting(slot), @agrees_with(ledger.stories)
 
   spec id = (old @items)[slot].id
+  spec rank = (old @items)[slot].rank
   spec before = old ledger.stories
 
   claim @agrees_with(ledger.stories) and @keeps_others(old self, slot)
   claim ledger.stories == before.with_item_at(id, Story { ..before[id], fate: :dropped(reason) })
   claim ledger.history.oldest() == (old ledger).history.oldest()
-  claim @lanes[(old @items)[slot].rank].count == old @lanes[@items[slot].rank].count - 1
+  claim every other in 0..rank_count { other == rank or @lanes[other] == old @lanes[other] }
+  claim @lanes[rank].count == old @lanes[rank].count - 1
+    and @lanes[rank].cost == old @lanes[rank].cost
+    and @lanes[rank].latest_start == old @lanes[rank].latest_start
 
   edit item = @items[slot]
   item.was_dropped = true

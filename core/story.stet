@@ -56,6 +56,21 @@ pub spec fn only_drops(before: [Story], after: [Story], first_rank: Int) -> Bool
   }
 }
 
+// Each item that has changed, or been added, is in this lane.
+pub spec fn only_changes_lane(before: [Story], after: [Story], rank: Int) -> Bool {
+  before.size <= after.size <= before.size + 1 and every id, story in after {
+    if id < before.size {
+      story == before[id] or (story.rank() == rank and before[id].rank() == rank)
+    } else {
+      story.rank() == rank
+    }
+  }
+}
+
+pub spec fn are_numbered(stories: [Story]) -> Bool {
+  every id, story in stories { story.id == id }
+}
+
 // The slice is of this item, and starts where the last one ended.
 pub spec fn Story.goes_on_with(self, slice: SliceInfo) -> Bool {
   @is_waiting()
