@@ -6,6 +6,7 @@
 
 pub module
 
+import ./core/fairness { may_refuse }
 import ./core/forecast { is_on_time, terms_of, wire_size }
 import ./core/history
 import ./core/kinds { Rank, max_needs, rank_of }
@@ -69,6 +70,10 @@ BadNeeds is Shown {
   }
 }
 
+// Nothing gets around the reasons that `Queue.drop` and `SendBuffer.push` have to prove.
+claim never uses Ledger.settle_dropped except [Queue.drop]
+claim never uses Ledger.add_dropped except [SendBuffer.push]
+
 pub type SendBuffer { pacer: Pacer, queue: Queue, ledger: Ledger }
   claim @queue.agrees_with(@ledger.stories)
   // No frame is left waiting once something that it needs has been dropped.
@@ -81,13 +86,18 @@ pub type SendBuffer { pacer: Pacer, queue: Queue, ledger: Ledger }
   claim every pub method except [push_voice, push_frame] {
     @ledger.stories.size == old @ledger.stories.size
   }
-  claim every pub method { @queue.limits == old @queue.limits }
+  claim every pub method {
+    @queue.limits == old @queue.limits and @pacer.pacing == old @pacer.pacing
+  }
   claim every pub method except [set_link] { @pacer.link == old @pacer.link }
 
 // Takes all the memory that the buffer will ever use.
 pub fn SendBuffer.new(now: MonotonicTime, link: Link, options: Options = Options {}) -> SendBuffer {
   claim result.queue.limits == Limits { capacity: options.capacity, max_items: options.max_items }
-  claim result.ledger.stories.is_empty()
+  claim result.ledger.stories.is_empty() and result.pacer.marks.is_empty()
+  claim result.pacer.now == now
+    and result.pacer.link == link
+    and result.pacer.pacing == options.pacing
 
   SendBuffer {
     pacer: Pacer.new(now, link, options.pacing),
@@ -281,7 +291,8 @@ pub fn SendBuffer.advance(edit self, now: MonotonicTime) {
 
 spec fn SendBuffer.are_valid_needs(self, rank: Int, needs: [Id]) -> Bool {
   needs.size <= max_needs and every need in needs {
-    if @ledger.remembers(need) { @ledger.stories[need].rank() <= rank }
+    0 <= need < @ledger.stories.size
+      and if @ledger.remembers(need) { @ledger.stories[need].rank() <= rank }
   }
 }
 
@@ -307,8 +318,17 @@ fn SendBuffer.push(edit self, kind: Kind, bytes: [u8], needs: [Id], deadline: Mo
 
   // Only what's less important makes way for it.
   claim only_drops(old @ledger.stories, @ledger.stories, rank_of(kind) + 1)
-  claim if @ledger.stories[result].fate is :dropped(:no_room) {
-    not would_fit(old @ledger.stories, @queue.limits, rank_of(kind), bytes.size)
+
+  // If it's dropped at once, nothing less important was the cause, and nothing made way for it.
+  claim if @ledger.stories[result].fate is :dropped(reason) {
+    may_refuse(
+      @ledger.stories[result],
+      reason,
+      old @ledger.stories,
+      @pacer,
+      @queue.limits,
+      (old @ledger).history.oldest(),
+    ) and (old @ledger.stories).is_prefix_of(@ledger.stories)
   }
 
   proof queue.room_is_judged_rightly(@queue, @ledger.stories, rank_of(kind), bytes.size)

@@ -10,6 +10,7 @@
 
 part queue_forecast, queue_links, queue_needs, queue_stories
 
+import ./fairness { may_drop }
 import ./forecast { Position, Terms, due, stretch, terms_of, wire_size }
 import ./kinds {
   Id, Kind, Rank, Reason, SliceInfo, Slot, kind_at, layer_count, max_needs, rank_count, rank_of,
@@ -139,8 +140,9 @@ pub fn Queue.make_room(
     proof something_is_in_the_way(self, ledger.stories, for_rank, size)
     prove rank > for_rank
     if @lanes[rank].last is some(slot) {
+      proof room.nothing_is_behind(ledger.stories, rank)
       proof last_is_not_needed(self, ledger.stories, rank, slot)
-      @evict(pacer, slot, edit ledger)
+      @evict(pacer, slot, edit ledger, proof_only(Newcomer { rank: for_rank, size }))
     } else {
       rank -= 1
     }
@@ -148,10 +150,24 @@ pub fn Queue.make_room(
 }
 
 // Drops one item for room, and takes it out of its lane's forecast.
-fn Queue.evict(edit self, pacer: Pacer, slot: Slot, edit ledger: Ledger) {
+fn Queue.evict(
+  edit self,
+  pacer: Pacer,
+  slot: Slot,
+  edit ledger: Ledger,
+  newcomer: ProofOnly<Newcomer>,
+) {
   proved require @is_waiting(slot),
     @agrees_with(ledger.stories),
     @is_forecast(ledger.stories, terms_of(pacer))
+  proved require may_drop(
+    ledger.stories[@items[slot].id],
+    :no_room,
+    ledger.stories,
+    pacer,
+    @limits,
+    newcomer,
+  )
 
   spec id = (old @items)[slot].id
   spec before = old ledger.stories
@@ -164,7 +180,7 @@ fn Queue.evict(edit self, pacer: Pacer, slot: Slot, edit ledger: Ledger) {
   prove @lanes[rank].is_forecast(before, terms_of(pacer), rank)
     and @items[slot].matches(before[id], @pool.stored)
   @lanes[rank].cost -= forecast.cost(pacer, @items[slot].payload.remaining())
-  @drop(slot, :no_room, edit ledger)
+  @drop(slot, :no_room, edit ledger, proof_only(pacer), proof_only(newcomer))
   proof timing.drops_keep_a_start(
     before,
     ledger.stories,
@@ -494,7 +510,7 @@ pub fn Queue.shed(
     if has_dropped or start > @lanes[rank].latest_start {
       spec queue = self
       spec before = ledger.stories
-      @sweep(pacer, rank, start, edit ledger)
+      @sweep(pacer, rank, start, edit ledger, newcomer)
       if @lanes[rank].count < count { has_dropped = true }
       proof other_lanes_stay_forecast(queue, self, before, ledger.stories, terms, rank)
       proof timing.lesser_drops_save_no_work(before, ledger.stories, terms, rank)
@@ -538,7 +554,15 @@ pub fn Queue.forget_forecast(
 }
 
 // Works out a lane's forecast from scratch, given where the link will get to it.
-fn Queue.sweep(edit self, pacer: Pacer, rank: Rank, start: Position, edit ledger: Ledger) {
+fn Queue.sweep(
+  edit self,
+  pacer: Pacer,
+  rank: Rank,
+  start: Position,
+  edit ledger: Ledger,
+  newcomer: ProofOnly<Newcomer?>,
+) {
+  proved require start == start_of(ledger.stories, pacer, newcomer, rank)
   proved require @agrees_with(ledger.stories), are_decodable_before(ledger.stories, rank)
 
   claim @lanes[rank].count < old @lanes[rank].count or ledger.stories == old ledger.stories
@@ -574,6 +598,7 @@ fn Queue.sweep(edit self, pacer: Pacer, rank: Rank, start: Position, edit ledger
     item = @items[slot]
     next = item.next
     spec before = ledger.stories
+    proof timing.lesser_drops_save_no_work(old ledger.stories, before, terms, rank)
     spec next_id = @id_at(next, before)
     prove item.matches(before[item.id], @pool.stored)
     prove item.id < next_id
@@ -583,9 +608,9 @@ fn Queue.sweep(edit self, pacer: Pacer, rank: Rank, start: Position, edit ledger
     cost_with_item = cost + forecast.cost(pacer, item.payload.remaining())
     latest_start = forecast.latest_start(pacer, cost_with_item, item.deadline)
     if @has_lost_a_need(slot, ledger.stories) {
-      @drop(slot, :need_dropped, edit ledger)
+      @drop(slot, :need_dropped, edit ledger, proof_only(pacer), newcomer)
     } else if start > latest_start {
-      @drop(slot, :late, edit ledger)
+      @drop(slot, :late, edit ledger, proof_only(pacer), newcomer)
     } else {
       cost = cost_with_item
       lane_start = min(lane_start, latest_start)
@@ -599,8 +624,26 @@ fn Queue.sweep(edit self, pacer: Pacer, rank: Rank, start: Position, edit ledger
   @lanes[rank].latest_start = lane_start
 }
 
-fn Queue.drop(edit self, slot: Slot, reason: Reason, edit ledger: Ledger) {
+// Every waiting item that's dropped is dropped here.
+fn Queue.drop(
+  edit self,
+  slot: Slot,
+  reason: Reason,
+  edit ledger: Ledger,
+  pacer: ProofOnly<Pacer>,
+  newcomer: ProofOnly<Newcomer?>,
+) {
   proved require @is_waiting(slot), @agrees_with(ledger.stories)
+
+  // It couldn't have been saved by giving up anything less important.
+  proved require may_drop(
+    ledger.stories[@items[slot].id],
+    reason,
+    ledger.stories,
+    pacer,
+    @limits,
+    newcomer,
+  )
 
   spec id = (old @items)[slot].id
   spec rank = (old @items)[slot].rank

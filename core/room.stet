@@ -1,5 +1,6 @@
 // What it means for an item to fit in memory, in terms of the stories. Only proofs use these.
 
+import ./kinds { layer_count }
 import ./story { Story, only_drops }
 
 pub spec data Limits { capacity: Int, max_items: Int }
@@ -35,4 +36,13 @@ pub proof fn lesser_drops_free_nothing(before: [Story], after: [Story], rank: In
 
   claim held_through(after, rank) == held_through(before, rank)
   claim count_through(after, rank) == count_through(before, rank)
+}
+
+pub proof fn nothing_is_behind(stories: [Story], rank: Int) {
+  require every story in stories {
+    if story.is_waiting() { story.rank() <= rank }
+  }
+
+  claim held_through(stories, rank) == held_through(stories, layer_count)
+  claim count_through(stories, rank) == count_through(stories, layer_count)
 }
