@@ -6,6 +6,9 @@
 
 pub module
 
+// A panic would end the call, so every index and sum in the package has to be proved.
+must only panic explicitly
+
 import ./core/fairness { may_refuse }
 import ./core/forecast { is_on_time, terms_of, wire_size }
 import ./core/history
@@ -109,6 +112,7 @@ pub fn SendBuffer.new(now: MonotonicTime, link: Link, options: Options = Options
 // Reports the link's speed and delay, from `now` on, and drops what that makes late.
 pub fn SendBuffer.set_link(edit self, now: MonotonicTime, link: Link) {
   claim never allocates
+  claim terminates
   claim @pacer.has_idled(old @pacer, now) and @pacer.link == link
 
   if link == @pacer.link { return @advance(now) }
@@ -130,6 +134,7 @@ pub fn SendBuffer.push_voice(
   deadline: MonotonicTime,
 ) -> ignorable Id {
   claim never allocates
+  claim terminates
   claim @pacer.has_idled(old @pacer, now)
   claim result == old @ledger.stories.size and @ledger.stories.size == result + 1
   claim ends_with_push(@ledger.stories, :voice, bytes, [], deadline)
@@ -150,6 +155,7 @@ pub fn SendBuffer.push_frame(
   deadline: MonotonicTime,
 ) -> Id fails BadNeeds {
   claim never allocates
+  claim terminates
   claim if fails { identical(self, old self) } else { @pacer.has_idled(old @pacer, now) }
   claim if succeeds {
     result == old @ledger.stories.size
@@ -168,6 +174,7 @@ pub fn SendBuffer.next_slice(edit self, now: MonotonicTime, edit out: [u8]) -> S
   require out.size >= @max_slice()
 
   claim never allocates
+  claim terminates
   claim if result is some(slice) and slice.kind is :video(layer) {
     @waiting(:voice) == 0 and every lower in 0..layer { @waiting(:video(lower)) == 0 }
   }
@@ -254,6 +261,7 @@ pub fn SendBuffer.fate(self, id: Id) -> Fate? {
 // each frame. A request is returned once, and again after each interval for as long as it's needed.
 pub fn SendBuffer.next_refresh(edit self, now: MonotonicTime) -> Refresh? {
   claim never allocates
+  claim terminates
   claim @pacer.has_idled(old @pacer, now)
   claim if result is not none { @pacer.is_up() }
   claim if result is some(:detail(_)) { not @ledger.refresher.is_broken }
@@ -267,6 +275,7 @@ pub fn SendBuffer.next_refresh(edit self, now: MonotonicTime) -> Refresh? {
 // Returns each drop once, oldest first.
 pub fn SendBuffer.next_loss(edit self) -> Loss? {
   claim never allocates
+  claim terminates
   claim identical(@pacer, old @pacer)
 
   @ledger.losses.next()
@@ -281,6 +290,7 @@ pub fn SendBuffer.totals(self, kind: Kind) -> Totals { @ledger.losses.totals_for
 // Lets time pass. Every other call that takes the time does this first.
 pub fn SendBuffer.advance(edit self, now: MonotonicTime) {
   claim never allocates
+  claim terminates
   claim @pacer.has_idled(old @pacer, now) and @allowance() == (old @pacer).allowance_at(now)
   claim @ledger.only_dropped(old @ledger, 0)
 
@@ -332,6 +342,7 @@ fn SendBuffer.push(edit self, kind: Kind, bytes: [u8], needs: [Id], deadline: Mo
   }
 
   proof queue.room_is_judged_rightly(@queue, @ledger.stories, rank_of(kind), bytes.size)
+  proof queue.costs_are_small(@queue, @ledger.stories, terms_of(@pacer))
   proof queue.costs_add_up(@queue, @ledger.stories, terms_of(@pacer), rank_of(kind) + 1)
   id = @ledger.history.next_id
   rank = rank_of(kind)

@@ -71,8 +71,12 @@ pub fn cost(pacer: Pacer, size: Size) -> Int {
   claim result == wire_size(terms_of(pacer), size)
 
   slices = if size <= pacer.slice_size { 1 } else { size.ceil_div(pacer.slice_size) }
-  size + slices * pacer.pacing.header_size
+  headers = slices.checked_mul(pacer.pacing.header_size) else too_large()
+  size.checked_add(headers) else too_large()
 }
+
+// Even with the smallest slices and the largest headers, this takes a payload of over 100 TB.
+pub fn too_large() -> never { panic("a payload with its headers is under 2^63 bytes") }
 
 // How far carrying this many bytes moves the link.
 pub fn span(pacer: Pacer, bytes: Int) -> Position {

@@ -15,6 +15,7 @@ pub type Losses {
   pub readonly unreported: Int = 0,
   totals: [Totals; rank_count] = [Totals {}; rank_count],
 } where count <= ring.size
+  claim @oldest < max(@ring.size, 1)
 
 pub fn Losses.new(max_reports: Size) -> Losses {
   placeholder = Loss { id: 0, kind: :voice, reason: :late, size: 0, released: 0 }
@@ -26,7 +27,7 @@ pub fn Losses.totals_for(self, kind: Kind) -> Totals { @totals[rank_of(kind)] }
 pub fn Losses.add_sent(edit self, kind: Kind, size: Size) {
   edit totals = @totals[rank_of(kind)]
   totals.sent += 1
-  totals.sent_bytes += size
+  totals.sent_bytes = add_bytes(totals.sent_bytes, size)
 }
 
 // When the ring is full, it keeps the older reports, since a cause comes before its effects.
@@ -35,7 +36,7 @@ pub fn Losses.add(edit self, loss: Loss) {
 
   edit totals = @totals[rank_of(loss.kind)]
   totals.dropped += 1
-  totals.dropped_bytes += loss.size
+  totals.dropped_bytes = add_bytes(totals.dropped_bytes, loss.size)
   if @count == @ring.size {
     @unreported += 1
   } else {
@@ -53,6 +54,12 @@ pub fn Losses.next(edit self) -> Loss? {
 }
 
 fn Losses.place(self, after_oldest: Size) -> Size {
+  proved require after_oldest <= @ring.size
+
   place = @oldest + after_oldest
   if place >= @ring.size { place - @ring.size } else { place }
+}
+
+fn add_bytes(total: Int, size: Size) -> Int {
+  total.checked_add(size) else panic("a buffer is given under 2^63 bytes in all")
 }

@@ -72,6 +72,10 @@ pub type Queue {
   claim every rank in 0..rank_count {
     @lanes[rank].count == @items.count(item => item.is_in_lane(rank))
   }
+  claim every rank in 0..rank_count {
+    @lanes[rank].held_bytes
+      == @items.sum(item => if item.is_in_lane(rank) { item.payload.size } else { 0 })
+  }
   claim every item in @items {
     if item.is_waiting { item.rank < @lanes_used }
   }
@@ -124,11 +128,13 @@ pub fn Queue.make_room(
   proved require are_decodable(ledger.stories), @is_forecast(ledger.stories, terms_of(pacer))
 
   claim @is_forecast(ledger.stories, terms_of(pacer))
+  claim terminates
   claim @has_room(size) and @agrees_with(ledger.stories) and are_decodable(ledger.stories)
   claim ledger.only_dropped(old ledger, for_rank + 1)
 
   var rank = @lanes_used - 1
   while not @pool.has_room(size) {
+    decreases (rank + 1, (1 << 30) - @pool.free_items)
     invariant @agrees_with(ledger.stories) and are_decodable(ledger.stories)
     invariant ledger.only_dropped(old ledger, for_rank + 1)
     invariant @is_forecast(ledger.stories, terms_of(pacer))
@@ -174,6 +180,7 @@ fn Queue.evict(
 
   claim @agrees_with(ledger.stories) and @is_forecast(ledger.stories, terms_of(pacer))
   claim ledger.stories == before.with_item_at(id, Story { ..before[id], fate: :dropped(:no_room) })
+  claim old @pool.free_items < @pool.free_items <= 1 << 30
   claim ledger.history.oldest() == (old ledger).history.oldest()
 
   rank = @items[slot].rank
@@ -194,9 +201,12 @@ fn Queue.evict(
 
 // The bytes that the link has to carry until an item that was added now would be through.
 pub fn Queue.cost_with(self, pacer: Pacer, rank: Rank, size: Size) -> Int {
+  proved require @has_small_costs()
+
   claim result == @cost_before(rank + 1) + wire_size(terms_of(pacer), size)
 
-  @lanes[..rank + 1].sum(lane => lane.cost) + forecast.cost(pacer, size)
+  ahead = @lanes[..rank + 1].sum(lane => lane.cost)
+  ahead.checked_add(forecast.cost(pacer, size)) else forecast.too_large()
 }
 
 // Queues an item under the next id, and records that in the ledger.
@@ -225,6 +235,8 @@ pub fn Queue.add(
     and ledger.stories[ledger.stories.size - 1].is_waiting()
 
   id = ledger.history.next_id
+  proof totals_are_small(self, ledger.stories, terms_of(pacer), rank_of(kind))
+  proof costs_are_small(self, ledger.stories, terms_of(pacer))
   slot = @append(pacer, id, rank_of(kind), bytes, deadline)
   spec story = Story { id, kind, bytes, needs, deadline, slot }
   spec stories = ledger.stories + [story]
@@ -270,6 +282,7 @@ fn Queue.append(
   deadline: MonotonicTime,
 ) -> Slot {
   proved require @has_room(bytes.size), every item in @items { item.id < id or not item.is_waiting }
+  proved require @has_small_costs(), @lanes[rank].held_bytes + bytes.size <= 1 << 39
 
   claim @is_waiting(result)
     and not (old self).is_waiting(result)
@@ -292,7 +305,7 @@ fn Queue.append(
   claim @pool.free_bytes == old @pool.free_bytes - bytes.size
     and @pool.free_items == old @pool.free_items - 1
 
-  slot = @first_free else panic("the caller made room")
+  slot = @first_free else never
   @first_free = @items[slot].next
   @free_slots = proof_only(@free_slots[1..])
   edit lane = @lanes[rank]
@@ -318,6 +331,8 @@ fn Queue.append(
 
 // Records that the item that was just added needs another one that's waiting.
 fn Queue.add_need(edit self, slot: Slot, need: Slot, id: ProofOnly<Id>) {
+  proved require @is_waiting(slot), @items[slot].need_count < max_needs
+
   @needs[slot][@items[slot].need_count] = need
   @items[slot].need_count += 1
   @items[slot].watched = proof_only(@items[slot].watched + [id])
@@ -411,7 +426,11 @@ pub fn Queue.peek(self, slice_size: Size) -> SliceInfo? {
   none
 }
 
-fn Queue.front(self, rank: Rank) -> Slot { @lanes[rank].first else panic("the lane has an item") }
+fn Queue.front(self, rank: Rank) -> Slot {
+  proved require @lanes[rank].first is not none
+
+  @lanes[rank].first else never
+}
 
 // Copies out the slice that `peek` returned, and removes its item if that was the end of it.
 pub fn Queue.release(
@@ -423,7 +442,8 @@ pub fn Queue.release(
 ) {
   proved require @agrees_with(ledger.stories), @goes_next(slice), are_decodable(ledger.stories)
   proved require @is_forecast(ledger.stories, terms_of(pacer)),
-    is_next_slice(slice, ledger.stories, terms_of(pacer))
+    is_next_slice(slice, ledger.stories, terms_of(pacer)),
+    slice.size <= out.size
 
   spec before = old ledger.stories
 
@@ -498,6 +518,7 @@ pub fn Queue.shed(
     invariant has_dropped or are_decodable(ledger.stories)
     invariant @is_forecast_before(ledger.stories, terms, rank)
     invariant start == start_of(ledger.stories, pacer, newcomer, rank)
+    invariant -(1 << 110) <= start <= (rank + 1) * (1 << 110)
     invariant are_on_time_before(ledger.stories, pacer, newcomer, rank)
 
     count = @lanes[rank].count
@@ -577,6 +598,7 @@ fn Queue.sweep(
   proof timing.lane_ends(ledger.stories, terms, rank, @id_at(@lanes[rank].first, ledger.stories))
   var cost = 0, lane_start = i128.max_value(), next = @lanes[rank].first
   while next is some(slot) {
+    decreases ledger.stories.size - @id_at(next, ledger.stories)
     invariant if next is some(slot) { @is_waiting(slot) and @items[slot].rank == rank }
     invariant @agrees_with(ledger.stories)
     invariant ledger.only_dropped(old ledger, rank)
@@ -599,6 +621,7 @@ fn Queue.sweep(
     next = item.next
     spec before = ledger.stories
     proof timing.lesser_drops_save_no_work(old ledger.stories, before, terms, rank)
+    proof totals_are_small(self, before, terms, rank)
     spec next_id = @id_at(next, before)
     prove item.matches(before[item.id], @pool.stored)
     prove item.id < next_id

@@ -92,3 +92,32 @@ pub proof fn a_refusal_changes_nothing(
     }
   }
 }
+
+// The memory's limits keep a lane's totals far from overflowing.
+pub proof fn totals_are_small(queue: Queue, stories: [Story], terms: Terms, rank: Rank) {
+  require queue.matches(stories)
+
+  claim queue.lanes[rank].held_bytes + queue.pool.free_bytes <= 1 << 39
+  claim work_in(stories, terms, rank) <= 1 << 56
+
+  prove every story in stories {
+    if story.is_waiting() { story.released >= 0 }
+  }
+
+  timing.work_is_bounded(stories, terms, rank)
+}
+
+pub proof fn costs_are_small(queue: Queue, stories: [Story], terms: Terms) {
+  require queue.matches(stories), queue.is_forecast(stories, terms)
+
+  claim queue.has_small_costs()
+
+  prove every rank in 0..rank_count { 0 <= queue.lanes[rank].cost <= 1 << 56 } by {
+    prove queue.lanes[rank].is_forecast(stories, terms, rank)
+    totals_are_small(queue, stories, terms, rank)
+  }
+}
+
+pub spec fn Queue.has_small_costs(self) -> Bool {
+  every lane in @lanes { 0 <= lane.cost <= 1 << 56 }
+}

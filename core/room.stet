@@ -1,9 +1,10 @@
 // What it means for an item to fit in memory, in terms of the stories. Only proofs use these.
 
 import ./kinds { layer_count }
+import ./pool { Capacity, ItemLimit }
 import ./story { Story, only_drops }
 
-pub spec data Limits { capacity: Int, max_items: Int }
+pub spec data Limits { capacity: Capacity, max_items: ItemLimit }
 
 pub spec fn held_in(stories: [Story], rank: Int) -> Int {
   claim result >= 0

@@ -1,8 +1,9 @@
 // What it means for an item to be on time, in terms of the stories. Only proofs use these.
 
 import ./forecast { Terms, due, is_on_time, reached, stretch, terms_of, wire_size }
-import ./kinds { Rank, SliceInfo, rank_count }
+import ./kinds { Rank, SliceInfo, layer_count, rank_count }
 import ./pacer { Pacer }
+import ./room { count_through, held_in, held_through }
 import ./story { Story, are_numbered, only_changes_lane, only_drops }
 
 // An item that has been accepted, and that others are making way for.
@@ -22,7 +23,7 @@ pub spec fn work_in(stories: [Story], terms: Terms, rank: Int) -> Int {
 }
 
 pub spec fn work_in_before(stories: [Story], terms: Terms, rank: Int, id: Int) -> Int {
-  claim result >= 0
+  claim 0 <= result <= work_in(stories, terms, rank)
 
   stories.sum(story => if story.rank() == rank and story.id < id { work(story, terms) } else { 0 })
 }
@@ -351,4 +352,16 @@ pub proof fn a_slice_delays_nothing(
   } by {
     prove will_be_on_time(stories[id], stories, before, none)
   }
+}
+
+pub proof fn work_is_bounded(stories: [Story], terms: Terms, rank: Int) {
+  require every story in stories {
+    if story.is_waiting() { story.released >= 0 }
+  }
+
+  claim held_in(stories, rank) <= held_through(stories, layer_count)
+  claim work_in(stories, terms, rank)
+    <= 65_537 * held_through(stories, layer_count) + 65_536 * count_through(stories, layer_count)
+
+  if not stories.is_empty() { work_is_bounded(stories[..stories.size - 1], terms, rank) }
 }
