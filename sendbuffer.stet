@@ -10,7 +10,7 @@ pub module
 must only panic explicitly
 
 import ./core/fairness { may_refuse }
-import ./core/forecast { is_on_time, terms_of, wire_size }
+import ./core/forecast { terms_of }
 import ./core/history
 import ./core/kinds { Rank, max_needs, rank_of }
 import ./core/ledger { Ledger }
@@ -19,9 +19,9 @@ import ./core/pacer { Pacer }
 import ./core/pool
 import ./core/queue { Queue }
 import ./core/refresh
-import ./core/room { Limits, would_fit }
+import ./core/room { Limits }
 import ./core/story { Story, are_decodable, ends_with_push, only_drops }
-import ./core/timing { Newcomer, are_on_time, work_above }
+import ./core/timing { Newcomer, are_on_time }
 
 pub type Id = kinds.Id
 pub type Layer = kinds.Layer

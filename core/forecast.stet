@@ -6,7 +6,7 @@
 // Nobody knows when a link that's down will return, or how fast. So the forecast then supposes that
 // it returns at once and carries bytes in no time, and only a deadline within its delay is missed.
 
-import ./pacer { Link, Pacer, SliceSize, HeaderSize, parts_per_byte }
+import ./pacer { HeaderSize, Link, Pacer, SliceSize, parts_per_byte }
 
 // Positions can only be compared while the link stays the same.
 pub type Position = i128

@@ -1,4 +1,5 @@
-// Keeps what becomes of each item in step across the three records that depend on it.
+// Keeps what becomes of each item in step across the three records that depend on it. The
+// stories are what the package's claims are about, and this is the only module that can write them.
 
 import ./history { Entry, History, HistorySize }
 import ./kinds { Id, Kind, Reason, SliceInfo, Slot }

@@ -164,7 +164,6 @@ pub fn Pool.read(self, edit payload: Payload, edit out: [u8]) {
   spec one = @stored[payload.first]
   var done = 0, skip = payload.offset % block_size
   while done < out.size {
-    invariant 0 <= done <= out.size
     invariant done == out.size or skip == (payload.offset + done) % 256
     invariant payload.current == one.blocks[(payload.offset + done) / 256]
     invariant every i in 0..done { out[i] == one.bytes[payload.offset + i] }

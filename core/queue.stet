@@ -7,6 +7,8 @@
 // What a frame needs is always ahead of it too: an earlier frame in its lane, or in a more
 // important one. So it can't start before those have gone, and the same pass finds all that a drop
 // takes along.
+//
+// The parts have what the proofs need, and `stet doc core/queue.stet --code` prints the code alone.
 
 part queue_forecast, queue_links, queue_needs, queue_stories
 
@@ -21,12 +23,12 @@ import ./pacer { Pacer }
 import ./pool { Capacity, ItemLimit, Payload, Pool }
 import ./room { Limits, count_through, held_in, held_through, would_fit }
 import ./story {
-  Story, are_decodable, are_decodable_before, are_numbered, only_changes_lane, ends_with_push,
-  lacks_a_need, only_drops,
+  Story, are_decodable, are_decodable_before, are_numbered, ends_with_push, lacks_a_need,
+  only_changes_lane,
 }
 import ./timing {
-  Newcomer, are_on_time, are_on_time_before, can_start_at, is_next_slice, start_of, work,
-  work_above, work_in, work_in_before, work_of_newcomer,
+  Newcomer, are_on_time, are_on_time_before, can_start_at, is_next_slice, start_of, work_above,
+  work_in, work_in_before, work_of_newcomer,
 }
 
 type Item {

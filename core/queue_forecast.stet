@@ -2,6 +2,7 @@
 
 part of queue
 
+// Its cost is exact, and its latest start is early enough for all of its items.
 spec fn Lane.is_forecast(self, stories: [Story], terms: Terms, rank: Int) -> Bool {
   opaque
   @cost == work_in(stories, terms, rank)
@@ -100,10 +101,6 @@ pub proof fn totals_are_small(queue: Queue, stories: [Story], terms: Terms, rank
   claim queue.lanes[rank].held_bytes + queue.pool.free_bytes <= 1 << 39
   claim work_in(stories, terms, rank) <= 1 << 56
 
-  prove every story in stories {
-    if story.is_waiting() { story.released >= 0 }
-  }
-
   timing.work_is_bounded(stories, terms, rank)
 }
 
@@ -113,7 +110,6 @@ pub proof fn costs_are_small(queue: Queue, stories: [Story], terms: Terms) {
   claim queue.has_small_costs()
 
   prove every rank in 0..rank_count { 0 <= queue.lanes[rank].cost <= 1 << 56 } by {
-    prove queue.lanes[rank].is_forecast(stories, terms, rank)
     totals_are_small(queue, stories, terms, rank)
   }
 }

@@ -42,7 +42,7 @@ spec fn Queue.shows_fate(self, need: Story, later: Id) -> Bool {
     and if item.is_waiting and item.id < later { item.id == need.id }
 }
 
-// All that a waiting frame needs has been sent, or is ahead of it or was dropped.
+// All that a waiting frame needs comes before it in the order of sending.
 pub proof fn needs_are_ahead(queue: Queue, stories: [Story]) {
   require queue.matches(stories), queue.watches_needs(stories)
 
@@ -91,6 +91,7 @@ proof fn last_is_not_needed(queue: Queue, stories: [Story], rank: Rank, slot: Sl
     if story.is_waiting() { not story.needs.has(queue.items[slot].id) }
   }
 
+  // Whatever needed it would have to be behind it.
   needs_are_ahead(queue, stories)
 }
 

@@ -7,6 +7,7 @@ pub spec fn Queue.agrees_with(self, stories: [Story]) -> Bool {
   @matches(stories) and @watches_needs(stories)
 }
 
+// The queue has just the items that are waiting, with their bytes, and its totals are theirs.
 pub spec fn Queue.matches(self, stories: [Story]) -> Bool {
   opaque
   (every slot, item in @items {
@@ -70,6 +71,7 @@ pub proof fn next_goes_first(queue: Queue, stories: [Story], slice: SliceInfo) {
 
   claim every need in stories[slice.id].needs { stories.get(need)?.fate == :sent }
 
+  // None of its needs was dropped, and one that was still waiting would be ahead of it.
   needs_are_ahead(queue, stories)
 }
 

@@ -28,12 +28,14 @@ pub spec fn work_in_before(stories: [Story], terms: Terms, rank: Int, id: Int) -
   stories.sum(story => if story.rank() == rank and story.id < id { work(story, terms) } else { 0 })
 }
 
+// The work of all that's more important than this rank.
 pub spec fn work_above(stories: [Story], terms: Terms, rank: Int) -> Int {
   claim result >= 0
 
   stories.sum(story => if story.rank() < rank { work(story, terms) } else { 0 })
 }
 
+// The newcomer only holds up the ranks that are behind its own.
 pub spec fn work_of_newcomer(newcomer: Newcomer?, terms: Terms, behind: Int) -> Int {
   if newcomer is some(item) and item.rank < behind { wire_size(terms, item.size) } else { 0 }
 }
@@ -102,13 +104,6 @@ pub proof fn one_item_more(stories: [Story], terms: Terms, id: Int, next: Int) {
 
   claim work_in_before(stories, terms, rank, next)
     == work_in_before(stories, terms, rank, id) + work(stories[id], terms)
-
-  sum_differs_at(
-    stories,
-    id,
-    story => if story.rank() == rank and story.id < next { work(story, terms) } else { 0 },
-    story => if story.rank() == rank and story.id < id { work(story, terms) } else { 0 },
-  )
 }
 
 pub proof fn lane_ends(stories: [Story], terms: Terms, rank: Int, id: Int) {
@@ -170,8 +165,6 @@ pub proof fn drops_keep_a_start(
   prove every story in after {
     work_in_before(after, terms, rank, story.id + 1)
       <= work_in_before(before, terms, rank, story.id + 1)
-  } by {
-    drops_add_no_work(before, after, terms, rank, story.id + 1)
   }
 }
 
@@ -244,12 +237,6 @@ pub proof fn pushing_keeps_a_start(stories: [Story], terms: Terms, new: Story, s
 
   claim work_in(stories + [new], terms, rank) == all
   claim can_start_at(start, stories + [new], terms, rank, stories.size + 1)
-
-  lane_ends(stories, terms, rank, new.id + 1)
-  prove every story in stories {
-    work_in_before(stories + [new], terms, rank, story.id + 1)
-      == work_in_before(stories, terms, rank, story.id + 1)
-  }
 }
 
 // Once the others have made way for it, the newcomer can join them.
@@ -271,9 +258,7 @@ pub proof fn pushing_keeps_all_on_time(stories: [Story], pacer: Pacer, new: Stor
 
   claim are_on_time(stories + [new], pacer, none)
 
-  lane_ends(stories, terms, new.rank(), new.id + 1)
   one_lane_more(stories, terms, new.rank())
-  prove will_be_on_time(new, stories + [new], pacer, none)
   prove every story in stories {
     if story.is_waiting() { will_be_on_time(story, stories + [new], pacer, none) }
   } by {
@@ -302,6 +287,7 @@ pub proof fn a_slice_saves_its_cost(stories: [Story], terms: Terms, slice: Slice
   claim work(first.after(slice), terms) == work(first, terms) - cost
   claim work_in(after, terms, first.rank()) == work_in(stories, terms, first.rank()) - cost
 
+  // Every slice but the last is a full one, so what's left takes one header less.
   if not slice.is_last() {
     forecast.one_slice_less(terms, slice.item_size - slice.offset)
   }
@@ -319,12 +305,6 @@ pub proof fn a_slice_moves_a_start(stories: [Story], terms: Terms, slice: SliceI
   claim can_start_at(start + stretch(terms.link, cost), after, terms, first.rank(), stories.size)
 
   a_slice_saves_its_cost(stories, terms, slice)
-  prove every story in after {
-    if story.waits_in(first.rank()) {
-      work_in_before(after, terms, first.rank(), story.id + 1)
-        == work_in_before(stories, terms, first.rank(), story.id + 1) - cost
-    }
-  }
 }
 
 // What a slice takes from the queue it adds to the backlog, so no arrival moves.
