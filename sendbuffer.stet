@@ -206,6 +206,11 @@ pub fn SendBuffer.next_slice(edit self, now: MonotonicTime, edit out: [u8]) -> S
     result?.id == id or @ledger.stories[id].is_same_or_dropped(before)
   }
 
+  // If anything is waiting, and the allowance has room for a full slice, then a slice does go.
+  claim if result is none and @allowance() >= @pacer.slice_size + @pacer.pacing.header_size {
+    every story in @ledger.stories { not story.is_waiting() }
+  }
+
   // The slice and its header are within the allowance as of `now`, and are taken out of it.
   claim if result is some(slice) {
     @pacer.is_up()

@@ -26,6 +26,12 @@ pub fn rank_of(kind: Kind) -> Rank {
   }
 }
 
+// The claims say what's more important by rank, just as the code does, so that needs its own claim.
+pub proof fn ranks_follow_importance(lower: Layer, higher: Layer) {
+  claim rank_of(:voice) < rank_of(:video(lower))
+  claim (rank_of(:video(lower)) < rank_of(:video(higher))) == (lower < higher)
+}
+
 pub fn kind_at(rank: Rank) -> Kind {
   claim rank_of(result) == rank
 
