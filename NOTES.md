@@ -9,10 +9,10 @@
 1. I'm never sent the start of a frame that I can't decode: everything that it needs went out in full before it.
 2. My voice never waits behind video that's still in the buffer.
 3. I never lose the basic picture, or my voice, to make time or room for extra detail that's still in the buffer.
-4. The link is never handed more than its current allowance, and nothing while it's down.
+4. The link is never handed more than its current allowance, and nothing while it's down. Time that it spent idle earns no more than that.
 5. Everything that I queue either goes out byte for byte, or is reported as dropped. Nothing goes out that's already expected to be late.
 6. If my picture breaks, a fresh one is asked for as soon as it could help, without flooding the encoder.
-7. The buffer takes no more memory after it's made.
+7. The buffer takes no more memory after it's made, and no valid call panics or hangs.
 
 ## Other rules that a user would notice
 - Voice packets and frames share one run of ids, from 0. An item that's dropped at once still gets an id, and one that's refused with `BadNeeds` doesn't.
