@@ -92,11 +92,16 @@ pub type SendBuffer { pacer: Pacer, queue: Queue, ledger: Ledger }
   claim every pub method {
     @queue.limits == old @queue.limits and @pacer.pacing == old @pacer.pacing
   }
+  claim every pub method { @ledger.refresher.interval == old @ledger.refresher.interval }
+  claim every pub method except [next_refresh] {
+    @ledger.refresher.keyframe_asked_at == old @ledger.refresher.keyframe_asked_at
+  }
   claim every pub method except [set_link] { @pacer.link == old @pacer.link }
 
 // Takes all the memory that the buffer will ever use.
 pub fn SendBuffer.new(now: MonotonicTime, link: Link, options: Options = Options {}) -> SendBuffer {
   claim result.queue.limits == Limits { capacity: options.capacity, max_items: options.max_items }
+  claim result.ledger.refresher.interval == options.refresh_interval
   claim result.ledger.stories.is_empty() and result.pacer.marks.is_empty()
   claim result.pacer.now == now
     and result.pacer.link == link
@@ -270,6 +275,13 @@ pub fn SendBuffer.next_refresh(edit self, now: MonotonicTime) -> Refresh? {
   claim @pacer.has_idled(old @pacer, now)
   claim if result is not none { @pacer.is_up() }
   claim if result is some(:detail(_)) { not @ledger.refresher.is_broken }
+
+  // Requests for a keyframe are at least an interval apart.
+  claim @ledger.refresher.keyframe_asked_at
+    == if result == :keyframe { some(@pacer.now) } else { old @ledger.refresher.keyframe_asked_at }
+  claim if result == :keyframe and old @ledger.refresher.keyframe_asked_at is some(asked_at) {
+    @pacer.now - asked_at >= @ledger.refresher.interval
+  }
 
   @advance(now)
 
