@@ -129,3 +129,15 @@ test "a keyframe that's dropped at once doesn't answer a request for detail" {
   _ = buffer.push_frame(at(500), bytes(10), 0, [key], no_hurry)  // This mends the basic picture.
   expect buffer.next_refresh(at(500)) == :detail(1)
 }
+
+test "a layer that stays cut off is asked for, however often keyframes come" {
+  var buffer = new_buffer(), asked_at = List<Int>()
+  var previous = push_late(edit buffer, 1, [])
+  for ms in 0..1500 by 100 {
+    key = buffer.push_frame(at(ms), bytes(10), 0, [], no_hurry)
+    previous = buffer.push_frame(at(ms), bytes(10), 1, [key, previous], no_hurry)
+    if buffer.next_refresh(at(ms)) == :detail(1) { asked_at.push(ms) }
+  }
+
+  expect asked_at == [500, 1100]
+}
