@@ -45,6 +45,11 @@ pub fn Refresher.note_frame(
     }
   }
 
+  // Only a layer's own frames can show that it has recovered.
+  claim every other in 1..layer_count {
+    other == layer or (@details[other] is :flowing) == ((old @details)[other] is :flowing)
+  }
+
   claim @is_broken == if layer == 0 { refusal is not none } else { old @is_broken }
 
   if layer == 0 {
