@@ -3,15 +3,22 @@
 import ./kinds { Id, Layer, Reason, layer_count }
 
 // A keyframe is a complete picture: a frame in layer 0 that needs no other. `detail` asks for a
-// frame in that layer which needs only lower layers, and a keyframe answers it too.
+// frame in that layer which needs only lower layers.
 pub type Refresh = keyframe | detail(Layer)
 
 pub type Interval = Duration where it >= 0s
 
 // A layer is cut off while every frame that's pushed to it needs one that's missing. That often
 // ends by itself, at its next frame that starts from a lower layer. It's stuck if it hasn't ended
-// after a whole interval.
-type Detail = flowing | cut_off(MonotonicTime) | stuck
+// after a whole interval. Both cases hold the time at which it began.
+type Detail = flowing | cut_off(MonotonicTime) | stuck(MonotonicTime)
+
+spec fn Detail.since(self) -> MonotonicTime? {
+  match self {
+    :flowing => none
+    :cut_off(time) | :stuck(time) => time
+  }
+}
 
 pub type Refresher {
   pub readonly interval: Interval,
@@ -34,20 +41,20 @@ pub fn Refresher.note_frame(
   needs: [Id],
   refusal: Reason?,
 ) {
-  // Only a keyframe that was queued answers the requests of layers other than its own.
+  // Only a keyframe that was queued puts off the requests of layers other than its own.
   spec is_fresh_start = layer == 0 and needs.is_empty() and refusal is none
 
   claim every other in 1..layer_count {
     if is_fresh_start {
-      @details[other] is :flowing
+      @details[other] is not :stuck(_)
     } else {
       other == layer or @details[other] == old @details[other]
     }
   }
 
-  // Only a layer's own frames can show that it has recovered.
+  // Only a layer's own frames can show that it has recovered, or restart its wait.
   claim every other in 1..layer_count {
-    other == layer or (@details[other] is :flowing) == ((old @details)[other] is :flowing)
+    other == layer or @details[other].since() == (old @details)[other].since()
   }
 
   claim @is_broken == if layer == 0 { refusal is not none } else { old @is_broken }
@@ -55,15 +62,23 @@ pub fn Refresher.note_frame(
   if layer == 0 {
     @newest_basic = id
     @is_broken = refusal is not none
-    if needs.is_empty() and not @is_broken { @details.fill(:flowing) }
+    if needs.is_empty() and not @is_broken { @put_off_details() }
   } else if refusal is some(:need_dropped | :need_forgotten) {
     match @details[layer] {
       :flowing => @details[layer] = :cut_off(now)
-      :cut_off(since) => if now - since >= @interval { @details[layer] = :stuck }
-      :stuck => {}
+      :cut_off(since) => if now - since >= @interval { @details[layer] = :stuck(since) }
+      :stuck(_) => {}
     }
   } else {
     @details[layer] = :flowing
+  }
+}
+
+// An encoder may restart its detail at a keyframe, or it may not. So a stuck layer isn't asked for
+// until its next frame has shown which.
+fn Refresher.put_off_details(edit self) {
+  for edit detail in @details {
+    if detail is :stuck(since) { detail = :cut_off(since) }
   }
 }
 
@@ -84,7 +99,7 @@ pub fn Refresher.next(edit self, now: MonotonicTime) -> Refresh? {
   // Detail is asked for just when the basic picture is whole, and it's the lowest stuck layer.
   claim every layer in 0..layer_count {
     (result == :detail(layer))
-      == (not @is_broken and (old @details).find_where(detail => detail is :stuck) == layer)
+      == (not @is_broken and (old @details).find_where(detail => detail is :stuck(_)) == layer)
   }
 
   // A layer isn't asked for again until it has got stuck again, and the others keep their turn.
@@ -98,7 +113,7 @@ pub fn Refresher.next(edit self, now: MonotonicTime) -> Refresh? {
     return :keyframe
   }
 
-  layer = try @details.find_where(detail => detail is :stuck)
+  layer = try @details.find_where(detail => detail is :stuck(_))
   @details[layer] = :flowing
   :detail(layer)
 }

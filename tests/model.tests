@@ -131,12 +131,13 @@ fn Model.next_slice(edit self) -> SliceInfo? {
   SliceInfo { id, kind: item.push.kind, offset: item.offset, size, item_size: item.push.bytes.size }
 }
 
-// Looks back over the frames of a layer that lacked a need, as far as one that didn't, the last
-// request for the layer, or a keyframe that was queued.
+// Looks back over the frames of a layer that lacked a need, as far as one that didn't or the last
+// request for the layer. The newest of them has to come after any keyframe that was queued.
 fn Model.is_stuck(self, layer: Int) -> Bool {
   var times = List<MonotonicTime>()
   for item in reverse @items[@detail_asked_after[layer]..] {
-    if item.push.kind == :video(0) and item.push.needs.is_empty() and item.refusal is none { break }
+    is_keyframe = item.push.kind == :video(0) and item.push.needs.is_empty()
+    if is_keyframe and item.refusal is none and times.is_empty() { return false }
     if item.push.kind != :video(layer) { continue }
     if item.refusal is not some(:need_dropped | :need_forgotten) { break }
     times.push(item.pushed_at)

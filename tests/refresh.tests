@@ -75,7 +75,7 @@ test "a frame that names a forgotten one leads to a request" {
   expect buffer.next_refresh(at(500)) == if layer == 0 { :keyframe } else { :detail(1) }
 }
 
-test "a keyframe answers a request for detail" {
+test "a keyframe puts off a request for detail" {
   var buffer = new_buffer()
   lost = push_late(edit buffer, 1, [])
   for ms in [0, 500] {
@@ -117,7 +117,7 @@ test "no detail is asked for while the basic picture is broken, or the link is d
   expect buffer.next_refresh(at(600)) == :detail(1)
 }
 
-test "a keyframe that's dropped at once doesn't answer a request for detail" {
+test "a keyframe that's dropped at once doesn't put off a request for detail" {
   var buffer = new_buffer()
   key = buffer.push_frame(at(0), bytes(10), 0, [], no_hurry)
   lost = push_late(edit buffer, 1, [key])
