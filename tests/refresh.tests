@@ -141,3 +141,10 @@ test "a layer that stays cut off is asked for, however often keyframes come" {
 
   expect asked_at == [500, 1100]
 }
+
+test "with no interval, a keyframe is still asked for just once at each moment" {
+  var buffer = new_buffer(Options { ..plain, refresh_interval: 0s })
+  _ = push_late(edit buffer, 0, [])
+  expect [0us, 0us, 1us, 1us].map(time => buffer.next_refresh(at(0) + time))
+    == [:keyframe, none, :keyframe, none]
+}
