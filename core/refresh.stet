@@ -107,6 +107,9 @@ pub fn Refresher.next(edit self, now: MonotonicTime) -> Refresh? {
     @details[layer] == if result == :detail(layer) { :flowing } else { old @details[layer] }
   }
 
+  // Each request uses one up, so a caller that asks until there are none always gets to the end.
+  claim if result is not none { 0 <= @requests_left(now) < (old self).requests_left(now) }
+
   if @is_broken {
     if @keyframe_asked_at is some(asked_at) and now - asked_at < @interval { return none }
     @keyframe_asked_at = now
@@ -116,4 +119,9 @@ pub fn Refresher.next(edit self, now: MonotonicTime) -> Refresh? {
   layer = try @details.find_where(detail => detail is :stuck(_))
   @details[layer] = :flowing
   :detail(layer)
+}
+
+// The most requests that can still be made at this moment.
+spec fn Refresher.requests_left(self, now: MonotonicTime) -> Int {
+  @details.count(detail => detail is :stuck(_)) + if @keyframe_asked_at == now { 0 } else { 1 }
 }

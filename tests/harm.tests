@@ -1,6 +1,6 @@
 // Watches random runs from outside, as the link and the family would, for what must never happen.
 
-import sendbuffer { Link, Options, SendBuffer, SliceInfo }
+import sendbuffer { Link, Options, Refresh, SendBuffer, SliceInfo }
 import ./helpers { at, bytes }
 import ./traffic { Push, Run, Step, apply_push, random_run }
 
@@ -119,6 +119,19 @@ test "on a steady link, every slice that's released arrives in time" (seed: u64)
     size = release.slice.size + run.options.pacing.header_size
     busy_until = max(busy_until, release.time) + size * 100us
     expect busy_until + link.delay <= watcher.items[release.slice.id].deadline
+  }
+}
+
+test "an encoder that asks until there's no request is never given the same one twice" (seed: u64) {
+  run = random_run(seed)
+  var watcher = watch(Run { ..run, steps: [] })
+  for step in run.steps {
+    watcher.follow(step)
+    var requests = List<Refresh>()
+    while watcher.buffer.next_refresh(watcher.now) is some(request) {
+      expect not requests.has(request)
+      requests.push(request)
+    }
   }
 }
 
