@@ -24,6 +24,7 @@
 - A frame that names one from before the history is dropped as `need_forgotten`, even if that one was sent.
 - A keyframe is asked for while the newest frame of layer 0 is a dropped one. So a frame that nothing will need belongs in a higher layer.
 - A layer of detail is asked to start again once every frame pushed to it for a whole `refresh_interval` has lacked a need. That takes at least two frames, and the lowest such layer is asked for first. A keyframe that's queued puts the request off until the layer's next frame, and it's made then if that frame still lacks a need.
+- A keyframe is asked for at most once at any one time, even with a `refresh_interval` of 0s.
 - Nothing is asked for while the link is down, and no detail while the basic picture is broken.
 - When `max_reports` losses are unread, the newer ones are only counted.
 - A time that's earlier than one already given counts as that later one.

@@ -90,7 +90,7 @@ pub fn Refresher.note_drop(edit self, id: Id) {
 pub fn Refresher.next(edit self, now: MonotonicTime) -> Refresh? {
   claim (result == :keyframe)
     == (@is_broken and match old @keyframe_asked_at {
-      some(asked_at) => now - asked_at >= @interval
+      some(asked_at) => now > asked_at and now - asked_at >= @interval
       none => true
     })
 
@@ -111,7 +111,8 @@ pub fn Refresher.next(edit self, now: MonotonicTime) -> Refresh? {
   claim if result is not none { 0 <= @requests_left(now) < (old self).requests_left(now) }
 
   if @is_broken {
-    if @keyframe_asked_at is some(asked_at) and now - asked_at < @interval { return none }
+    // Even with an interval of 0s, a request isn't repeated until time has moved on.
+    if @keyframe_asked_at is some(asked_at) and now - asked_at < max(@interval, 1us) { return none }
     @keyframe_asked_at = now
     return :keyframe
   }

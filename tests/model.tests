@@ -149,6 +149,7 @@ fn Model.is_stuck(self, layer: Int) -> Bool {
 fn Model.next_refresh(edit self) -> Refresh? {
   if @link.bytes_per_second == 0 { return none }
   if @items.last_where(item => item.push.kind == :video(0))?.fate is some(:dropped(_)) {
+    if @asked_at == @now { return none }
     if @asked_at is some(time) and @now < time + @options.refresh_interval { return none }
     @asked_at = @now
     return :keyframe
