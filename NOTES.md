@@ -18,6 +18,7 @@
 - Voice packets and frames share one run of ids, from 0. An item that's dropped at once still gets an id, and one that's refused with `BadNeeds` doesn't.
 - Late voice is dropped too, and a voice packet that's larger than a slice is split like a frame.
 - Arriving exactly at the deadline is on time. An empty payload goes as one empty slice.
+- Times are whole microseconds. So with a `burst` of 0s the link can idle for part of one after each slice, and an item with no time to spare is then dropped.
 - A frame is dropped for being late even if later frames that need it could have been shown.
 - An item counts as sent once its last slice is released. Losses on the link itself aren't seen.
 - An item keeps all of its memory until it's finished. If memory is full of items that are at least as important, the newcomer is the one that's dropped.

@@ -10,7 +10,7 @@ pub module
 must only panic explicitly
 
 import ./core/fairness { may_refuse }
-import ./core/forecast { terms_of }
+import ./core/forecast { is_on_time, terms_of }
 import ./core/history
 import ./core/kinds { Rank, max_needs, rank_of }
 import ./core/ledger { Ledger }
@@ -216,6 +216,18 @@ pub fn SendBuffer.next_slice(edit self, now: MonotonicTime, edit out: [u8]) -> S
     every story in @ledger.stories { not story.is_waiting() }
   }
 
+  // So does a smaller one, as soon as there's room for it.
+  claim if result is none {
+    every story in @ledger.stories {
+      if story.is_first(@ledger.stories) {
+        not @pacer.has_room_at(@pacer.now, story.next_size(@pacer.slice_size))
+      }
+    }
+  }
+
+  // The slice would arrive in time. After an item's last one, the buffer's claims no longer say so.
+  claim if result is some(slice) { is_on_time(@pacer, 0, @ledger.stories[slice.id].deadline) }
+
   // The slice and its header are within the allowance as of `now`, and are taken out of it.
   claim if result is some(slice) {
     @pacer.is_up()
@@ -243,7 +255,18 @@ pub fn SendBuffer.next_slice(edit self, now: MonotonicTime, edit out: [u8]) -> S
 // When to call `next_slice` again, unless something is pushed or the link changes first. It's none
 // if nothing is waiting or the link is down.
 pub fn SendBuffer.next_slice_time(self) -> MonotonicTime? {
+  claim (result is not none)
+    == (@pacer.is_up() and any story in @ledger.stories { story.is_waiting() })
+  claim if result is some(time) {
+    every story in @ledger.stories {
+      if story.is_first(@ledger.stories) {
+        @pacer.first_has_room_at(time, story.next_size(@pacer.slice_size))
+      }
+    }
+  }
+
   slice = try @queue.peek(@pacer.slice_size)
+  proof queue.next_goes_first(@queue, @ledger.stories, slice)
   @pacer.release_time(slice.size)
 }
 

@@ -129,6 +129,18 @@ pub spec fn Pacer.allowance_at(self, time: MonotonicTime) -> Int {
   if @is_up() { max(@window - max(@backlog - carried, 0), 0) / 1_000_000 } else { 0 }
 }
 
+// A slice of this size would fit in the window by that time, on the same terms.
+pub spec fn Pacer.has_room_at(self, time: MonotonicTime, size: Int) -> Bool {
+  carried = max(0, (time - @now).micros()) * @link.bytes_per_second
+  @is_up() and max(@backlog - carried, 0) + (size + @pacing.header_size) * 1_000_000 <= @window
+}
+
+// It would fit from this time on, and no sooner. The clock stops at its `distant_future`.
+pub spec fn Pacer.first_has_room_at(self, first: MonotonicTime, size: Int) -> Bool {
+  (@has_room_at(first, size) or first == MonotonicTime.distant_future())
+    and (first == @now or (first > @now and not @has_room_at(first - 1us, size)))
+}
+
 // Charges for a slice of this size and its header, or returns false if it has to wait.
 pub fn Pacer.try_release(edit self, size: Size) -> Bool {
   require size <= @slice_size
@@ -161,6 +173,9 @@ pub fn Pacer.try_release(edit self, size: Size) -> Bool {
 // The first time at which a slice of this size may go, or none if the link is down.
 pub fn Pacer.release_time(self, size: Size) -> MonotonicTime? {
   require size <= @slice_size
+
+  claim (result is not none) == @is_up()
+  claim if result is some(first) { @first_has_room_at(first, size) }
 
   if not @is_up() { return none }
   excess = @backlog + (size + @pacing.header_size) * parts_per_byte - @window

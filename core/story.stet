@@ -29,6 +29,17 @@ pub spec fn Story.is_ahead_of(self, other: Story) -> Bool {
   @rank() < other.rank() or (@rank() == other.rank() and @id < other.id)
 }
 
+pub spec fn Story.is_first(self, stories: [Story]) -> Bool {
+  @is_waiting() and every other in stories {
+    if other.is_waiting() { not other.is_ahead_of(self) }
+  }
+}
+
+// The size of the item's next slice.
+pub spec fn Story.next_size(self, slice_size: Int) -> Int {
+  min(slice_size, @bytes.size - @released)
+}
+
 pub spec fn lacks_a_need(needs: [Id], stories: [Story]) -> Bool {
   any need in needs { 0 <= need < stories.size and stories[need].is_dropped() }
 }

@@ -52,6 +52,15 @@ test "a caller that leaves the link idle isn't given what has become late" {
   expect one_slice(edit buffer, at(51)) is none and buffer.fate(id) == :dropped(:late)
 }
 
+test "a frame with no time to spare needs a burst, since times are rounded up to a microsecond" {
+  burst = each(0s, 1us)
+  var buffer = new_buffer(Options { ..plain, pacing: Pacing { ..plain.pacing, burst } })
+  buffer.set_link(at(0), Link { bytes_per_second: 3000 })
+  id = buffer.push_frame(at(0), bytes(300), layer: 0, needs: [], deadline: at(100))
+  while buffer.next_slice_time() is some(time) { _ = one_slice(edit buffer, time) }
+  expect buffer.fate(id) == if burst == 0s { :dropped(:late) } else { :sent }
+}
+
 test "an outage only drops what can no longer arrive at any speed" {
   var buffer = new_buffer()
   for deadline in [300, 400, 600] { buffer.push_voice(at(0), bytes(100), at(deadline)) }

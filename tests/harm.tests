@@ -1,7 +1,7 @@
 // Watches random runs from outside, as the link and the family would, for what must never happen.
 
 import sendbuffer { Link, Options, Refresh, SendBuffer, SliceInfo }
-import ./helpers { at, bytes }
+import ./helpers { at, bytes, drain }
 import ./traffic { Push, Run, Step, apply_push, random_run }
 
 data Seen {
@@ -120,6 +120,16 @@ test "on a steady link, every slice that's released arrives in time" (seed: u64)
     busy_until = max(busy_until, release.time) + size * 100us
     expect busy_until + link.delay <= watcher.items[release.slice.id].deadline
   }
+}
+
+test "a punctual caller loses nothing that's waiting, if nothing else changes" (seed: u64) {
+  // With no burst, no caller is punctual enough, since times are rounded up to a microsecond.
+  var run = random_run(seed)
+  run.options.pacing.burst = max(run.options.pacing.burst, 1us)
+  var watcher = watch(run)
+  watcher.follow(:set_link(Link { bytes_per_second: 3001 }))
+  _ = drain(edit watcher.buffer)
+  expect watcher.buffer.next_loss() is none
 }
 
 test "an encoder that asks until there's no request is never given the same one twice" (seed: u64) {
