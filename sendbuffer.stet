@@ -92,6 +92,7 @@ pub type SendBuffer { pacer: Pacer, queue: Queue, ledger: Ledger }
   claim every pub method {
     @queue.limits == old @queue.limits and @pacer.pacing == old @pacer.pacing
   }
+  claim every pub method { @ledger.history.size() == (old @ledger).history.size() }
   claim every pub method { @ledger.refresher.interval == old @ledger.refresher.interval }
   claim every pub method except [next_refresh] {
     @ledger.refresher.keyframe_asked_at == old @ledger.refresher.keyframe_asked_at
@@ -101,6 +102,7 @@ pub type SendBuffer { pacer: Pacer, queue: Queue, ledger: Ledger }
 // Takes all the memory that the buffer will ever use.
 pub fn SendBuffer.new(now: MonotonicTime, link: Link, options: Options = Options {}) -> SendBuffer {
   claim result.queue.limits == Limits { capacity: options.capacity, max_items: options.max_items }
+  claim result.ledger.history.size() == options.history
   claim result.ledger.refresher.interval == options.refresh_interval
   claim result.ledger.stories.is_empty() and result.pacer.marks.is_empty()
   claim result.pacer.now == now
@@ -161,6 +163,7 @@ pub fn SendBuffer.push_frame(
 ) -> Id fails BadNeeds {
   claim never allocates
   claim terminates
+  claim succeeds == (old self).are_valid_needs(rank_of(:video(layer)), needs)
   claim if fails { identical(self, old self) } else { @pacer.has_idled(old @pacer, now) }
   claim if succeeds {
     result == old @ledger.stories.size
@@ -285,6 +288,8 @@ pub fn SendBuffer.waiting(self, kind: Kind) -> Size {
 
 // Returns none for an id that hasn't been given out, or that's older than `Options.history`.
 pub fn SendBuffer.fate(self, id: Id) -> Fate? {
+  claim (result is not none)
+    == (id >= 0 and 1 <= @ledger.stories.size - id <= @ledger.history.size())
   claim if result is some(fate) { @ledger.stories.get(id)?.fate == fate }
 
   @ledger.history.get(id)?.fate
@@ -339,15 +344,18 @@ pub fn SendBuffer.advance(edit self, now: MonotonicTime) {
   @queue.shed(@pacer, 0, 0, edit @ledger, proof_only(none))
 }
 
+// Each is an earlier frame that's at least as important, as far as the history can tell.
 spec fn SendBuffer.are_valid_needs(self, rank: Int, needs: [Id]) -> Bool {
   needs.size <= max_needs and every need in needs {
     0 <= need < @ledger.stories.size
-      and if @ledger.remembers(need) { @ledger.stories[need].rank() <= rank }
+      and if @ledger.remembers(need) {
+        @ledger.stories[need].kind is :video(_) and @ledger.stories[need].rank() <= rank
+      }
   }
 }
 
 fn SendBuffer.check_needs(self, layer: Layer, needs: [Id]) fails BadNeeds {
-  claim if succeeds { @are_valid_needs(rank_of(:video(layer)), needs) }
+  claim succeeds == @are_valid_needs(rank_of(:video(layer)), needs)
 
   if needs.size > max_needs { fail :too_many }
   for need in needs {

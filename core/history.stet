@@ -15,6 +15,9 @@ pub fn History.new(size: HistorySize) -> History {
   History { ring: List.filled(size, Entry { kind: :voice, fate: :sent }) }
 }
 
+// How many ids it can remember.
+pub spec fn History.size(self) -> Int { @ring.size }
+
 // The first id that's still remembered.
 pub spec fn History.oldest(self) -> Int { max(0, @next_id - @ring.size) }
 
