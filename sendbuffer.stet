@@ -13,7 +13,7 @@ import ./core/fairness { may_refuse }
 import ./core/forecast { is_on_time, terms_of }
 import ./core/history
 import ./core/kinds { Rank, max_needs, rank_of }
-import ./core/ledger { Ledger }
+import ./core/ledger { Ledger, adds_up, is_true_report }
 import ./core/losses
 import ./core/pacer { Pacer }
 import ./core/pool
@@ -97,12 +97,19 @@ pub type SendBuffer { pacer: Pacer, queue: Queue, ledger: Ledger }
   claim every pub method except [next_refresh] {
     @ledger.refresher.keyframe_asked_at == old @ledger.refresher.keyframe_asked_at
   }
+  claim every pub method except [next_loss] {
+    @ledger.losses.already_read == old @ledger.losses.already_read
+  }
+  claim every pub method {
+    @ledger.losses.max_reports() == (old @ledger).losses.max_reports()
+  }
   claim every pub method except [set_link] { @pacer.link == old @pacer.link }
 
 // Takes all the memory that the buffer will ever use.
 pub fn SendBuffer.new(now: MonotonicTime, link: Link, options: Options = Options {}) -> SendBuffer {
   claim result.queue.limits == Limits { capacity: options.capacity, max_items: options.max_items }
   claim result.ledger.history.size() == options.history
+  claim result.ledger.losses.max_reports() == options.max_reports
   claim result.ledger.refresher.interval == options.refresh_interval
   claim result.ledger.stories.is_empty() and result.pacer.marks.is_empty()
   claim result.pacer.now == now
@@ -322,15 +329,30 @@ pub fn SendBuffer.next_loss(edit self) -> Loss? {
   claim never allocates
   claim terminates
   claim identical(@pacer, old @pacer)
+  claim if result is some(loss) { is_true_report(loss, @ledger.stories) }
 
-  @ledger.losses.next()
+  // It's the first report that hasn't been read, if there is one.
+  spec earlier = old @ledger.losses.already_read
+
+  claim result == @ledger.losses.reports.get(earlier.size)
+  claim @ledger.losses.already_read == if result is some(loss) { earlier + [loss] } else { earlier }
+
+  @ledger.next_loss()
 }
 
 // How many drops `next_loss` left out, because `Options.max_reports` were waiting for it already.
-pub fn SendBuffer.unreported_losses(self) -> Int { @ledger.losses.unreported }
+pub fn SendBuffer.unreported_losses(self) -> Int {
+  claim result == @ledger.stories.count(story => story.is_dropped()) - @ledger.losses.reports.size
+
+  @ledger.losses.unreported
+}
 
 // Everything of this kind that has been sent or dropped so far, whether or not it was reported.
-pub fn SendBuffer.totals(self, kind: Kind) -> Totals { @ledger.losses.totals_for(kind) }
+pub fn SendBuffer.totals(self, kind: Kind) -> Totals {
+  claim adds_up(result, @ledger.stories, rank_of(kind))
+
+  @ledger.losses.totals_for(kind)
+}
 
 // Lets time pass. Every other call that takes the time does this first.
 pub fn SendBuffer.advance(edit self, now: MonotonicTime) {

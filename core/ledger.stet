@@ -2,14 +2,14 @@
 // stories are what the package's claims are about, and this is the only module that can write them.
 
 import ./history { Entry, History, HistorySize }
-import ./kinds { Id, Kind, Reason, SliceInfo, Slot }
-import ./losses { Loss, Losses }
+import ./kinds { Id, Kind, Reason, SliceInfo, Slot, rank_count }
+import ./losses { Loss, Losses, Totals }
 import ./refresh { Interval, Refresher }
 import ./story { Story, lacks_a_need, only_drops }
 
 pub type Ledger {
   pub readonly history: History,
-  pub losses: Losses,
+  pub readonly losses: Losses,
   pub refresher: Refresher,
   pub readonly stories: ProofOnly<List<Story>> = proof_only([]),
 }
@@ -21,6 +21,30 @@ pub type Ledger {
         entry.kind == story.kind and entry.fate == story.fate and entry.slot == story.slot
       }
   }
+  claim every rank in 0..rank_count { adds_up(@losses.totals[rank], @stories, rank) }
+  // Each drop is reported truly and just once, or else counted.
+  claim every loss in @losses.reports { is_true_report(loss, @stories) }
+  claim @losses.reports.all_distinct(loss => loss.id)
+  claim @losses.reports.size + @losses.unreported == @stories.count(story => story.is_dropped())
+
+pub spec fn adds_up(totals: Totals, stories: [Story], rank: Int) -> Bool {
+  totals.sent == stories.count(story => story.was_sent_in(rank))
+    and totals.sent_bytes
+      == stories.sum(story => if story.was_sent_in(rank) { story.bytes.size } else { 0 })
+    and totals.dropped == stories.count(story => story.was_dropped_in(rank))
+    and totals.dropped_bytes
+      == stories.sum(story => if story.was_dropped_in(rank) { story.bytes.size } else { 0 })
+}
+
+pub spec fn is_true_report(loss: Loss, stories: [Story]) -> Bool {
+  stories.get(loss.id) is some(story)
+    and describes(loss, story)
+    and story.fate == :dropped(loss.reason)
+}
+
+pub spec fn describes(loss: Loss, story: Story) -> Bool {
+  loss.kind == story.kind and loss.size == story.bytes.size and loss.released == story.released
+}
 
 pub spec fn Ledger.remembers(self, id: Id) -> Bool { @history.oldest() <= id < @stories.size }
 
@@ -58,6 +82,7 @@ pub fn Ledger.add_dropped(
   story: ProofOnly<Story>,
 ) {
   proved require story.id == @stories.size and story.kind == kind and story.slot == 0
+  proved require story.bytes.size == size and story.released == 0
 
   claim @stories == old @stories + [Story { ..story, fate: :dropped(reason) }]
 
@@ -81,7 +106,9 @@ pub fn Ledger.note_slice(edit self, slice: SliceInfo) {
 }
 
 pub fn Ledger.settle_dropped(edit self, loss: Loss) {
-  proved require 0 <= loss.id < @stories.size
+  proved require @stories.get(loss.id) is some(story)
+    and story.is_waiting()
+    and describes(loss, story)
 
   spec dropped = Story { ..(old @stories)[loss.id], fate: :dropped(loss.reason) }
 
@@ -93,6 +120,8 @@ pub fn Ledger.settle_dropped(edit self, loss: Loss) {
   @refresher.note_drop(loss.id)
   @stories = proof_only(@stories.with_item_at(loss.id, dropped))
 }
+
+pub fn Ledger.next_loss(edit self) -> Loss? { @losses.next() }
 
 // Why a frame with these needs could never be decoded, judging by the first one that's missing.
 pub fn Ledger.missing_need(self, needs: [Id]) -> Reason? {

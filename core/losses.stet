@@ -13,9 +13,20 @@ pub type Losses {
   oldest: Size = 0,
   count: Size = 0,
   pub readonly unreported: Int = 0,
-  totals: [Totals; rank_count] = [Totals {}; rank_count],
+  pub readonly totals: [Totals; rank_count] = [Totals {}; rank_count],
+  // Every report that has been kept, in order, and those that have been read. The ring has the
+  // rest.
+  pub readonly reports: ProofOnly<List<Loss>> = proof_only([]),
+  pub readonly already_read: ProofOnly<List<Loss>> = proof_only([]),
 } where count <= ring.size
   claim @oldest < max(@ring.size, 1)
+  claim @already_read.is_prefix_of(@reports)
+  claim @already_read.size + @count == @reports.size and every i in 0..@count {
+    @ring[if @oldest + i < @ring.size { @oldest + i } else { @oldest + i - @ring.size }]
+      == @reports[@already_read.size + i]
+  }
+
+pub spec fn Losses.max_reports(self) -> Int { @ring.size }
 
 pub fn Losses.new(max_reports: Size) -> Losses {
   placeholder = Loss { id: 0, kind: :voice, reason: :late, size: 0, released: 0 }
@@ -33,6 +44,7 @@ pub fn Losses.add_sent(edit self, kind: Kind, size: Size) {
 // When the ring is full, it keeps the older reports, since a cause comes before its effects.
 pub fn Losses.add(edit self, loss: Loss) {
   claim @count + @unreported == old @count + old @unreported + 1
+  claim @reports == if old @count < @max_reports() { old @reports + [loss] } else { old @reports }
 
   edit totals = @totals[rank_of(loss.kind)]
   totals.dropped += 1
@@ -42,6 +54,7 @@ pub fn Losses.add(edit self, loss: Loss) {
   } else {
     @ring[@place(@count)] = loss
     @count += 1
+    @reports = proof_only(@reports + [loss])
   }
 }
 
@@ -50,6 +63,7 @@ pub fn Losses.next(edit self) -> Loss? {
   loss = @ring[@oldest]
   @oldest = @place(1)
   @count -= 1
+  @already_read = proof_only(@already_read + [loss])
   loss
 }
 

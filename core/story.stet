@@ -22,6 +22,10 @@ pub spec fn Story.is_dropped(self) -> Bool { @fate is :dropped(_) }
 
 pub spec fn Story.waits_in(self, rank: Int) -> Bool { @is_waiting() and @rank() == rank }
 
+pub spec fn Story.was_sent_in(self, rank: Int) -> Bool { @fate is :sent and @rank() == rank }
+
+pub spec fn Story.was_dropped_in(self, rank: Int) -> Bool { @is_dropped() and @rank() == rank }
+
 pub spec fn Story.waits_through(self, rank: Int) -> Bool { @is_waiting() and @rank() <= rank }
 
 // The order of sending: voice, then each layer, and within those the order of pushing.

@@ -30,3 +30,18 @@ test "losses that find no room for a report are still counted" {
   expect buffer.unreported_losses() == 3 * (5 - max_reports)
   expect buffer.totals(:voice) == Totals { dropped: 15, dropped_bytes: 150 }
 }
+
+test "reports come in order, however reading and dropping are mixed" (steps: List<Bool>) {
+  max_reports = each(0..4)
+  var buffer = new_buffer(Options { ..plain, max_reports }), unread = Deque<Int>(), missed = 0
+  for is_read in steps {
+    if is_read {
+      expect buffer.next_loss()?.id == unread.pop_front()
+    } else {
+      id = buffer.push_voice(at(0), bytes(10), at(0))
+      if unread.size < max_reports { unread.push_back(id) } else { missed += 1 }
+    }
+
+    expect buffer.unreported_losses() == missed
+  }
+}
