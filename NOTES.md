@@ -4,6 +4,11 @@
 - **"Extra detail is dropped before the basic picture."** This is read as: a frame is never dropped if giving up a higher layer would have saved it. When a basic frame is lost anyway, detail that doesn't depend on it and can still be shown is kept.
 - **"The link's current allowance"** isn't defined. Here the caller reports the link's speed, and the allowance is one slice plus a short burst at that speed, less what was released and hasn't been carried yet. It's zero while the link is down.
 - **Nobody knows when a vanished link will return.** So an outage doesn't empty the queue. It only drops what could no longer arrive in time at any speed.
+- **Should a brief fade be ridden out?** Any speed above 0 is taken to last. So a report of 100 B/s for one millisecond drops frames that a report of 0 would keep. The caller has to smooth its reports, unless the forecast should.
+- **Should video be held back for voice that hasn't been pushed yet?** It isn't: detail may fill the whole allowance. A fall from 1.5 MB/s to 10 kB/s then costs 1.2 s of voice that had 400 ms to arrive, and a `burst` longer than voice can wait costs nearly all of it. Capping video's share would prevent that, but would leave the link idle between the caller's visits.
+- **Does the link keep its bytes through an outage?** It's taken to, however long the outage, so the same 1.2 s is lost if it returns that slowly. If it discards them, the allowance could start afresh.
+- **Should the forecast expect more voice?** It counts only what's queued. On a link that can nearly carry a keyframe, each one is started and then abandoned as voice arrives. Setting a rate aside for voice would refuse them at once, along with some that a silence would have saved.
+- **Should detail and voice use up the basic picture's history?** They do, even when they're dropped. A basic frame whose need is more than `history` pushes back (about two minutes of the demo's call) is lost, even if that need is still waiting, and a keyframe is asked for. A history for each layer would avoid that, and take more memory.
 
 ## Rules that must always hold
 1. I'm never sent the start of a frame that I can't decode: everything that it needs went out in full before it.
