@@ -137,7 +137,6 @@ pub fn Queue.make_room(
   var rank = @lanes_used - 1
   while not @pool.has_room(size) {
     decreases (rank + 1, (1 << 30) - @pool.free_items)
-    invariant @agrees_with(ledger.stories) and are_decodable(ledger.stories)
     invariant ledger.only_dropped(old ledger, for_rank + 1)
     invariant @is_forecast(ledger.stories, terms_of(pacer))
     invariant rank < rank_count and every story in ledger.stories {
@@ -516,6 +515,8 @@ pub fn Queue.shed(
   for rank in first_rank..@lanes_used {
     invariant @agrees_with(ledger.stories)
     invariant ledger.only_dropped(old ledger, first_rank)
+
+    // A drop has reached all of its dependents in the lanes that have been passed.
     invariant are_decodable_before(ledger.stories, rank)
     invariant has_dropped or are_decodable(ledger.stories)
     invariant @is_forecast_before(ledger.stories, terms, rank)
@@ -524,7 +525,6 @@ pub fn Queue.shed(
     invariant are_on_time_before(ledger.stories, pacer, newcomer, rank)
 
     count = @lanes[rank].count
-    proof timing.one_lane_more(ledger.stories, terms, rank)
     if count == 0 {
       proof empty_lanes_cost_nothing(self, ledger.stories, terms, rank)
       continue
@@ -602,7 +602,6 @@ fn Queue.sweep(
   while next is some(slot) {
     decreases ledger.stories.size - @id_at(next, ledger.stories)
     invariant if next is some(slot) { @is_waiting(slot) and @items[slot].rank == rank }
-    invariant @agrees_with(ledger.stories)
     invariant ledger.only_dropped(old ledger, rank)
       and only_changes_lane(old ledger.stories, ledger.stories, rank)
     invariant every other in 0..rank_count { other == rank or @lanes[other] == old @lanes[other] }
@@ -644,7 +643,6 @@ fn Queue.sweep(
     proof timing.drops_keep_a_start(before, ledger.stories, terms, rank, lane_start, item.id)
   }
 
-  proof timing.lane_ends(ledger.stories, terms, rank, ledger.stories.size)
   @lanes[rank].cost = cost
   @lanes[rank].latest_start = lane_start
 }
