@@ -82,7 +82,10 @@ pub proof fn a_refusal_changes_nothing(
 
   require are_numbered(stories), refused.id == stories.size, refused.is_dropped()
   require queue.is_forecast(stories, terms), are_on_time(stories, pacer, none)
+  require queue.agrees_with(stories)
 
+  // `push` could do without this here, but not in an importer's project, which gets no proofs/.
+  claim queue.agrees_with(after)
   claim queue.is_forecast(after, terms) and are_on_time(after, pacer, none)
 
   prove every rank in 0..rank_count { queue.lanes[rank].is_forecast(after, terms, rank) } by {
