@@ -41,6 +41,9 @@ pub spec fn is_on_time(pacer: Pacer, bytes: Int, deadline: MonotonicTime) -> Boo
   claim result == (reached(pacer) + stretch(pacer.link, bytes) <= due(pacer.link, deadline))
 
   micros_left = (deadline - pacer.now).micros() - pacer.link.delay.micros()
+
+  // Without this step, the claim is only proved in some projects (see slow/importer.sh).
+  proof time_between_places(pacer.link, pacer.now, deadline)
   if pacer.link.bytes_per_second == 0 { return micros_left >= 0 }
   pacer.backlog + bytes * 1_000_000 <= micros_left * pacer.link.bytes_per_second
 }
@@ -64,6 +67,13 @@ pub spec fn place_of(link: Link, time: MonotonicTime, earlier_by: Duration) -> I
 
   ((time - MonotonicTime.distant_past()).micros() - earlier_by.micros())
     * max(link.bytes_per_second, 1)
+}
+
+proof fn time_between_places(link: Link, now: MonotonicTime, deadline: MonotonicTime) {
+  spec micros_left = (deadline - now).micros() - link.delay.micros()
+  spec distance = due(link, deadline) - place_of(link, now, 0s)
+
+  claim if link.bytes_per_second > 0 { distance == micros_left * link.bytes_per_second }
 }
 
 // The bytes that the link carries for a payload of this size, with a header for each slice.

@@ -1,7 +1,7 @@
 #!/bin/sh
 # Uses the package as its README says, from a new project. Such a project proves some of the
 # package's claims again, in a different setting and without proofs/, so a proof that only just
-# passes here can fail there.
+# passes here can fail there. Run it from the package's top.
 set -eu
 
 package=$PWD
