@@ -450,6 +450,8 @@ fn SendBuffer.push(edit self, kind: Kind, bytes: [u8], needs: [Id], deadline: Mo
   )
   spec others = @ledger.stories
   @queue.add(@pacer, kind, bytes, needs, deadline, edit @ledger)
+
+  // The others have already made way, so adding it changes none of them.
   prove @ledger.stories == others + [@ledger.stories[id]]
   proof timing.pushing_keeps_all_on_time(others, @pacer, @ledger.stories[id], bytes.size)
   id

@@ -540,6 +540,7 @@ pub fn Queue.shed(
       proof timing.drops_delay_nothing(before, ledger.stories, pacer, newcomer, rank)
     }
 
+    // A stale lane always gets swept, so this one's forecast is right either way.
     prove @lanes[rank].is_forecast(ledger.stories, terms, rank)
     proof timing.one_lane_more(ledger.stories, terms, rank)
     proof timing.one_lane_on_time(ledger.stories, pacer, newcomer, rank, @lanes[rank].latest_start)
