@@ -1,14 +1,7 @@
 # Notes
 
 ## Open questions about the spec
-- **"Extra detail is dropped before the basic picture."** This is read as: a frame is never dropped if giving up a higher layer would have saved it. When a basic frame is lost anyway, detail that doesn't depend on it and can still be shown is kept.
-- **"The link's current allowance"** isn't defined. Here the caller reports the link's speed, and the allowance is one slice plus a short burst at that speed, less what was released and hasn't been carried yet. It's zero while the link is down.
-- **Nobody knows when a vanished link will return.** So an outage doesn't empty the queue. It only drops what could no longer arrive in time at any speed.
-- **Should a brief fade be ridden out?** Any speed above 0 is taken to last. So a report of 100 B/s for one millisecond drops frames that a report of 0 would keep. The caller has to smooth its reports, unless the forecast should.
-- **Should video be held back for voice that hasn't been pushed yet?** It isn't: detail may fill the whole allowance. A fall from 1.5 MB/s to 10 kB/s then costs 1.2 s of voice that had 400 ms to arrive, and a `burst` longer than voice can wait costs nearly all of it. Capping video's share would prevent that, but would leave the link idle between the caller's visits.
-- **Does the link keep its bytes through an outage?** It's taken to, however long the outage, so the same 1.2 s is lost if it returns that slowly. If it discards them, the allowance could start afresh.
-- **Should the forecast expect more voice?** It counts only what's queued. On a link that can nearly carry a keyframe, each one is started and then abandoned as voice arrives. Setting a rate aside for voice would refuse them at once, along with some that a silence would have saved.
-- **Should detail and voice use up the basic picture's history?** They do, even when they're dropped. A basic frame whose need is more than `history` pushes back (about two minutes of the demo's call) is lost, even if that need is still waiting, and a keyframe is asked for. A history for each layer would avoid that, and take more memory.
+None.
 
 ## Rules that must always hold
 1. I'm never sent the start of a frame that I can't decode: everything that it needs went out in full before it.
@@ -16,10 +9,33 @@
 3. I never lose the basic picture, or my voice, to make time or room for extra detail that's still in the buffer.
 4. The link is never handed more than its current allowance, and nothing while it's down. Time that it spent idle earns no more than that.
 5. Everything that I queue either goes out byte for byte, or is reported as dropped. Nothing goes out that's already expected to be late.
-6. If my picture breaks, a fresh one is asked for as soon as it could help, without flooding the encoder.
+6. If my picture breaks, a fresh one is asked for as soon as it could help, without flooding the encoder. A request that's due and can be met is never withheld, unless a lower layer's is held.
 7. The buffer takes no more memory after it's made, and no valid call panics or hangs.
+8. A frame within its budget, whose needs are remembered and sent, is accepted if I push it at once, and never dropped as late. That's so while the link stays the same and is kept busy, and voice and lower layers keep to their plans' sizes and periods, pushing nothing unplanned.
+9. My plans never change what's queued, released or dropped. With no plans, no request is held, and no call is slower for their sake.
 
 ## Other rules that a user would notice
+The owner has settled these eight:
+- "Extra detail is dropped before the basic picture" means that a frame is never dropped if giving up a higher layer would have saved it. When a basic frame is lost anyway, detail that doesn't depend on it and can still be shown is kept.
+- "The link's current allowance" is one slice plus a short burst at the speed that the caller reported, less what was released and hasn't been carried yet. It's zero while the link is down.
+- An outage doesn't empty the queue. It only drops what could no longer arrive in time at any speed.
+- Any speed above 0 is taken to last, so a brief fade isn't ridden out. Smoothing the reports is the caller's job.
+- Video isn't held back for voice that hasn't been pushed yet, so detail may fill the whole allowance. The remedy for voice that's lost in a deep fade is a shorter `burst`.
+- The link is taken to keep its bytes through an outage, however long.
+- The forecast that decides drops counts only what's queued. It expects no more voice, even with a plan.
+- There's one history, which voice and every layer use up, even with items that are dropped.
+
+Plans, budgets and held requests:
+- Voice and each layer can have a plan, which can be set, replaced or cleared at any time. At first there are none, and pushes needn't keep to them.
+- A budget is the largest payload that fits in both time and memory. Asking for one lets time pass, and changes nothing else. There's none if the link is down or an empty frame wouldn't fit, which differs from 0.
+- The sending time runs from now to the deadline less the delay. In it the link must carry what it still holds, the rest of all waiting voice and frames in this layer or lower, the expected items and the frame, with every slice's header. An exact fit is enough.
+- The plans of voice and of lower layers each give one expected item of their usual size now, and one more for each whole period in the sending time. The layer's own plan gives none.
+- The frame must fit in memory, by bytes and by count, once higher layers have made way. Expected items take no memory.
+- A layer can be sustained if the link is up, and the plans of voice, that layer and all lower ones need no more than its speed. A plan needs its usual payload, with headers at the present slice size, once a period. Each plan's need is rounded up to whole bytes a second.
+- A request for a layer with a plan is held unless the layer's budget, for its planned deadline counted from now, is at least its smallest fresh frame. One for detail with a plan is also held while its layer can't be sustained, but a keyframe isn't.
+- A held request holds those of higher layers too. Holding neither uses up a request nor starts an interval.
+
+The rest:
 - Voice packets and frames share one run of ids, from 0. An item that's dropped at once still gets an id, and one that's refused with `BadNeeds` doesn't.
 - Late voice is dropped too, and a voice packet that's larger than a slice is split like a frame.
 - Arriving exactly at the deadline is on time. An empty payload goes as one empty slice.
@@ -28,8 +44,8 @@
 - An item counts as sent once its last slice is released. Losses on the link itself aren't seen.
 - An item keeps all of its memory until it's finished. If memory is full of items that are at least as important, the newcomer is the one that's dropped.
 - A frame that names one from before the history is dropped as `need_forgotten`, even if that one was sent.
-- A keyframe is asked for while the newest frame of layer 0 is a dropped one. So a frame that nothing will need belongs in a higher layer.
-- A layer of detail is asked to start again once every frame pushed to it for a whole `refresh_interval` has lacked a need. That takes at least two frames, and the lowest such layer is asked for first. A keyframe that's queued puts the request off until the layer's next frame, and it's made then if that frame still lacks a need.
+- A request for a keyframe is due while the newest frame of layer 0 is a dropped one. So a frame that nothing will need belongs in a higher layer.
+- A request for a layer of detail to start again is due once every frame pushed to it for a whole `refresh_interval` has lacked a need. That takes at least two frames, and the lowest such layer is asked for first. A keyframe that's queued puts the request off until the layer's next frame, and it's due then if that frame still lacks a need.
 - A keyframe is asked for at most once at any one time, even with a `refresh_interval` of 0s.
 - Nothing is asked for while the link is down, and no detail while the basic picture is broken.
 - When `max_reports` losses are unread, the newer ones are only counted.
