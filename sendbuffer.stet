@@ -9,6 +9,7 @@ pub module
 // A panic would end the call, so every index and sum in the package has to be proved.
 must only panic explicitly
 
+import ./core/budget { largest_frame }
 import ./core/fairness { may_refuse }
 import ./core/forecast { is_on_time, terms_of }
 import ./core/history
@@ -300,6 +301,22 @@ pub fn SendBuffer.fate(self, id: Id) -> Fate? {
   claim if result is some(fate) { @ledger.stories.get(id)?.fate == fate }
 
   @ledger.history.get(id)?.fate
+}
+
+// The largest frame that would fit in this layer and arrive by `deadline`, if it were pushed now.
+// It's none if the link is down, or if even an empty frame wouldn't fit.
+pub fn SendBuffer.budget(
+  edit self,
+  now: MonotonicTime,
+  layer: Layer,
+  deadline: MonotonicTime,
+) -> Size? {
+  claim never allocates
+  claim terminates
+  claim @pacer.has_idled(old @pacer, now)
+
+  @advance(now)
+  largest_frame(@pacer, @queue, rank_of(:video(layer)), deadline)
 }
 
 // What the encoder should make next, if the picture can't recover without it. Ask before encoding

@@ -117,6 +117,12 @@ pub fn Queue.can_make_room(self, rank: Rank, size: Size) -> Bool {
     and size <= @pool.free_bytes + lesser.sum(lane => lane.held_bytes)
 }
 
+// The largest item that would fit on those terms, if even an empty one would.
+pub fn Queue.room_for(self, rank: Rank) -> Size? {
+  if not @can_make_room(rank, 0) { return none }
+  @pool.free_bytes + @lanes[rank + 1..].sum(lane => lane.held_bytes)
+}
+
 // Drops items from the very back until there's room. Nothing that's waiting can depend on the last
 // item, so no other frame has to go with it.
 pub fn Queue.make_room(
@@ -200,14 +206,22 @@ fn Queue.evict(
   proof other_lanes_stay_forecast(old self, self, before, ledger.stories, terms_of(pacer), rank)
 }
 
+// The bytes that the link has to carry for all that's waiting in this rank or a more important one.
+pub fn Queue.cost_through(self, rank: Rank) -> Int {
+  proved require @has_small_costs()
+
+  claim result == @cost_before(rank + 1)
+
+  @lanes[..rank + 1].sum(lane => lane.cost)
+}
+
 // The bytes that the link has to carry until an item that was added now would be through.
 pub fn Queue.cost_with(self, pacer: Pacer, rank: Rank, size: Size) -> Int {
   proved require @has_small_costs()
 
   claim result == @cost_before(rank + 1) + wire_size(terms_of(pacer), size)
 
-  ahead = @lanes[..rank + 1].sum(lane => lane.cost)
-  ahead.checked_add(forecast.cost(pacer, size)) else forecast.too_large()
+  @cost_through(rank).checked_add(forecast.cost(pacer, size)) else forecast.too_large()
 }
 
 // Queues an item under the next id, and records that in the ledger.

@@ -48,6 +48,7 @@ fn Watcher.follow(edit self, step: Step) {
     :send(count) => for _ in 0..count {
       if not @receive() { break }
     }
+    :ask_budget(layer, due_in) => _ = @buffer.budget(@now, layer, @now + due_in)
   }
 
   @read_losses()

@@ -22,6 +22,13 @@ pub fn new_buffer(options: Options = plain) -> SendBuffer {
   SendBuffer.new(at(0), slow_link, options)
 }
 
+// With the default options, this link has time for 3,000 bytes before a deadline that's 1.3 s away.
+pub fn far_link(bytes_per_second: Int = 10_000) -> Link { Link { bytes_per_second, delay: 1s } }
+
+pub fn far_buffer(options: Options = Options {}) -> SendBuffer {
+  SendBuffer.new(at(0), far_link(), options)
+}
+
 pub fn one_slice(edit buffer: SendBuffer, now: MonotonicTime) -> SliceInfo? {
   var out = bytes(buffer.max_slice())
   buffer.next_slice(now, edit out)

@@ -5,7 +5,7 @@ import sendbuffer {
   Fate, Id, Kind, Link, Loss, Options, Reason, Refresh, SendBuffer, SliceInfo, Totals,
 }
 import ./helpers { at, bytes }
-import ./traffic { Push, apply_push, random_run }
+import ./traffic { Push, Run, apply_push, planned_run, random_run }
 
 data Item {
   push: Push,
@@ -43,9 +43,12 @@ fn Model.slice_size(self) -> Size {
   max(@options.pacing.min_slice, min(@options.pacing.max_slice, @burst() / 1_000_000))
 }
 
+fn Model.with_headers(self, size: Int) -> Int {
+  size + max(1, size.ceil_div(@slice_size())) * @options.pacing.header_size
+}
+
 fn Model.cost(self, id: Id) -> Int {
-  left = @items[id].push.bytes.size - @items[id].offset
-  left + max(1, left.ceil_div(@slice_size())) * @options.pacing.header_size
+  @with_headers(@items[id].push.bytes.size - @items[id].offset)
 }
 
 fn Model.is_late(self, id: Id, ahead: [Id]) -> Bool {
@@ -60,6 +63,16 @@ fn Model.is_late(self, id: Id, ahead: [Id]) -> Bool {
 
 fn Model.fits(self, ids: [Id]) -> Bool {
   ids.size <= @options.max_items and ids.sum(id => @items[id].push.bytes.size) <= @options.capacity
+}
+
+fn Model.is_within_budget(self, layer: Int, deadline: MonotonicTime, size: Int) -> Bool {
+  sending_time = deadline - @now - @link.delay
+  ahead = @in_order().filter(id => importance(@items[id].push.kind) >= -layer)
+  work = ahead.sum(id => @cost(id)) + @with_headers(size)
+  @link.bytes_per_second > 0
+    and @backlog + work * 1_000_000 <= sending_time.micros() * @link.bytes_per_second
+    and ahead.size < @options.max_items
+    and ahead.sum(id => @items[id].push.bytes.size) + size <= @options.capacity
 }
 
 fn Model.drop(edit self, id: Id, reason: Reason) {
@@ -178,7 +191,15 @@ fn Model.totals(self, kind: Kind) -> Totals {
 
 test "the buffer agrees with the plain version" (seed: u64) {
   set_time_limit(120s)
-  run = random_run(seed)
+  compare(random_run(seed))
+}
+
+test "so it does with an encoder that plans ahead" (seed: u64) {
+  set_time_limit(120s)
+  compare(planned_run(seed))
+}
+
+fn compare(run: Run) {
   var now = at(0), out = bytes(run.options.pacing.max_slice)
   var buffer = SendBuffer.new(now, run.link, run.options)
   var model = Model { options: run.options, link: run.link, now }
@@ -203,6 +224,12 @@ test "the buffer agrees with the plain version" (seed: u64) {
         expect buffer.next_slice(now, edit out) == expected
         slice = expected else break
         expect out[..slice.size] == model.items[slice.id].push.bytes[slice.offset..][..slice.size]
+      }
+      :ask_budget(layer, due_in) => {
+        model.update(now, model.link)
+        budget = buffer.budget(now, layer, now + due_in)
+        if budget is some(size) { expect model.is_within_budget(layer, now + due_in, size) }
+        expect not model.is_within_budget(layer, now + due_in, budget.map(size => size + 1) else 0)
       }
     }
 

@@ -1,12 +1,17 @@
 // Makes long, busy runs of calls, in which time, memory and history all run short.
 
 import random
-import sendbuffer { Id, Kind, Link, Options, Pacing, SendBuffer }
+import sendbuffer { Id, Kind, Layer, Link, Options, Pacing, SendBuffer }
 
 // `index` is the id that it gets if every push of the run is made.
 pub data Push { index: Id, kind: Kind, bytes: List<u8>, needs: List<Id>, due_in: Duration }
 
-pub type Step = push(Push) | wait(Duration) | set_link(Link) | send(Size)
+pub type Step =
+  | push(Push)
+  | wait(Duration)
+  | set_link(Link)
+  | send(Size)
+  | ask_budget(Layer, Duration)
 
 // The encoder asks for refreshes once in `ask_every` steps, so that requests can pile up.
 pub data Run { options: Options, link: Link, steps: List<Step>, ask_every: Int }
@@ -47,6 +52,24 @@ pub fn random_run(seed: u64) -> Run {
   }
 
   Run { options, link: random_link(edit rng), steps, ask_every: pick(edit rng, [1, 1, 7, 40]) }
+}
+
+// The same run, with the calls of an encoder that plans ahead mixed in.
+pub fn planned_run(seed: u64) -> Run {
+  run = random_run(seed)
+  var rng = random.new(~seed), steps = List<Step>()
+  for step in run.steps {
+    steps.push(step)
+    if rng.below(3) == 0 { steps.push(planning_step(edit rng)) }
+  }
+
+  Run { ..run, steps }
+}
+
+fn planning_step(edit rng: random.Rng) -> Step {
+  layer = pick(edit rng, [0, 1, 2, 15])
+  due_in = pick(edit rng, [0s, 10ms, 45ms, 100ms, 200ms, rng.below(500_000) * 1us, 1h])
+  :ask_budget(layer, due_in)
 }
 
 fn pick<T: Copy>(edit rng: random.Rng, choices: [T]) -> T { choices[rng.below(choices.size)] }

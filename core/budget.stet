@@ -1,0 +1,31 @@
+// Works out the largest frame that would fit, in the link's time and in memory.
+//
+// A distant deadline on a fast link leaves time for more than 2^63 bytes, so the sums are in i128.
+
+import ./kinds { Rank }
+import ./pacer { Pacer, parts_per_byte }
+import ./queue { Queue }
+
+// The largest payload that could be pushed to this rank now, if even an empty one could.
+pub fn largest_frame(pacer: Pacer, queue: Queue, rank: Rank, deadline: MonotonicTime) -> Size? {
+  sending_time = deadline - pacer.now - pacer.link.delay
+  if not pacer.is_up() or sending_time < 0s { return none }
+
+  ahead = queue.cost_through(rank)
+  by_time = try largest_payload(pacer, spare_bytes(pacer, sending_time) - ahead)
+  by_memory = try queue.room_for(rank)
+  Int(min(by_time, i128(by_memory)))
+}
+
+// The whole bytes that the link can carry in this time, after those that it still holds.
+fn spare_bytes(pacer: Pacer, time: Duration) -> i128 {
+  (i128(time.micros()) * pacer.link.bytes_per_second - pacer.backlog).floor_div(parts_per_byte)
+}
+
+// The largest payload that takes at most this many bytes, with a header for each slice.
+fn largest_payload(pacer: Pacer, bytes: i128) -> i128? {
+  header = pacer.pacing.header_size
+  if bytes < header { return none }
+  full_slice = pacer.slice_size + header
+  bytes / full_slice * pacer.slice_size + max(bytes % full_slice - header, 0)
+}

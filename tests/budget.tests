@@ -1,0 +1,71 @@
+import sendbuffer { Link, Options, Pacing, SendBuffer }
+import ./helpers { at, bytes, far_buffer, far_link, no_hurry, one_slice }
+
+const with_headers = Options { pacing: Pacing { header_size: 28 } }
+
+fn budgets(edit buffer: SendBuffer) -> List<Size?> {
+  [0, 1, 2].map(layer => buffer.budget(at(0), layer, at(1300)))
+}
+
+test "a frame of just the budget is queued, and one byte more is late" {
+  layer = each(0, 15)
+  (options, budget) = each((Options {}, 3000), (with_headers, 2440))
+  var buffer = far_buffer(options)
+  expect buffer.budget(at(0), layer, at(1300)) == budget
+  over = buffer.push_frame(at(0), bytes(budget + 1), layer, [], at(1300))
+  exact = buffer.push_frame(at(0), bytes(budget), layer, [], at(1300))
+  expect buffer.fate(over) == :dropped(:late) and buffer.fate(exact) == :waiting
+}
+
+test "no budget differs from a budget of 0" {
+  var buffer = far_buffer()
+  expect buffer.budget(at(0), 0, at(1000)) == 0
+  expect buffer.budget(at(0), 0, at(1000) - 1us) is none
+
+  buffer = far_buffer(with_headers)
+  expect buffer.budget(at(0), 0, at(1000)) is none
+}
+
+test "there's no budget while the link is down" {
+  var buffer = far_buffer()
+  buffer.set_link(at(0), far_link(0))
+  expect buffer.budget(at(0), 0, each(at(1300), no_hurry)) is none
+}
+
+fn busy_buffer(options: Options) -> SendBuffer {
+  var buffer = far_buffer(options)
+  buffer.push_voice(at(0), bytes(80), at(1300))
+  _ = buffer.push_frame(at(0), bytes(500), 0, [], at(1300))
+  _ = buffer.push_frame(at(0), bytes(1000), 2, [], at(1300))
+  buffer
+}
+
+test "what's ahead counts against the budget, whether it's waiting or the link holds it" {
+  var buffer = busy_buffer(Options {})
+  expect budgets(edit buffer) == [2420, 2420, 1420]
+  expect [0, 1, 2].map(_ => one_slice(edit buffer, at(0))?.size) == [80, 128, none]
+  expect budgets(edit buffer) == [2420, 2420, 1420]
+}
+
+test "a frame has to fit in memory too, once higher layers have made way" {
+  var buffer = busy_buffer(Options { capacity: 2000 })
+  expect budgets(edit buffer) == [1420, 1420, 420]
+
+  buffer = busy_buffer(Options { max_items: 3 })
+  expect budgets(edit buffer) == [2420, 2420, none]
+}
+
+test "asking for a budget lets time pass, and never turns it back" {
+  var buffer = far_buffer()
+  frame = buffer.push_frame(at(0), bytes(3000), 0, [], at(1300))
+  expect buffer.budget(at(100), 0, at(1300)) == 2000 and buffer.fate(frame) == :dropped(:late)
+  expect buffer.budget(at(0), 0, at(1300)) == 2000
+}
+
+test "the most extreme times and speeds don't overflow a budget" {
+  start = MonotonicTime.distant_past()
+  link = Link { bytes_per_second: each(1, 1 << 40), delay: each(0s, 1h * 1_000_000_000) }
+  var buffer = SendBuffer.new(start, link, with_headers)
+  expect buffer.budget(start, 0, no_hurry) == if link.delay == 0s { some(1 << 20) } else { none }
+  expect buffer.budget(no_hurry, 0, start) is none
+}
