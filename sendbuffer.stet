@@ -17,6 +17,7 @@ import ./core/kinds { Rank, max_needs, rank_of }
 import ./core/ledger { Ledger, adds_up, is_true_report }
 import ./core/losses
 import ./core/pacer { Pacer }
+import ./core/plans { Plans }
 import ./core/pool
 import ./core/queue { Queue }
 import ./core/refresh
@@ -35,6 +36,8 @@ pub type Totals = losses.Totals
 pub type Refresh = refresh.Refresh
 pub type Link = pacer.Link
 pub type Pacing = pacer.Pacing
+pub type Plan = plans.Plan
+pub type LayerPlan = plans.LayerPlan
 
 // The ranges of the settings.
 pub type Speed = pacer.Speed
@@ -46,6 +49,8 @@ pub type Capacity = pool.Capacity
 pub type ItemLimit = pool.ItemLimit
 pub type HistorySize = history.HistorySize
 pub type Interval = refresh.Interval
+pub type Period = plans.Period
+pub type TimeLimit = plans.TimeLimit
 
 pub data Options {
   // The most payload bytes, and the most voice packets and frames, that can wait at once.
@@ -78,7 +83,7 @@ BadNeeds is Shown {
 claim never uses Ledger.settle_dropped except [Queue.drop]
 claim never uses Ledger.add_dropped except [SendBuffer.push]
 
-pub type SendBuffer { pacer: Pacer, queue: Queue, ledger: Ledger }
+pub type SendBuffer { pacer: Pacer, queue: Queue, ledger: Ledger, plans: Plans = Plans {} }
   claim @queue.agrees_with(@ledger.stories)
   // No frame is left waiting once something that it needs has been dropped.
   claim are_decodable(@ledger.stories)
@@ -138,6 +143,22 @@ pub fn SendBuffer.set_link(edit self, now: MonotonicTime, link: Link) {
     proof_only(terms_of(@pacer)),
   )
   @queue.shed(@pacer, 0, 0, edit @ledger, proof_only(none))
+}
+
+// Says what voice will be pushed, or clears that with none. Pushes needn't keep to a plan.
+pub fn SendBuffer.set_voice_plan(edit self, plan: Plan?) {
+  claim never allocates
+  claim terminates
+
+  @plans.voice = plan
+}
+
+// The same for a layer.
+pub fn SendBuffer.set_layer_plan(edit self, layer: Layer, plan: LayerPlan?) {
+  claim never allocates
+  claim terminates
+
+  @plans.layers[layer] = plan
 }
 
 // Queues a copy of a voice packet, which has to arrive by `deadline`. It may be dropped at once,
@@ -304,7 +325,8 @@ pub fn SendBuffer.fate(self, id: Id) -> Fate? {
 }
 
 // The largest frame that would fit in this layer and arrive by `deadline`, if it were pushed now.
-// It's none if the link is down, or if even an empty frame wouldn't fit.
+// It leaves time for what the plans of voice and of lower layers expect. It's none if the link is
+// down, or if even an empty frame wouldn't fit.
 pub fn SendBuffer.budget(
   edit self,
   now: MonotonicTime,
@@ -316,7 +338,7 @@ pub fn SendBuffer.budget(
   claim @pacer.has_idled(old @pacer, now)
 
   @advance(now)
-  largest_frame(@pacer, @queue, rank_of(:video(layer)), deadline)
+  largest_frame(@pacer, @queue, @plans, rank_of(:video(layer)), deadline)
 }
 
 // What the encoder should make next, if the picture can't recover without it. Ask before encoding

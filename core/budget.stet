@@ -4,15 +4,23 @@
 
 import ./kinds { Rank }
 import ./pacer { Pacer, parts_per_byte }
+import ./plans { Plans }
 import ./queue { Queue }
 
 // The largest payload that could be pushed to this rank now, if even an empty one could.
-pub fn largest_frame(pacer: Pacer, queue: Queue, rank: Rank, deadline: MonotonicTime) -> Size? {
+pub fn largest_frame(
+  pacer: Pacer,
+  queue: Queue,
+  plans: Plans,
+  rank: Rank,
+  deadline: MonotonicTime,
+) -> Size? {
   sending_time = deadline - pacer.now - pacer.link.delay
   if not pacer.is_up() or sending_time < 0s { return none }
 
-  ahead = queue.cost_through(rank)
-  by_time = try largest_payload(pacer, spare_bytes(pacer, sending_time) - ahead)
+  after_waiting = spare_bytes(pacer, sending_time) - queue.cost_through(rank)
+  after_expected = try plans.left_after_expected(pacer, rank, sending_time, after_waiting)
+  by_time = try largest_payload(pacer, after_expected)
   by_memory = try queue.room_for(rank)
   Int(min(by_time, i128(by_memory)))
 }

@@ -1,5 +1,7 @@
-import sendbuffer { Link, Options, Pacing, SendBuffer }
-import ./helpers { at, bytes, far_buffer, far_link, no_hurry, one_slice }
+import sendbuffer { Link, Options, Pacing, Plan, SendBuffer }
+import ./helpers {
+  at, bytes, far_buffer, far_link, no_hurry, one_slice, planned_buffer, voice_plan,
+}
 
 const with_headers = Options { pacing: Pacing { header_size: 28 } }
 
@@ -68,4 +70,63 @@ test "the most extreme times and speeds don't overflow a budget" {
   var buffer = SendBuffer.new(start, link, with_headers)
   expect buffer.budget(start, 0, no_hurry) == if link.delay == 0s { some(1 << 20) } else { none }
   expect buffer.budget(no_hurry, 0, start) is none
+}
+
+test "a plan expects one item now, and one for each whole period in the sending time" {
+  var buffer = far_buffer()
+  buffer.set_voice_plan(voice_plan)
+  expect buffer.budget(at(0), 0, at(1300)) == 1720
+  expect buffer.budget(at(0), 0, at(1300) - 1us) == 1799
+}
+
+test "a frame within its budget is sent, with all the voice that was planned" {
+  var buffer = far_buffer()
+  buffer.set_voice_plan(voice_plan)
+  frame = buffer.push_frame(at(0), bytes(1720), 0, [], at(1300))
+  for ms in 0..400 by 20 {
+    buffer.push_voice(at(ms), bytes(80), at(ms + 1300))
+    while buffer.next_slice_time() is some(time) and time < at(ms + 20) {
+      _ = one_slice(edit buffer, time)
+    }
+  }
+
+  expect buffer.fate(frame) == :sent and buffer.totals(:voice).sent == 20
+}
+
+test "a frame over its budget is still queued, until voice makes it late" {
+  var buffer = far_buffer()
+  buffer.set_voice_plan(voice_plan)
+  frame = buffer.push_frame(at(0), bytes(3000), 0, [], at(1300))
+  expect buffer.fate(frame) == :waiting
+  buffer.push_voice(at(0), bytes(80), at(1300))
+  expect buffer.fate(frame) == :dropped(:late)
+}
+
+test "a budget expects lower layers but not its own, by their latest plans" {
+  var buffer = planned_buffer()
+  expect budgets(edit buffer) == [1720, 920, none]
+  buffer.set_voice_plan(Plan { ..voice_plan, period: 301ms })
+  expect budgets(edit buffer) == [2920, 2120, 520]
+  buffer.set_layer_plan(0, none)
+  expect budgets(edit buffer) == [2920, 2920, 1320]
+  buffer.set_voice_plan(none)
+  expect budgets(edit buffer) == [3000, 3000, 1400]
+}
+
+test "expected items take no memory, and even an empty one has a header" {
+  var buffer = planned_buffer(Options { capacity: 900, max_items: 1 })
+  expect buffer.budget(at(0), 1, at(1300)) == 900
+
+  buffer = far_buffer(with_headers)
+  buffer.set_voice_plan(Plan { ..voice_plan, usual_size: 0 })
+  expect buffer.budget(at(0), 0, at(1300)) == 2076
+}
+
+test "the most extreme plans don't overflow a budget" {
+  start = MonotonicTime.distant_past()
+  pacing = Pacing { min_slice: 1, max_slice: 1, header_size: 1 << 16 }
+  var buffer = SendBuffer.new(start, Link { bytes_per_second: 1 << 40 }, Options { pacing })
+  (period, budget) = each<(Duration, Size?)>((1us, none), (no_hurry - start, 1 << 20))
+  buffer.set_voice_plan(Plan { usual_size: 1 << 56, period })
+  expect buffer.budget(start, 0, no_hurry) == budget
 }

@@ -2,7 +2,7 @@
 
 import sendbuffer { Link, Options, Refresh, SendBuffer, SliceInfo }
 import ./helpers { at, bytes, drain }
-import ./traffic { Push, Run, Step, apply_push, random_run }
+import ./traffic { Push, Run, Step, apply_plan, apply_push, planned_run, random_run }
 
 data Seen {
   push: Push,
@@ -49,6 +49,7 @@ fn Watcher.follow(edit self, step: Step) {
       if not @receive() { break }
     }
     :ask_budget(layer, due_in) => _ = @buffer.budget(@now, layer, @now + due_in)
+    :set_plan(kind, plan) => apply_plan(edit @buffer, kind, plan)
   }
 
   @read_losses()
@@ -144,6 +145,13 @@ test "an encoder that asks until there's no request is never given the same one 
       requests.push(request)
     }
   }
+}
+
+test "plans change nothing that's released or dropped" (seed: u64) {
+  run = planned_run(seed)
+  with_plans = watch(run)
+  without = watch(Run { ..run, steps: run.steps.filter(step => step is not :set_plan(_, _)) })
+  expect with_plans.releases == without.releases and with_plans.items == without.items
 }
 
 test "waiting detail changes nothing for voice or the basic picture" (seed: u64) {

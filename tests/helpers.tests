@@ -1,4 +1,4 @@
-import sendbuffer { Id, Link, Options, Pacing, SendBuffer, SliceInfo }
+import sendbuffer { Id, LayerPlan, Link, Options, Pacing, Plan, SendBuffer, SliceInfo }
 
 // The time that's this many milliseconds into the call.
 pub fn at(ms: Int) -> MonotonicTime { MonotonicTime.distant_past() + 1h + ms * 1ms }
@@ -27,6 +27,26 @@ pub fn far_link(bytes_per_second: Int = 10_000) -> Link { Link { bytes_per_secon
 
 pub fn far_buffer(options: Options = Options {}) -> SendBuffer {
   SendBuffer.new(at(0), far_link(), options)
+}
+
+pub const voice_plan = Plan { usual_size: 80, period: 20ms }
+
+pub const basic_plan = LayerPlan {
+  usual_size: 100,
+  period: 40ms,
+  min_fresh_size: 2000,
+  due_in: 1300ms,
+}
+
+pub const detail_plan = LayerPlan { ..basic_plan, usual_size: 200, min_fresh_size: 400 }
+
+// A far buffer with those three plans.
+pub fn planned_buffer(options: Options = Options {}) -> SendBuffer {
+  var buffer = far_buffer(options)
+  buffer.set_voice_plan(voice_plan)
+  buffer.set_layer_plan(0, basic_plan)
+  buffer.set_layer_plan(1, detail_plan)
+  buffer
 }
 
 pub fn one_slice(edit buffer: SendBuffer, now: MonotonicTime) -> SliceInfo? {

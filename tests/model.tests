@@ -2,10 +2,10 @@
 // and works every answer out from scratch.
 
 import sendbuffer {
-  Fate, Id, Kind, Link, Loss, Options, Reason, Refresh, SendBuffer, SliceInfo, Totals,
+  Fate, Id, Kind, LayerPlan, Link, Loss, Options, Reason, Refresh, SendBuffer, SliceInfo, Totals,
 }
 import ./helpers { at, bytes }
-import ./traffic { Push, Run, apply_push, planned_run, random_run }
+import ./traffic { Push, Run, apply_plan, apply_push, planned_run, random_run }
 
 data Item {
   push: Push,
@@ -23,6 +23,7 @@ data Model {
   backlog: Int = 0,  // In millionths of a byte.
   items: List<Item> = [],
   losses: List<Loss> = [],
+  plans: Map<Kind, LayerPlan> = Map(),
   asked_at: MonotonicTime? = none,
   // For each layer, how many items had been pushed when it was last asked for.
   detail_asked_after: [Size; 16] = [0; 16],
@@ -68,7 +69,13 @@ fn Model.fits(self, ids: [Id]) -> Bool {
 fn Model.is_within_budget(self, layer: Int, deadline: MonotonicTime, size: Int) -> Bool {
   sending_time = deadline - @now - @link.delay
   ahead = @in_order().filter(id => importance(@items[id].push.kind) >= -layer)
-  work = ahead.sum(id => @cost(id)) + @with_headers(size)
+  var work = ahead.sum(id => @cost(id)) + @with_headers(size)
+  for kind, plan in @plans {
+    if importance(kind) > -layer {
+      work += (1 + max(sending_time, 0s) / plan.period) * @with_headers(plan.usual_size)
+    }
+  }
+
   @link.bytes_per_second > 0
     and @backlog + work * 1_000_000 <= sending_time.micros() * @link.bytes_per_second
     and ahead.size < @options.max_items
@@ -224,6 +231,11 @@ fn compare(run: Run) {
         expect buffer.next_slice(now, edit out) == expected
         slice = expected else break
         expect out[..slice.size] == model.items[slice.id].push.bytes[slice.offset..][..slice.size]
+      }
+      :set_plan(kind, plan) => {
+        if plan is some(new) { model.plans[kind] = new } else { _ = model.plans.swap_remove(kind) }
+        apply_plan(edit buffer, kind, plan)
+        continue  // It doesn't take the time.
       }
       :ask_budget(layer, due_in) => {
         model.update(now, model.link)

@@ -1,7 +1,7 @@
 // Makes long, busy runs of calls, in which time, memory and history all run short.
 
 import random
-import sendbuffer { Id, Kind, Layer, Link, Options, Pacing, SendBuffer }
+import sendbuffer { Id, Kind, Layer, LayerPlan, Link, Options, Pacing, Plan, SendBuffer }
 
 // `index` is the id that it gets if every push of the run is made.
 pub data Push { index: Id, kind: Kind, bytes: List<u8>, needs: List<Id>, due_in: Duration }
@@ -12,6 +12,7 @@ pub type Step =
   | set_link(Link)
   | send(Size)
   | ask_budget(Layer, Duration)
+  | set_plan(Kind, LayerPlan?)
 
 // The encoder asks for refreshes once in `ask_every` steps, so that requests can pile up.
 pub data Run { options: Options, link: Link, steps: List<Step>, ask_every: Int }
@@ -69,7 +70,16 @@ pub fn planned_run(seed: u64) -> Run {
 fn planning_step(edit rng: random.Rng) -> Step {
   layer = pick(edit rng, [0, 1, 2, 15])
   due_in = pick(edit rng, [0s, 10ms, 45ms, 100ms, 200ms, rng.below(500_000) * 1us, 1h])
-  :ask_budget(layer, due_in)
+  if rng.below(3) > 0 { return :ask_budget(layer, due_in) }
+
+  kind: Kind = if rng.below(4) == 0 { :voice } else { :video(layer) }
+  if rng.below(4) == 0 { return :set_plan(kind, none) }
+  :set_plan(kind, LayerPlan {
+    usual_size: pick(edit rng, [0, 1, 20, 100, 301]),
+    period: pick(edit rng, [7ms, 33ms, 50ms, 100ms, 1s]),
+    min_fresh_size: pick(edit rng, [0, 100, 600, 2000]),
+    due_in,
+  })
 }
 
 fn pick<T: Copy>(edit rng: random.Rng, choices: [T]) -> T { choices[rng.below(choices.size)] }
@@ -117,5 +127,14 @@ pub fn apply_push(edit buffer: SendBuffer, now: MonotonicTime, push: Push) -> Id
   match push.kind {
     :voice => buffer.push_voice(now, push.bytes, now + push.due_in)
     :video(layer) => buffer.push_frame(now, push.bytes, layer, push.needs, now + push.due_in)
+  }
+}
+
+// Voice takes just the size and the period.
+pub fn apply_plan(edit buffer: SendBuffer, kind: Kind, plan: LayerPlan?) {
+  match kind {
+    :voice =>
+      buffer.set_voice_plan(plan.map(p => Plan { usual_size: p.usual_size, period: p.period }))
+    :video(layer) => buffer.set_layer_plan(layer, plan)
   }
 }
