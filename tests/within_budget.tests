@@ -1,0 +1,92 @@
+// Pushes a frame that's within its budget, at some point in a random run. Whatever is more
+// important then keeps to its plan, the other layers do as they like, and the frame must never be
+// late.
+
+import random
+import sendbuffer { Id, Kind, LayerPlan, Link, SendBuffer }
+import ./helpers { at, bytes, no_hurry, one_slice }
+import ./traffic { Push, Run, apply_plan, apply_push, random_run }
+
+// Something that's pushed again and again.
+data Source { kind: Kind, size: Size, period: Duration, next_push: MonotonicTime }
+
+data Call { buffer: SendBuffer, now: MonotonicTime, frames: List<Id> = [] }
+
+fn play(run: Run, step_count: Size) -> Call {
+  var call = Call { buffer: SendBuffer.new(at(0), run.link, run.options), now: at(0) }
+  for step in run.steps[..step_count] {
+    match step {
+      :wait(time) => call.now += time.abs()
+      :set_link(link) => call.buffer.set_link(call.now, link)
+      :push(push) => {
+        id = apply_push(edit call.buffer, call.now, push)
+        if push.kind == :video(0) { call.frames.push(id) }
+      }
+      :send(count) => for _ in 0..count { _ = one_slice(edit call.buffer, call.now) }
+      :ask_budget(_, _) | :set_plan(_, _) => panic("only a planned run has these")
+    }
+  }
+
+  call
+}
+
+// Gives each kind a plan, which only those ahead of `layer` will keep to.
+fn Call.plan_sources(edit self, edit rng: random.Rng, layer: Int) -> List<Source> {
+  var sources = List<Source>()
+  for kind in [Kind.voice, :video(0), :video(1), :video(2), :video(3)] {
+    usual_size = rng.below(150)
+    period = rng.between(10_000, 100_000) * 1us
+    apply_plan(edit @buffer, kind, LayerPlan { usual_size, period, min_fresh_size: 0, due_in: 0s })
+    is_free = kind is :video(other) and other >= layer
+    size = if is_free { rng.below(1000) } else { usual_size }
+    sources.push(Source { kind, size, period, next_push: @now + rng.below(2) * period / 3 })
+  }
+
+  sources
+}
+
+// Makes the next push or takes the next slice, whichever is due first.
+fn Call.step(edit self, edit sources: [Source]) {
+  edit source = sources.min_by(other => other.next_push) else panic("there are sources")
+  if @buffer.next_slice_time() is some(time) and time < source.next_push {
+    @now = time
+    expect one_slice(edit @buffer, @now) is not none
+  } else {
+    @now = source.next_push
+    push = Push { index: 0, kind: source.kind, bytes: bytes(source.size), needs: [], due_in: 1h }
+    _ = apply_push(edit @buffer, @now, push)
+    source.next_push += source.period
+  }
+}
+
+test "a frame within its budget is accepted, and never dropped as late" (seed: u64) {
+  set_time_limit(120s)
+  var rng = random.new(~seed), run = random_run(seed)
+
+  // With no burst, no caller can keep the link busy, since times are rounded up to a microsecond.
+  run.options.pacing.burst = max(run.options.pacing.burst, 1us)
+  run.options.history = 1000
+  for _ in 0..10 {
+    var call = play(run, rng.below(100))
+    call.buffer.set_link(call.now, Link {
+      bytes_per_second: rng.between(3000, 30_000),
+      delay: 45ms,
+    })
+
+    layer = rng.below(4)
+    var sources = call.plan_sources(edit rng, layer)
+    deadline = call.now + rng.below(400_000) * 1us
+    budget = call.buffer.budget(call.now, layer, deadline) else continue
+
+    size = if rng.below(4) > 0 { budget } else { rng.below(budget + 1) }
+    needs = call.frames.filter(id => call.buffer.fate(id) == :sent).last_items(2)
+    frame = call.buffer.push_frame(call.now, bytes(size), layer, needs, deadline)
+    expect call.buffer.fate(frame) == :waiting
+    while call.buffer.fate(frame) == :waiting { call.step(edit sources) }
+
+    // Expected items take no memory, so they may still push the frame out.
+    is_memory_short = run.options.capacity < 100_000 or run.options.max_items < 200
+    fate = call.buffer.fate(frame)
+    expect fate == :sent or (is_memory_short and fate == :dropped(:no_room))
+  }
+}
