@@ -341,6 +341,11 @@ pub fn SendBuffer.budget(
   largest_frame(@pacer, @queue, @plans, rank_of(:video(layer)), deadline)
 }
 
+// Whether the link is up, and fast enough for the plans of voice, this layer and all lower ones.
+pub fn SendBuffer.can_sustain(self, layer: Layer) -> Bool {
+  @plans.are_sustained(@pacer, rank_of(:video(layer)))
+}
+
 // What the encoder should make next, if the picture can't recover without it. Ask before encoding
 // each frame. A request is returned once, and again after each interval for as long as it's needed.
 pub fn SendBuffer.next_refresh(edit self, now: MonotonicTime) -> Refresh? {

@@ -55,3 +55,19 @@ pub fn Plans.left_after_expected(
 
   left
 }
+
+// Whether the link is fast enough for the plans of this rank and of all that are more important.
+pub fn Plans.are_sustained(self, pacer: Pacer, rank: Rank) -> Bool {
+  var needed = i128(0)
+  for each_rank in 0..rank + 1 {
+    if @at(each_rank) is some(plan) { needed += needed_speed(pacer, plan) }
+  }
+
+  pacer.is_up() and needed <= pacer.link.bytes_per_second
+}
+
+// In bytes a second, rounded up.
+fn needed_speed(pacer: Pacer, plan: Plan) -> i128 {
+  micros = plan.period.micros()
+  (usual_cost(pacer, plan) * 1_000_000 + micros - 1) / micros
+}

@@ -82,6 +82,17 @@ fn Model.is_within_budget(self, layer: Int, deadline: MonotonicTime, size: Int) 
     and ahead.sum(id => @items[id].push.bytes.size) + size <= @options.capacity
 }
 
+fn Model.can_sustain(self, layer: Int) -> Bool {
+  var needed = 0
+  for kind, plan in @plans {
+    if importance(kind) >= -layer {
+      needed += (@with_headers(plan.usual_size) * 1_000_000).ceil_div(plan.period.micros())
+    }
+  }
+
+  @link.bytes_per_second > 0 and needed <= @link.bytes_per_second
+}
+
 fn Model.drop(edit self, id: Id, reason: Reason) {
   @items[id].fate = :dropped(reason)
   item = @items[id]
@@ -242,6 +253,7 @@ fn compare(run: Run) {
         budget = buffer.budget(now, layer, now + due_in)
         if budget is some(size) { expect model.is_within_budget(layer, now + due_in, size) }
         expect not model.is_within_budget(layer, now + due_in, budget.map(size => size + 1) else 0)
+        expect buffer.can_sustain(layer) == model.can_sustain(layer)
       }
     }
 
