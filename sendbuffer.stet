@@ -348,6 +348,7 @@ pub fn SendBuffer.can_sustain(self, layer: Layer) -> Bool {
 
 // What the encoder should make next, if the picture can't recover without it. Ask before encoding
 // each frame. A request is returned once, and again after each interval for as long as it's needed.
+// If its layer has a plan, it's held until it can be met.
 pub fn SendBuffer.next_refresh(edit self, now: MonotonicTime) -> Refresh? {
   claim never allocates
   claim terminates
@@ -365,7 +366,13 @@ pub fn SendBuffer.next_refresh(edit self, now: MonotonicTime) -> Refresh? {
   @advance(now)
 
   // A frame that was made during an outage would most likely be stale by the end of it.
-  if @pacer.is_up() { @ledger.refresher.next(@pacer.now) } else { none }
+  if not @pacer.is_up() { return none }
+
+  // This is the lowest layer's request, so holding it holds those of higher layers too.
+  request = try @ledger.refresher.due(@pacer.now)
+  if @is_held(request) { return none }
+  @ledger.refresher.note_request(@pacer.now, request)
+  request
 }
 
 // Returns each drop once, oldest first.
@@ -408,6 +415,16 @@ pub fn SendBuffer.advance(edit self, now: MonotonicTime) {
   if now <= @pacer.now { return }
   @pacer.advance(now)
   @queue.shed(@pacer, 0, 0, edit @ledger, proof_only(none))
+}
+
+// Whether the layer's plan says that there's no use in making this request yet.
+fn SendBuffer.is_held(self, request: Refresh) -> Bool {
+  layer = if request is :detail(detail) { detail } else { 0 }
+  plan = @plans.layers[layer] else return false
+  if request is :detail(_) and not @can_sustain(layer) { return true }
+  deadline = @pacer.now + plan.due_in
+  budget = largest_frame(@pacer, @queue, @plans, rank_of(:video(layer)), deadline) else return true
+  budget < plan.min_fresh_size
 }
 
 // Each is an earlier frame that's at least as important, as far as the history can tell.

@@ -87,39 +87,47 @@ pub fn Refresher.note_drop(edit self, id: Id) {
   if @newest_basic == id { @is_broken = true }
 }
 
-pub fn Refresher.next(edit self, now: MonotonicTime) -> Refresh? {
+// The request of the lowest layer that has one due. It stays due until `note_request`.
+pub fn Refresher.due(self, now: MonotonicTime) -> Refresh? {
   claim (result == :keyframe)
-    == (@is_broken and match old @keyframe_asked_at {
+    == (@is_broken and match @keyframe_asked_at {
       some(asked_at) => now > asked_at and now - asked_at >= @interval
       none => true
     })
 
-  claim @keyframe_asked_at == if result == :keyframe { some(now) } else { old @keyframe_asked_at }
-
-  // Detail is asked for just when the basic picture is whole, and it's the lowest stuck layer.
+  // Detail is due just when the basic picture is whole, and it's the lowest stuck layer.
   claim every layer in 0..layer_count {
     (result == :detail(layer))
-      == (not @is_broken and (old @details).find_where(detail => detail is :stuck(_)) == layer)
+      == (not @is_broken and @details.find_where(detail => detail is :stuck(_)) == layer)
   }
-
-  // A layer isn't asked for again until it has got stuck again, and the others keep their turn.
-  claim every layer in 0..layer_count {
-    @details[layer] == if result == :detail(layer) { :flowing } else { old @details[layer] }
-  }
-
-  // Each request uses one up, so a caller that asks until there are none always gets to the end.
-  claim if result is not none { 0 <= @requests_left(now) < (old self).requests_left(now) }
 
   if @is_broken {
     // Even with an interval of 0s, a request isn't repeated until time has moved on.
     if @keyframe_asked_at is some(asked_at) and now - asked_at < max(@interval, 1us) { return none }
-    @keyframe_asked_at = now
     return :keyframe
   }
 
-  layer = try @details.find_where(detail => detail is :stuck(_))
-  @details[layer] = :flowing
-  :detail(layer)
+  :detail(try @details.find_where(detail => detail is :stuck(_)))
+}
+
+// Notes that the request that was due has been made.
+pub fn Refresher.note_request(edit self, now: MonotonicTime, request: Refresh) {
+  proved require @due(now) == request
+
+  claim @keyframe_asked_at == if request == :keyframe { some(now) } else { old @keyframe_asked_at }
+
+  // A layer isn't asked for again until it has got stuck again, and the others keep their turn.
+  claim every layer in 0..layer_count {
+    @details[layer] == if request == :detail(layer) { :flowing } else { old @details[layer] }
+  }
+
+  // Each request uses one up, so a caller that asks until there are none always gets to the end.
+  claim 0 <= @requests_left(now) < (old self).requests_left(now)
+
+  match request {
+    :keyframe => @keyframe_asked_at = now
+    :detail(layer) => @details[layer] = :flowing
+  }
 }
 
 // The most requests that can still be made at this moment.

@@ -135,7 +135,7 @@ test "a punctual caller loses nothing that's waiting, if nothing else changes" (
 }
 
 test "an encoder that asks until there's no request is never given the same one twice" (seed: u64) {
-  run = random_run(seed)
+  run = each(random_run(seed), planned_run(seed))
   var watcher = watch(Run { ..run, steps: [] })
   for step in run.steps {
     watcher.follow(step)

@@ -177,17 +177,25 @@ fn Model.is_stuck(self, layer: Int) -> Bool {
   times.size >= 2 and times[0] - times[times.size - 1] >= @options.refresh_interval
 }
 
+fn Model.is_held(self, layer: Int) -> Bool {
+  plan = @plans.get(:video(layer)) else return false
+  not @is_within_budget(layer, @now + plan.due_in, plan.min_fresh_size)
+    or (layer > 0 and not @can_sustain(layer))
+}
+
 fn Model.next_refresh(edit self) -> Refresh? {
   if @link.bytes_per_second == 0 { return none }
   if @items.last_where(item => item.push.kind == :video(0))?.fate is some(:dropped(_)) {
     if @asked_at == @now { return none }
     if @asked_at is some(time) and @now < time + @options.refresh_interval { return none }
+    if @is_held(0) { return none }
     @asked_at = @now
     return :keyframe
   }
 
   for layer in 1..16 {
     if @is_stuck(layer) {
+      if @is_held(layer) { return none }
       @detail_asked_after[layer] = @items.size
       return :detail(layer)
     }

@@ -1,0 +1,106 @@
+import sendbuffer { LayerPlan, Options, Refresh, SendBuffer }
+import ./helpers { at, basic_plan, bytes, detail_plan, far_link, planned_buffer }
+
+fn requests(edit buffer: SendBuffer, ms: Int) -> List<Refresh> {
+  var all = List<Refresh>()
+  while buffer.next_refresh(at(ms)) is some(request) { all.push(request) }
+  all
+}
+
+fn broken_buffer(options: Options = Options {}) -> SendBuffer {
+  var buffer = planned_buffer(options)
+  key = buffer.push_frame(at(0), bytes(5000), 0, [], at(1300))
+  expect buffer.fate(key) == :dropped(:late)
+  buffer
+}
+
+// Leaves these layers stuck, as of 500 ms.
+fn stuck_buffer(layers: [Int]) -> SendBuffer {
+  var buffer = planned_buffer()
+  lost = buffer.push_frame(at(0), bytes(5000), 1, [], at(1300))
+  for ms in [0, 500] {
+    for layer in layers {
+      _ = buffer.push_frame(at(ms), bytes(10), layer, [lost], at(ms + 1300))
+    }
+  }
+
+  buffer
+}
+
+test "a keyframe isn't asked for until it would fit, and its interval starts then" {
+  var buffer = broken_buffer()
+  expect requests(edit buffer, 0) == [] and requests(edit buffer, 600) == []
+  buffer.set_link(at(700), far_link(11_000))
+  expect buffer.budget(at(700), 0, at(2000)) == 2020
+  expect [700, 1199, 1200].map(ms => buffer.next_refresh(at(ms))) == [:keyframe, none, :keyframe]
+}
+
+test "a budget of just the smallest fresh frame is enough" {
+  var buffer = broken_buffer()
+  buffer.set_layer_plan(0, LayerPlan { ..basic_plan, min_fresh_size: 1721 })
+  expect requests(edit buffer, 0) == []
+  buffer.set_layer_plan(0, LayerPlan { ..basic_plan, min_fresh_size: 1720 })
+  expect requests(edit buffer, 0) == [:keyframe]
+}
+
+test "even a fresh frame of no bytes needs a budget" {
+  var buffer = broken_buffer()
+  buffer.set_voice_plan(none)
+  buffer.set_layer_plan(0, LayerPlan { ..basic_plan, min_fresh_size: 0, due_in: 1s - 1us })
+  expect requests(edit buffer, 0) == []
+  buffer.set_layer_plan(0, LayerPlan { ..basic_plan, min_fresh_size: 0, due_in: 1s })
+  expect requests(edit buffer, 0) == [:keyframe]
+}
+
+test "a keyframe is held for memory too" {
+  (capacity, expected) = each<(Int, List<Refresh>)>((999, []), (1000, [:keyframe]))
+  var buffer = broken_buffer(Options { capacity })
+  buffer.set_layer_plan(0, LayerPlan { ..basic_plan, min_fresh_size: 1000 })
+  expect requests(edit buffer, 0) == expected
+}
+
+test "a keyframe that fits is asked for, even if its layer can't be sustained" {
+  var buffer = broken_buffer()
+  buffer.set_layer_plan(0, LayerPlan { ..basic_plan, usual_size: 1000, min_fresh_size: 1000 })
+  expect not buffer.can_sustain(0) and requests(edit buffer, 0) == [:keyframe]
+}
+
+test "the planned deadline counts from the latest time that was given" {
+  var buffer = broken_buffer()
+  buffer.set_link(at(700), far_link(11_000))
+  expect requests(edit buffer, 0) == [:keyframe]
+}
+
+test "detail that can't be sustained is held, and holds the layers above it" {
+  var buffer = stuck_buffer([1, 2])
+  expect requests(edit buffer, 500) == []
+  if each(true, false) {
+    buffer.set_link(at(500), far_link(11_500))
+  } else {
+    buffer.set_layer_plan(1, none)
+  }
+
+  expect requests(edit buffer, 500) == [:detail(1), :detail(2)]
+}
+
+test "detail that can be sustained is still held until its fresh frame fits" {
+  var buffer = stuck_buffer([1])
+  buffer.set_link(at(500), far_link(11_500))
+  buffer.set_layer_plan(1, LayerPlan { ..detail_plan, min_fresh_size: 1371 })
+  expect requests(edit buffer, 500) == []
+  buffer.set_layer_plan(1, LayerPlan { ..detail_plan, min_fresh_size: 1370 })
+  expect requests(edit buffer, 500) == [:detail(1)]
+}
+
+test "a layer with no plan isn't held by a lower one that has no request" {
+  var buffer = stuck_buffer([2])
+  expect not buffer.can_sustain(2) and requests(edit buffer, 500) == [:detail(2)]
+}
+
+test "a request that stops being due while it's held is never made" {
+  var buffer = broken_buffer()
+  expect requests(edit buffer, 0) == []
+  _ = buffer.push_frame(at(0), bytes(10), 0, [], at(1300))
+  buffer.set_link(at(0), far_link(100_000))
+  expect requests(edit buffer, 0) == []
+}
