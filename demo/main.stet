@@ -1,7 +1,7 @@
 // Plays out a call home, over a link that fades, vanishes and returns, and prints what got through
 // in each second. Time is simulated, so it finishes at once.
 
-import sendbuffer { Id, Kind, Link, Options, Pacing, Refresh, SendBuffer }
+import sendbuffer { Id, Kind, LayerPlan, Link, Options, Pacing, Plan, Refresh, SendBuffer }
 
 // The link's speed in each second, in kB/s. The whole call takes about 125.
 const speeds = [200, 200, 100, 100, 60, 60, 30, 30, 10, 0, 0, 40, 80, 200, 200]
@@ -9,9 +9,21 @@ const link_delay = 250ms
 const showing_delay = 650ms
 const tick = 10ms
 
-const voice_size = 80                  // Every 20ms.
-const frame_sizes = [600, 1300, 2600]  // For each layer, every 40ms.
+const voice = Plan { usual_size: 80, period: 20ms }
+const frame_time = 40ms
+const layers = [layer_plan(600), layer_plan(1300), layer_plan(2600)]
 const kinds = [Kind.voice, :video(0), :video(1), :video(2)]
+
+// A fresh frame is best at four times the usual size, and the encoder can squeeze it to half of
+// that.
+fn layer_plan(usual_size: Size) -> LayerPlan {
+  LayerPlan {
+    usual_size,
+    period: frame_time,
+    min_fresh_size: 2 * usual_size,
+    due_in: showing_delay,
+  }
+}
 
 // Stands in for a real encoder. Each layer of a picture needs the layer below it, and the same
 // layer of the picture before, unless it's starting afresh.
@@ -25,12 +37,24 @@ fn Encoder.refresh(edit self, request: Refresh) {
 }
 
 fn Encoder.push_picture(edit self, edit buffer: SendBuffer, now: MonotonicTime) {
-  for layer, usual_size in frame_sizes {
-    var needs = List<Id>(), size = usual_size
-    if @previous[layer] is some(previous) { needs.push(previous) } else { size *= 4 }
+  for layer, plan in layers {
+    deadline = now + plan.due_in
+    var needs = List<Id>(), size = plan.usual_size
+    if @previous[layer] is some(previous) {
+      needs.push(previous)
+    } else {
+      size = fresh_size(plan, buffer.budget(now, layer, deadline))
+    }
+
     if layer > 0 and @previous[layer - 1] is some(below) { needs.push(below) }
-    @previous[layer] = buffer.push_frame(now, payload(size), layer, needs, now + showing_delay)
+    @previous[layer] = buffer.push_frame(now, payload(size), layer, needs, deadline)
   }
+}
+
+// A fresh frame is cut to its budget, as far as the encoder can manage.
+fn fresh_size(plan: LayerPlan, budget: Size?) -> Size {
+  most = budget else return plan.min_fresh_size
+  max(plan.min_fresh_size, min(4 * plan.usual_size, most))
 }
 
 fn payload(size: Size) -> List<u8> { List.filled(size, u8(0)) }
@@ -42,11 +66,11 @@ fn play_second(edit buffer: SendBuffer, edit encoder: Encoder, start: MonotonicT
   var second = Second {}, packet = payload(buffer.max_slice())
   for step in 0..1s / tick {
     now = start + step * tick
-    if step % 2 == 0 {
-      buffer.push_voice(now, payload(voice_size), now + showing_delay)
+    if step * tick % voice.period == 0s {
+      buffer.push_voice(now, payload(voice.usual_size), now + showing_delay)
     }
 
-    if step % 4 == 0 {
+    if step * tick % frame_time == 0s {
       while buffer.next_refresh(now) is some(request) {
         encoder.refresh(request)
         second.requests.push_unique(request)
@@ -82,6 +106,8 @@ fn main() {
   start = Clock.monotonic()
   options = Options { pacing: Pacing { burst: tick, header_size: 16 } }
   var buffer = SendBuffer.new(start, Link { bytes_per_second: 0 }, options), encoder = Encoder {}
+  buffer.set_voice_plan(voice)
+  for layer, plan in layers { buffer.set_layer_plan(layer, plan) }
 
   Console.print("time  kB/s  voice       basic       detail 1    detail 2    dropped  asked for")
   for index, speed in speeds {
