@@ -9,7 +9,7 @@ pub module
 // A panic would end the call, so every index and sum in the package has to be proved.
 must only panic explicitly
 
-import ./core/budget { largest_frame }
+import ./core/budget { has_time_for, largest_frame }
 import ./core/fairness { may_refuse }
 import ./core/forecast { is_on_time, terms_of }
 import ./core/history
@@ -21,7 +21,7 @@ import ./core/plans { Plans }
 import ./core/pool
 import ./core/queue { Queue }
 import ./core/refresh
-import ./core/room { Limits }
+import ./core/room { Limits, would_fit }
 import ./core/story { Story, are_decodable, ends_with_push, only_drops }
 import ./core/timing { Newcomer, are_on_time }
 
@@ -110,6 +110,7 @@ pub type SendBuffer { pacer: Pacer, queue: Queue, ledger: Ledger, plans: Plans =
     @ledger.losses.max_reports() == (old @ledger).losses.max_reports()
   }
   claim every pub method except [set_link] { @pacer.link == old @pacer.link }
+  claim every pub method except [set_voice_plan, set_layer_plan] { @plans == old @plans }
 
 // Takes all the memory that the buffer will ever use.
 pub fn SendBuffer.new(now: MonotonicTime, link: Link, options: Options = Options {}) -> SendBuffer {
@@ -117,6 +118,7 @@ pub fn SendBuffer.new(now: MonotonicTime, link: Link, options: Options = Options
   claim result.ledger.history.size() == options.history
   claim result.ledger.losses.max_reports() == options.max_reports
   claim result.ledger.refresher.interval == options.refresh_interval
+  claim result.plans.voice is none and every plan in result.plans.layers { plan is none }
   claim result.ledger.stories.is_empty() and result.pacer.marks.is_empty()
   claim result.pacer.now == now
     and result.pacer.link == link
@@ -149,6 +151,7 @@ pub fn SendBuffer.set_link(edit self, now: MonotonicTime, link: Link) {
 pub fn SendBuffer.set_voice_plan(edit self, plan: Plan?) {
   claim never allocates
   claim terminates
+  claim identical(self, SendBuffer { ..old self, plans: Plans { ..old @plans, voice: plan } })
 
   @plans.voice = plan
 }
@@ -157,6 +160,11 @@ pub fn SendBuffer.set_voice_plan(edit self, plan: Plan?) {
 pub fn SendBuffer.set_layer_plan(edit self, layer: Layer, plan: LayerPlan?) {
   claim never allocates
   claim terminates
+  claim identical(self, SendBuffer { ..old self, plans: @plans })
+    and @plans.voice == old @plans.voice
+  claim every other in 0..kinds.layer_count {
+    @plans.layers[other] == if other == layer { plan } else { old @plans.layers[other] }
+  }
 
   @plans.layers[layer] = plan
 }
@@ -198,6 +206,15 @@ pub fn SendBuffer.push_frame(
     result == old @ledger.stories.size
       and @ledger.stories.size == result + 1
       and ends_with_push(@ledger.stories, :video(layer), bytes, needs, deadline)
+  }
+
+  // A frame that's within its budget, and whose needs have been sent, is accepted if no time
+  // passes.
+  claim if succeeds
+      and now <= old @pacer.now
+      and (old self).is_within_budget(layer, deadline, bytes.size)
+      and every need in needs { (old self).fate(need) == :sent } {
+    @ledger.stories[result].is_waiting()
   }
 
   @check_needs(layer, needs)
@@ -336,13 +353,21 @@ pub fn SendBuffer.budget(
   claim never allocates
   claim terminates
   claim @pacer.has_idled(old @pacer, now)
+  claim if now <= old @pacer.now { identical(self, old self) }
+  claim every size: Size {
+    (result is some(most) and size <= most) == @is_within_budget(layer, deadline, size)
+  }
 
   @advance(now)
-  largest_frame(@pacer, @queue, @plans, rank_of(:video(layer)), deadline)
+  @present_budget(layer, deadline)
 }
 
 // Whether the link is up, and fast enough for the plans of voice, this layer and all lower ones.
 pub fn SendBuffer.can_sustain(self, layer: Layer) -> Bool {
+  spec needed = @plans.needed_above(terms_of(@pacer), rank_of(:video(layer)) + 1)
+
+  claim result == (@pacer.is_up() and needed <= @pacer.link.bytes_per_second)
+
   @plans.are_sustained(@pacer, rank_of(:video(layer)))
 }
 
@@ -364,15 +389,7 @@ pub fn SendBuffer.next_refresh(edit self, now: MonotonicTime) -> Refresh? {
   }
 
   @advance(now)
-
-  // A frame that was made during an outage would most likely be stale by the end of it.
-  if not @pacer.is_up() { return none }
-
-  // This is the lowest layer's request, so holding it holds those of higher layers too.
-  request = try @ledger.refresher.due(@pacer.now)
-  if @is_held(request) { return none }
-  @ledger.refresher.note_request(@pacer.now, request)
-  request
+  @take_request()
 }
 
 // Returns each drop once, oldest first.
@@ -411,20 +428,78 @@ pub fn SendBuffer.advance(edit self, now: MonotonicTime) {
   claim terminates
   claim @pacer.has_idled(old @pacer, now) and @allowance() == (old @pacer).allowance_at(now)
   claim @ledger.only_dropped(old @ledger, 0)
+  claim if now <= old @pacer.now { identical(self, old self) }
 
   if now <= @pacer.now { return }
   @pacer.advance(now)
   @queue.shed(@pacer, 0, 0, edit @ledger, proof_only(none))
 }
 
+spec fn SendBuffer.is_within_budget(
+  self,
+  layer: Layer,
+  deadline: MonotonicTime,
+  size: Int,
+) -> Bool {
+  rank = rank_of(:video(layer))
+  has_time_for(size, @ledger.stories, @pacer, @plans, rank, deadline)
+    and would_fit(@ledger.stories, @queue.limits, rank, size)
+}
+
+fn SendBuffer.present_budget(self, layer: Layer, deadline: MonotonicTime) -> Size? {
+  claim every size: Size {
+    (result is some(most) and size <= most) == @is_within_budget(layer, deadline, size)
+  }
+
+  largest_frame(@pacer, @queue, @plans, rank_of(:video(layer)), deadline, @ledger.stories)
+}
+
+// With no plan for its layer, any request is taken to be one that can be met.
+spec fn SendBuffer.can_meet(self, request: Refresh) -> Bool {
+  match request {
+    :keyframe => if @plans.layers[0] is some(plan) {
+      @is_within_budget(0, @pacer.now + plan.due_in, plan.min_fresh_size)
+    }
+    :detail(layer) => if @plans.layers[layer] is some(plan) {
+      @is_within_budget(layer, @pacer.now + plan.due_in, plan.min_fresh_size)
+        and @can_sustain(layer)
+    }
+  }
+}
+
 // Whether the layer's plan says that there's no use in making this request yet.
 fn SendBuffer.is_held(self, request: Refresh) -> Bool {
+  claim result == not @can_meet(request)
+
   layer = if request is :detail(detail) { detail } else { 0 }
   plan = @plans.layers[layer] else return false
   if request is :detail(_) and not @can_sustain(layer) { return true }
-  deadline = @pacer.now + plan.due_in
-  budget = largest_frame(@pacer, @queue, @plans, rank_of(:video(layer)), deadline) else return true
+  budget = @present_budget(layer, @pacer.now + plan.due_in) else return true
   budget < plan.min_fresh_size
+}
+
+fn SendBuffer.take_request(edit self) -> Refresh? {
+  // The request that's due is made just when the link is up and it can be met.
+  spec due = (old @ledger).refresher.due(old @pacer.now)
+
+  claim result
+    == if @pacer.is_up() and due is some(request) and (old self).can_meet(request) {
+      due
+    } else {
+      none
+    }
+
+  // Holding it neither uses it up nor starts an interval.
+  claim if result is none { identical(self, old self) }
+
+  // A frame that was made during an outage would most likely be stale by the end of it.
+  if not @pacer.is_up() { return none }
+
+  // This is the lowest layer's request, so holding it holds those of higher layers too.
+  request = try @ledger.refresher.due(@pacer.now)
+  if @is_held(request) { return none }
+  @ledger.refresher.note_request(@pacer.now, request)
+  request
 }
 
 // Each is an earlier frame that's at least as important, as far as the history can tell.

@@ -2,10 +2,30 @@
 //
 // A distant deadline on a fast link leaves time for more than 2^63 bytes, so the sums are in i128.
 
+import ./forecast { Terms, is_on_time, terms_of, wire_size }
 import ./kinds { Rank }
 import ./pacer { Pacer, parts_per_byte }
 import ./plans { Plans }
-import ./queue { Queue }
+import ./queue { Queue, costs_add_up, costs_are_small }
+import ./room { Limits, would_fit }
+import ./story { Story }
+import ./timing { work_above }
+
+// The link has time for all that goes ahead of the frame, waiting or expected, and then the frame.
+pub spec fn has_time_for(
+  size: Int,
+  stories: [Story],
+  pacer: Pacer,
+  plans: Plans,
+  rank: Rank,
+  deadline: MonotonicTime,
+) -> Bool {
+  terms = terms_of(pacer)
+  sending_time = deadline - pacer.now - pacer.link.delay
+  if not pacer.is_up() or sending_time < 0s { return false }
+  ahead = work_above(stories, terms, rank + 1) + plans.expected_above(terms, rank, sending_time)
+  is_on_time(pacer, ahead + wire_size(terms, size), deadline)
+}
 
 // The largest payload that could be pushed to this rank now, if even an empty one could.
 pub fn largest_frame(
@@ -14,14 +34,25 @@ pub fn largest_frame(
   plans: Plans,
   rank: Rank,
   deadline: MonotonicTime,
+  stories: ProofOnly<List<Story>>,
 ) -> Size? {
+  proved require queue.agrees_with(stories), queue.is_forecast(stories, terms_of(pacer))
+
+  claim every size: Size {
+    (result is some(most) and size <= most)
+      == (has_time_for(size, stories, pacer, plans, rank, deadline)
+        and would_fit(stories, queue.limits, rank, size))
+  }
+
+  proof costs_are_small(queue, stories, terms_of(pacer))
+  proof costs_add_up(queue, stories, terms_of(pacer), rank + 1)
   sending_time = deadline - pacer.now - pacer.link.delay
   if not pacer.is_up() or sending_time < 0s { return none }
 
   after_waiting = spare_bytes(pacer, sending_time) - queue.cost_through(rank)
   after_expected = try plans.left_after_expected(pacer, rank, sending_time, after_waiting)
   by_time = try largest_payload(pacer, after_expected)
-  by_memory = try queue.room_for(rank)
+  by_memory = try queue.room_for(rank, stories)
   Int(min(by_time, i128(by_memory)))
 }
 
@@ -32,6 +63,12 @@ fn spare_bytes(pacer: Pacer, time: Duration) -> i128 {
 
 // The largest payload that takes at most this many bytes, with a header for each slice.
 fn largest_payload(pacer: Pacer, bytes: i128) -> i128? {
+  claim every size: Size {
+    (result is some(most) and size <= most) == (wire_size(terms_of(pacer), size) <= bytes)
+  }
+
+  claim if result is some(most) { most >= 0 }
+
   header = pacer.pacing.header_size
   if bytes < header { return none }
   full_slice = pacer.slice_size + header

@@ -118,7 +118,15 @@ pub fn Queue.can_make_room(self, rank: Rank, size: Size) -> Bool {
 }
 
 // The largest item that would fit on those terms, if even an empty one would.
-pub fn Queue.room_for(self, rank: Rank) -> Size? {
+pub fn Queue.room_for(self, rank: Rank, stories: ProofOnly<List<Story>>) -> Size? {
+  proved require @agrees_with(stories)
+
+  claim every size: Size {
+    would_fit(stories, @limits, rank, size) == (result is some(most) and size <= most)
+  }
+
+  proof room_is_judged_rightly(self, stories, rank, 0)
+  proof lesser_lanes(self, stories, rank)
   if not @can_make_room(rank, 0) { return none }
   @pool.free_bytes + @lanes[rank + 1..].sum(lane => lane.held_bytes)
 }
