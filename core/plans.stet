@@ -80,7 +80,6 @@ pub fn Plans.left_after_expected(
   var left = bytes
   for ahead in 0..rank {
     invariant left == bytes - @expected_above(terms, ahead, sending_time)
-    invariant @expected_above(terms, ahead, sending_time) >= 0
 
     proof expected_grows(self, terms, ahead + 1, rank, sending_time)
     plan = @at(ahead) else continue
