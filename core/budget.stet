@@ -2,7 +2,7 @@
 //
 // A distant deadline on a fast link leaves time for more than 2^63 bytes, so the sums are in i128.
 
-import ./forecast { Terms, is_on_time, terms_of, wire_size }
+import ./forecast { is_on_time, terms_of, wire_size }
 import ./kinds { Rank }
 import ./pacer { Pacer, parts_per_byte }
 import ./plans { Plans }

@@ -1,7 +1,7 @@
 // Runs the buffer at full size, checks what comes out, and prints how long each load took.
 
 import random
-import sendbuffer { BadNeeds, Link, Options, Pacing, SendBuffer }
+import sendbuffer { BadNeeds, LayerPlan, Link, Options, Pacing, Plan, SendBuffer }
 
 fn check(is_true: Bool, rule: Str) {
   if not is_true { panic("broken: {rule}") }
@@ -83,6 +83,29 @@ fn deep_overload(start: MonotonicTime) -> Text {
   "ten minutes of overload: {deepest} frames deep, {buffer.totals(:video(1)).sent} sent"
 }
 
+// Every layer has a plan, and a million frames are waiting, so a keyframe wouldn't fit in memory.
+fn many_budgets(start: MonotonicTime) -> Text {
+  count = 1_000_000
+  options = Options { capacity: count * 100 + 1000, max_items: count + 1 }
+  var buffer = SendBuffer.new(start, Link { bytes_per_second: 1_000_000 }, options)
+  buffer.set_voice_plan(Plan { usual_size: 80, period: 20ms })
+  plan = LayerPlan { usual_size: 100, period: 40ms, min_fresh_size: 2000, due_in: 1h }
+  for layer in 0..16 { buffer.set_layer_plan(layer, plan) }
+  frame = [u8(0); 100]
+  for _ in 0..count { _ = buffer.push_frame(start, frame, 0, [], start + 1h) }
+  _ = buffer.push_frame(start, frame, 0, [], start)
+  for step in 0..count {
+    now = start + step * 1us
+    check(buffer.budget(now, 15, now + 1h) == 1000, "the budget is the memory that's left")
+    check(buffer.can_sustain(15), "the link sustains every layer")
+    check(buffer.next_refresh(now) is none, "a keyframe that wouldn't fit isn't asked for")
+  }
+
+  buffer.set_layer_plan(0, none)
+  check(buffer.next_refresh(start) == :keyframe, "the keyframe was only held")
+  "{count} budgets and held requests, with as many frames waiting"
+}
+
 fn timed(load: fn(MonotonicTime) -> Text fails BadNeeds) {
   start = Clock.monotonic()
   summary = load(start)
@@ -93,4 +116,5 @@ fn main() {
   timed(long_call)
   timed(long_chain)
   timed(deep_overload)
+  timed(many_budgets)
 }
