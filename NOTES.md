@@ -13,6 +13,8 @@ None.
 7. The buffer takes no more memory after it's made, and no valid call panics or hangs.
 8. A frame within its budget, whose needs are remembered and sent, is accepted if I push it at once, and never dropped as late. That's so while the link stays the same and is kept busy, and voice and lower layers keep to their plans' sizes and periods, pushing nothing unplanned.
 9. My plans never change what's queued, released or dropped. With no plans, no request is held, and no call is slower for their sake.
+10. Once I'm told that an item is withdrawn, not one more byte of it is released. If I'm told no, nothing has changed that the passing of time wouldn't have changed.
+11. If I never withdraw anything, no call answers differently or is slower for the sake of withdrawing.
 
 ## Other rules that a user would notice
 The owner has settled these eight:
@@ -34,6 +36,13 @@ Plans, budgets and held requests:
 - A layer can be sustained if the link is up, and the plans of voice, that layer and all lower ones need no more than its speed. A plan needs its usual payload, with headers at the present slice size, once a period. Each plan's need is rounded up to whole bytes a second.
 - A request for a layer with a plan is held unless the layer's budget, for its planned deadline counted from now, is at least its smallest fresh frame. One for detail with a plan is also held while its layer can't be sustained, but a keyframe isn't.
 - A held request holds those of higher layers too. Holding neither uses up a request nor starts an interval.
+
+Withdrawing:
+- Time passes first. The answer is then yes just if the item is waiting, even if it's partly released, the link is down or its fate is no longer remembered.
+- Its memory and the time for its remaining bytes are free at once. Slices that were released stay with the link, and what was dropped earlier stays dropped.
+- It counts as dropped, for the reason `withdrawn`, in its fate, the totals and one report.
+- The waiting frames that depend on it are dropped in the same call, as `need_dropped`, and reported after it. So is a later frame that names it. The ticket doesn't mention them, but rule 1 forbids sending them. All else moves up, in the same order.
+- Withdrawing the newest frame of layer 0, or one that it depends on, makes a keyframe due, as any drop does.
 
 The rest:
 - Voice packets and frames share one run of ids, from 0. An item that's dropped at once still gets an id, and one that's refused with `BadNeeds` doesn't.
