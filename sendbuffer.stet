@@ -222,6 +222,13 @@ pub fn SendBuffer.push_frame(
   @push(:video(layer), bytes, needs, deadline)
 }
 
+// Takes back a voice packet or a frame, and says whether it was still waiting. If it was, it's
+// dropped as withdrawn, and the frames that depend on it are dropped too.
+pub fn SendBuffer.withdraw(edit self, now: MonotonicTime, id: Id) -> Bool {
+  @advance(now)
+  @queue.withdraw(@pacer, id, edit @ledger)
+}
+
 // Writes the next slice to the start of `out`, or returns none if nothing may go yet. Call it until
 // it returns none, and send each slice at once.
 pub fn SendBuffer.next_slice(edit self, now: MonotonicTime, edit out: [u8]) -> SliceInfo? {
@@ -301,8 +308,8 @@ pub fn SendBuffer.next_slice(edit self, now: MonotonicTime, edit out: [u8]) -> S
   slice
 }
 
-// When to call `next_slice` again, unless something is pushed or the link changes first. It's none
-// if nothing is waiting or the link is down.
+// When to call `next_slice` again, unless something is pushed or withdrawn, or the link changes
+// first. It's none if nothing is waiting or the link is down.
 pub fn SendBuffer.next_slice_time(self) -> MonotonicTime? {
   claim (result is not none)
     == (@pacer.is_up() and any story in @ledger.stories { story.is_waiting() })

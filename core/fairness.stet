@@ -4,13 +4,14 @@
 // that the basic picture is lost, and video can never be the reason that voice is.
 
 import ./forecast { is_on_time, terms_of, wire_size }
-import ./kinds { Reason }
+import ./kinds { Id, Reason }
 import ./pacer { Pacer }
 import ./room { Limits, would_fit }
 import ./story { Story, lacks_a_need }
 import ./timing { Newcomer, will_be_on_time, work_above }
 
-// Whether a waiting item may be dropped for this reason, as things stand.
+// Whether a waiting item may be dropped for this reason, as things stand. `unwanted` is the item
+// that the caller is taking back, if there is one.
 pub spec fn may_drop(
   story: Story,
   reason: Reason,
@@ -18,6 +19,7 @@ pub spec fn may_drop(
   pacer: Pacer,
   limits: Limits,
   newcomer: Newcomer?,
+  unwanted: Id?,
 ) -> Bool {
   match reason {
     :late => not will_be_on_time(story, stories, pacer, newcomer)
@@ -26,6 +28,7 @@ pub spec fn may_drop(
       and not would_fit(stories, limits, story.rank(), item.size)
     :need_dropped => lacks_a_need(story.needs, stories)
     :need_forgotten => false
+    :withdrawn => unwanted == story.id
   }
 }
 
@@ -48,5 +51,6 @@ pub spec fn may_refuse(
     :no_room => not would_fit(stories, limits, new.rank(), new.bytes.size)
     :need_dropped => lacks_a_need(new.needs, stories)
     :need_forgotten => any need in new.needs { need < oldest }
+    :withdrawn => false
   }
 }

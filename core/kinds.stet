@@ -43,6 +43,7 @@ pub table Reason | meaning: Str {
   need_dropped   | "a frame that it needs was dropped"
   need_forgotten | "a frame that it needs is older than the history"
   no_room        | "the memory was full"
+  withdrawn      | "it was withdrawn"
 }
 
 // An item is waiting until its last slice has been released.

@@ -129,7 +129,7 @@ pub fn Ledger.missing_need(self, needs: [Id]) -> Reason? {
     none => every need in needs { @remembers(need) and not @stories[need].is_dropped() }
     some(:need_dropped) => lacks_a_need(needs, @stories)
     some(:need_forgotten) => any need in needs { not @remembers(need) }
-    some(:late | :no_room) => false
+    some(:late | :no_room | :withdrawn) => false
   }
 
   for need in needs {

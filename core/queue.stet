@@ -163,38 +163,88 @@ pub fn Queue.make_room(
     if @lanes[rank].last is some(slot) {
       proof room.nothing_is_behind(ledger.stories, rank)
       proof last_is_not_needed(self, ledger.stories, rank, slot)
-      @evict(pacer, slot, edit ledger, proof_only(Newcomer { rank: for_rank, size }))
+      spec newcomer = Newcomer { rank: for_rank, size }
+      @evict(pacer, slot, :no_room, edit ledger, proof_only(newcomer), proof_only(none))
     } else {
       rank -= 1
     }
   }
 }
 
-// Drops one item for room, and takes it out of its lane's forecast.
+// Drops the item with this id and all that depends on it, or returns false if it isn't waiting.
+pub fn Queue.withdraw(edit self, pacer: Pacer, id: Id, edit ledger: Ledger) -> Bool {
+  slot = @find(id, ledger) else return false
+  item = @items[slot]
+  @evict(pacer, slot, :withdrawn, edit ledger, proof_only(none), proof_only(id))
+  if kind_at(item.rank) is :voice { return true }  // Nothing can need voice.
+
+  // What depends on it is behind it.
+  @drop_undecodable(pacer, item.next, edit ledger)
+  for rank in item.rank + 1..@lanes_used {
+    @drop_undecodable(pacer, @lanes[rank].first, edit ledger)
+  }
+
+  true
+}
+
+// The slot of the item with this id, if it's waiting.
+fn Queue.find(self, id: Id, ledger: Ledger) -> Slot? {
+  if not 0 <= id < ledger.history.next_id { return none }
+  if ledger.history.get(id) is some(entry) {
+    return if entry.fate is :waiting { entry.slot } else { none }
+  }
+
+  // It's older than the history, so only others that are as old can be ahead of it in its lane.
+  for rank in 0..@lanes_used {
+    var next = @lanes[rank].first
+    while next is some(slot) and @items[slot].id <= id {
+      if @items[slot].id == id { return slot }
+      next = @items[slot].next
+    }
+  }
+
+  none
+}
+
+// Drops the frames that have lost a need, from `first` to the end of its lane.
+fn Queue.drop_undecodable(edit self, pacer: Pacer, first: Slot?, edit ledger: Ledger) {
+  var next = first
+  while next is some(slot) {
+    next = @items[slot].next
+    if @has_lost_a_need(slot, ledger.stories) {
+      @evict(pacer, slot, :need_dropped, edit ledger, proof_only(none), proof_only(none))
+    }
+  }
+}
+
+// Drops one item, and takes it out of its lane's forecast.
 fn Queue.evict(
   edit self,
   pacer: Pacer,
   slot: Slot,
+  reason: Reason,
   edit ledger: Ledger,
-  newcomer: ProofOnly<Newcomer>,
+  newcomer: ProofOnly<Newcomer?>,
+  unwanted: ProofOnly<Id?>,
 ) {
   proved require @is_waiting(slot),
     @agrees_with(ledger.stories),
     @is_forecast(ledger.stories, terms_of(pacer))
   proved require may_drop(
     ledger.stories[@items[slot].id],
-    :no_room,
+    reason,
     ledger.stories,
     pacer,
     @limits,
     newcomer,
+    unwanted,
   )
 
   spec id = (old @items)[slot].id
   spec before = old ledger.stories
 
   claim @agrees_with(ledger.stories) and @is_forecast(ledger.stories, terms_of(pacer))
-  claim ledger.stories == before.with_item_at(id, Story { ..before[id], fate: :dropped(:no_room) })
+  claim ledger.stories == before.with_item_at(id, Story { ..before[id], fate: :dropped(reason) })
   claim old @pool.free_items < @pool.free_items <= 1 << 30
   claim ledger.history.oldest() == (old ledger).history.oldest()
 
@@ -202,7 +252,7 @@ fn Queue.evict(
   prove @lanes[rank].is_forecast(before, terms_of(pacer), rank)
     and @items[slot].matches(before[id], @pool.stored)
   @lanes[rank].cost -= forecast.cost(pacer, @items[slot].payload.remaining())
-  @drop(slot, :no_room, edit ledger, proof_only(pacer), proof_only(newcomer))
+  @drop(slot, reason, edit ledger, proof_only(pacer), newcomer, unwanted)
   proof timing.drops_keep_a_start(
     before,
     ledger.stories,
@@ -655,9 +705,9 @@ fn Queue.sweep(
     cost_with_item = cost + forecast.cost(pacer, item.payload.remaining())
     latest_start = forecast.latest_start(pacer, cost_with_item, item.deadline)
     if @has_lost_a_need(slot, ledger.stories) {
-      @drop(slot, :need_dropped, edit ledger, proof_only(pacer), newcomer)
+      @drop(slot, :need_dropped, edit ledger, proof_only(pacer), newcomer, proof_only(none))
     } else if start > latest_start {
-      @drop(slot, :late, edit ledger, proof_only(pacer), newcomer)
+      @drop(slot, :late, edit ledger, proof_only(pacer), newcomer, proof_only(none))
     } else {
       cost = cost_with_item
       lane_start = min(lane_start, latest_start)
@@ -678,10 +728,12 @@ fn Queue.drop(
   edit ledger: Ledger,
   pacer: ProofOnly<Pacer>,
   newcomer: ProofOnly<Newcomer?>,
+  unwanted: ProofOnly<Id?>,
 ) {
   proved require @is_waiting(slot), @agrees_with(ledger.stories)
 
-  // It couldn't have been saved by giving up anything less important.
+  // Unless the caller took it back, it couldn't have been saved by giving up anything less
+  // important.
   proved require may_drop(
     ledger.stories[@items[slot].id],
     reason,
@@ -689,6 +741,7 @@ fn Queue.drop(
     pacer,
     @limits,
     newcomer,
+    unwanted,
   )
 
   spec id = (old @items)[slot].id

@@ -1,0 +1,142 @@
+import sendbuffer { Id, Loss, Options, Pacing, Reason, SendBuffer, SliceInfo, Totals }
+import ./helpers { at, bytes, drain, far_buffer, far_link, one_slice }
+
+const deadline = at(1300)
+
+fn push_voice(edit buffer: SendBuffer, size: Size) -> ignorable Id {
+  buffer.push_voice(at(0), bytes(size), deadline)
+}
+
+fn push_frame(edit buffer: SendBuffer, size: Size, layer: Int, needs: [Id] = []) -> Id {
+  buffer.push_frame(at(0), bytes(size), layer, needs, deadline)
+}
+
+fn read_losses(edit buffer: SendBuffer) -> List<Loss> {
+  var losses = List<Loss>()
+  while buffer.next_loss() is some(loss) { losses.push(loss) }
+  losses
+}
+
+fn read_reasons(edit buffer: SendBuffer) -> List<(Id, Reason)> {
+  read_losses(edit buffer).map(loss => (loss.id, loss.reason))
+}
+
+test "a withdrawn packet is reported once, and the others go out in order" {
+  var buffer = far_buffer()
+  for _ in 0..3 { push_voice(edit buffer, 80) }
+  expect buffer.withdraw(at(0), 1)
+  expect buffer.waiting(:voice) == 2
+  expect drain(edit buffer) == [0, 2]
+  expect buffer.fate(1) == :dropped(:withdrawn)
+  expect read_losses(edit buffer)
+    == [Loss { id: 1, kind: :voice, reason: :withdrawn, size: 80, released: 0 }]
+  expect buffer.totals(:voice) == Totals { sent: 2, sent_bytes: 160, dropped: 1, dropped_bytes: 80 }
+
+  expect not buffer.withdraw(at(0), each(0, 1, 3, -1, Int.min_value(), Int.max_value()))
+  expect buffer.next_loss() is none
+}
+
+test "a withdrawn frame's time is free at once" {
+  var buffer = far_buffer()
+  frame = push_frame(edit buffer, 2000, layer: 0)
+  expect buffer.budget(at(0), 0, deadline) == 1000
+  expect buffer.withdraw(at(0), frame)
+  expect buffer.budget(at(0), 0, deadline) == 3000
+  larger = push_frame(edit buffer, 3000, layer: 0)
+  expect buffer.fate(larger) == :waiting
+}
+
+test "a frame that's partly released stops, and its slice stays with the link" {
+  var buffer = far_buffer()
+  first = push_frame(edit buffer, 1000, layer: 1)
+  second = push_frame(edit buffer, 300, layer: 2)
+  expect one_slice(edit buffer, at(0))?.size == 128 and one_slice(edit buffer, at(0)) is none
+  expect buffer.withdraw(at(0), first)
+  expect read_losses(edit buffer)
+    == [Loss { id: first, kind: :video(1), reason: :withdrawn, size: 1000, released: 128 }]
+  expect buffer.next_slice_time() == at(0) + 2800us
+  expect one_slice(edit buffer, at(0) + 2800us)
+    == SliceInfo { id: second, kind: :video(2), offset: 0, size: 128, item_size: 300 }
+}
+
+test "the time for its remaining headers is freed too" {
+  var buffer = far_buffer(Options { pacing: Pacing { header_size: 28 } })
+  frame = push_frame(edit buffer, 1000, layer: 0)
+  expect one_slice(edit buffer, at(0))?.size == 128
+  expect buffer.withdraw(at(0), frame)
+  expect buffer.budget(at(0), 0, deadline) == 2440 - 128
+}
+
+test "its memory is free at once, but what was dropped for room stays dropped" {
+  var buffer = far_buffer(each(Options { capacity: 1000 }, Options { max_items: 1 }))
+  first = push_frame(edit buffer, 1000, layer: 1)
+  second = push_frame(edit buffer, 1000, layer: 1)
+  expect buffer.fate(second) == :dropped(:no_room)
+  expect buffer.withdraw(at(0), first)
+  third = push_frame(edit buffer, 1000, layer: 1)
+  expect buffer.fate(third) == :waiting and buffer.fate(second) == :dropped(:no_room)
+}
+
+test "time passes first, so a frame that's late by then isn't withdrawn" {
+  var buffer = far_buffer()
+  frame = push_frame(edit buffer, 3000, layer: 1)
+  expect not buffer.withdraw(at(0) + 1us, frame)
+  expect read_reasons(edit buffer) == [(frame, Reason.late)]
+}
+
+test "a frame whose fate is forgotten can still be withdrawn, once" {
+  var buffer = far_buffer(Options { history: 4 })
+  frame = push_frame(edit buffer, 500, layer: 1)
+  for _ in 0..4 { push_voice(edit buffer, 10) }
+  expect buffer.fate(frame) is none
+  expect buffer.withdraw(at(0), frame)
+  expect not buffer.withdraw(at(0), frame)
+  expect read_reasons(edit buffer) == [(frame, Reason.withdrawn)]
+  expect drain(edit buffer) == [1, 2, 3, 4]
+}
+
+test "an item can be withdrawn in an outage, and with no room for its report" {
+  var buffer = SendBuffer.new(at(0), far_link(0), Options { max_reports: 0 })
+  packet = push_voice(edit buffer, 80)
+  expect buffer.withdraw(at(100), packet)
+  buffer.set_link(at(200), far_link())
+  expect one_slice(edit buffer, at(200)) is none and buffer.next_slice_time() is none
+  expect buffer.next_loss() is none and buffer.unreported_losses() == 1
+}
+
+test "the id of an item that was sent doesn't withdraw the one that took its memory" {
+  var buffer = far_buffer(Options { max_items: 1, history: each(1, 64) })
+  sent = push_voice(edit buffer, 10)
+  expect drain(edit buffer) == [sent]
+  waiting = push_voice(edit buffer, 10)
+  expect not buffer.withdraw(at(0), sent)
+  expect drain(edit buffer) == [waiting]
+}
+
+test "all that depends on a withdrawn frame goes with it, and nothing else does" {
+  var buffer = far_buffer()
+  key = push_frame(edit buffer, 10, layer: 0)
+  unwanted = push_frame(edit buffer, 10, layer: 0, needs: [key])
+  unrelated = push_frame(edit buffer, 10, layer: 0, needs: [key])
+  next = push_frame(edit buffer, 10, layer: 0, needs: [unwanted])
+  detail = push_frame(edit buffer, 10, layer: 15, needs: [key, next])
+  other_detail = push_frame(edit buffer, 10, layer: 15, needs: [unrelated])
+  expect buffer.withdraw(at(0), unwanted)
+  expect read_reasons(edit buffer)
+    == [(unwanted, Reason.withdrawn), (next, Reason.need_dropped), (detail, Reason.need_dropped)]
+
+  later = push_frame(edit buffer, 10, layer: 1, needs: [unwanted])
+  expect buffer.fate(later) == :dropped(:need_dropped)
+  expect drain(edit buffer) == [key, unrelated, other_detail]
+}
+
+test "a keyframe is asked for if withdrawing a frame breaks the picture" {
+  var buffer = far_buffer()
+  old_key = push_frame(edit buffer, 10, layer: 0)
+  key = push_frame(edit buffer, 10, layer: 0)
+  newest = push_frame(edit buffer, 10, layer: 0, needs: [key])
+  expect buffer.withdraw(at(0), old_key)
+  expect buffer.next_refresh(at(0)) is none
+  expect buffer.withdraw(at(0), each(key, newest))
+  expect buffer.next_refresh(at(0)) == :keyframe
+}
