@@ -1,8 +1,10 @@
 // Watches random runs from outside, as the link and the family would, for what must never happen.
 
-import sendbuffer { Link, Options, Refresh, SendBuffer, SliceInfo }
+import sendbuffer { Id, Link, Options, Refresh, SendBuffer, SliceInfo }
 import ./helpers { at, bytes, drain }
-import ./traffic { Push, Run, Step, apply_plan, apply_push, planned_run, random_run }
+import ./traffic {
+  Push, Run, Step, apply_plan, apply_push, planned_run, random_run, withdrawing_run,
+}
 
 data Seen {
   push: Push,
@@ -50,9 +52,20 @@ fn Watcher.follow(edit self, step: Step) {
     }
     :ask_budget(layer, due_in) => _ = @buffer.budget(@now, layer, @now + due_in)
     :set_plan(kind, plan) => apply_plan(edit @buffer, kind, plan)
+    :withdraw(id) => @withdraw(id)
   }
 
   @read_losses()
+}
+
+// After a yes the item is lost, so `receive` refuses any more of it.
+fn Watcher.withdraw(edit self, id: Id) {
+  @buffer.advance(@now)
+  @read_losses()
+  is_waiting = @items.get(id) is some(item) and not item.is_complete and not item.is_lost
+  expect @buffer.withdraw(@now, id) == is_waiting
+  @read_losses()
+  if is_waiting { expect @items[id].is_lost }
 }
 
 fn Watcher.read_losses(edit self) {
@@ -83,7 +96,7 @@ fn Watcher.receive(edit self) -> Bool {
 test "all is sent intact or reported, no frame before its needs, no video before voice" (
   seed: u64,
 ) {
-  var watcher = watch(random_run(seed))
+  var watcher = watch(each(random_run(seed), withdrawing_run(seed)))
   watcher.follow(:set_link(Link { bytes_per_second: 1_000_000 }))
   while watcher.buffer.next_slice_time() is some(time) {
     watcher.follow(:wait(time - watcher.now))
@@ -98,7 +111,7 @@ test "all is sent intact or reported, no frame before its needs, no video before
 test "over any stretch, the link gets at most a slice and a burst more than it carries" (
   seed: u64,
 ) {
-  run = random_run(seed)
+  run = each(random_run(seed), withdrawing_run(seed))
   pacing = run.options.pacing
   releases = watch(run).releases
   for first in 0..releases.size {
@@ -113,7 +126,7 @@ test "over any stretch, the link gets at most a slice and a burst more than it c
 }
 
 test "on a steady link, every slice that's released arrives in time" (seed: u64) {
-  run = random_run(seed)
+  run = each(random_run(seed), withdrawing_run(seed))
   link = Link { bytes_per_second: 10_000, delay: 20ms }  // A byte takes 100us.
   watcher = watch(Run { ..run, link, steps: run.steps.filter(step => step is not :set_link(_)) })
   var busy_until = at(0)
@@ -126,7 +139,7 @@ test "on a steady link, every slice that's released arrives in time" (seed: u64)
 
 test "a punctual caller loses nothing that's waiting, if nothing else changes" (seed: u64) {
   // With no burst, no caller is punctual enough, since times are rounded up to a microsecond.
-  var run = random_run(seed)
+  var run = each(random_run(seed), withdrawing_run(seed))
   run.options.pacing.burst = max(run.options.pacing.burst, 1us)
   var watcher = watch(run)
   watcher.follow(:set_link(Link { bytes_per_second: 3001 }))

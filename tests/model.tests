@@ -5,7 +5,7 @@ import sendbuffer {
   Fate, Id, Kind, LayerPlan, Link, Loss, Options, Reason, Refresh, SendBuffer, SliceInfo, Totals,
 }
 import ./helpers { at, bytes }
-import ./traffic { Push, Run, apply_plan, apply_push, planned_run, random_run }
+import ./traffic { Push, Run, apply_plan, apply_push, planned_run, random_run, withdrawing_run }
 
 data Item {
   push: Push,
@@ -149,6 +149,13 @@ fn Model.push(edit self, push: Push, deadline: MonotonicTime) {
   }
 }
 
+fn Model.withdraw(edit self, id: Id) -> Bool {
+  if not @in_order().has(id) { return false }
+  @drop(id, :withdrawn)
+  @shed()
+  true
+}
+
 fn Model.next_slice(edit self) -> SliceInfo? {
   id = try @in_order().first()
   item = @items[id]
@@ -225,6 +232,11 @@ test "so it does with an encoder that plans ahead" (seed: u64) {
   compare(planned_run(seed))
 }
 
+test "so it does when items are withdrawn" (seed: u64) {
+  set_time_limit(120s)
+  compare(withdrawing_run(seed))
+}
+
 fn compare(run: Run) {
   var now = at(0), out = bytes(run.options.pacing.max_slice)
   var buffer = SendBuffer.new(now, run.link, run.options)
@@ -243,6 +255,10 @@ fn compare(run: Run) {
         model.update(now, model.link)
         model.push(push, now + push.due_in)
         expect apply_push(edit buffer, now, push) == push.index
+      }
+      :withdraw(id) => {
+        model.update(now, model.link)
+        expect buffer.withdraw(now, id) == model.withdraw(id)
       }
       :send(count) => for _ in 0..count {
         model.update(now, model.link)

@@ -13,6 +13,7 @@ pub type Step =
   | send(Size)
   | ask_budget(Layer, Duration)
   | set_plan(Kind, LayerPlan?)
+  | withdraw(Id)
 
 // The encoder asks for refreshes once in `ask_every` steps, so that requests can pile up.
 pub data Run { options: Options, link: Link, steps: List<Step>, ask_every: Int }
@@ -62,6 +63,23 @@ pub fn planned_run(seed: u64) -> Run {
   for step in run.steps {
     steps.push(step)
     if rng.below(3) == 0 { steps.push(planning_step(edit rng)) }
+  }
+
+  Run { ..run, steps }
+}
+
+// A planned run in which items are taken back too. Most ids are recent, some are old, and some are
+// nobody's.
+pub fn withdrawing_run(seed: u64) -> Run {
+  run = planned_run(seed)
+  var rng = random.new(seed +% 1), steps = List<Step>(), pushed = 0
+  for step in run.steps {
+    steps.push(step)
+    if step is :push(_) { pushed += 1 }
+    if rng.below(5) == 0 {
+      reach = pick(edit rng, [4, 10, 30, pushed + 3])
+      steps.push(:withdraw(pushed - rng.below(reach)))
+    }
   }
 
   Run { ..run, steps }

@@ -23,7 +23,7 @@ fn play(run: Run, step_count: Size) -> Call {
         if push.kind == :video(0) { call.frames.push(id) }
       }
       :send(count) => for _ in 0..count { _ = one_slice(edit call.buffer, call.now) }
-      :ask_budget(_, _) | :set_plan(_, _) => panic("only a planned run has these")
+      :ask_budget(_, _) | :set_plan(_, _) | :withdraw(_) => panic("a plain run has none of these")
     }
   }
 
