@@ -106,6 +106,46 @@ fn many_budgets(start: MonotonicTime) -> Text {
   "{count} budgets and held requests, with as many frames waiting"
 }
 
+// A million voice packets wait ahead of a chain of a million frames, nearly all of them older than
+// the history. The voice is withdrawn a packet at a time, and the chain a half at a time.
+fn many_withdrawals(start: MonotonicTime) -> Text {
+  count = 1_000_000
+  options = Options { capacity: 2 * count * 10, max_items: 2 * count }
+  var buffer = SendBuffer.new(start, Link { bytes_per_second: 1000 }, options)
+  payload = [u8(0); 10]
+  deadline = start + 100h
+  for _ in 0..count { buffer.push_voice(start, payload, deadline) }
+  first = buffer.push_frame(start, payload, 0, [], deadline)
+  for i in 1..count {
+    _ = buffer.push_frame(start, payload, 0, [first + i - 1], deadline)
+  }
+
+  for id in 0..count {
+    check(buffer.withdraw(start, id), "waiting voice can be withdrawn")
+  }
+
+  check(buffer.withdraw(start, first + count / 2), "a forgotten frame can be withdrawn")
+  check(buffer.waiting(:video(0)) == count / 2, "just the rest of its chain goes with it")
+  check(buffer.withdraw(start, first), "the first frame can be withdrawn")
+  check(buffer.budget(start, 0, deadline) == options.capacity, "all the memory is free again")
+  "{count} voice packets and a chain of as many frames, pushed and withdrawn"
+}
+
+// A buffer of the default size is filled with frames that need nothing, and they're withdrawn
+// oldest first. That's the order in which each call passes over the most.
+fn covered_camera(start: MonotonicTime) -> Text {
+  count = Options {}.max_items
+  var buffer = SendBuffer.new(start, Link { bytes_per_second: 1_000_000 })
+  frame = [u8(0); 1000]
+  for _ in 0..count { _ = buffer.push_frame(start, frame, 0, [], start + 1h) }
+  for id in 0..count {
+    check(buffer.withdraw(start, id), "each frame is still waiting")
+  }
+
+  check(buffer.next_slice_time() is none, "nothing is left to go out")
+  "a full buffer of {count} frames, withdrawn one at a time"
+}
+
 fn timed(load: fn(MonotonicTime) -> Text fails BadNeeds) {
   start = Clock.monotonic()
   summary = load(start)
@@ -117,4 +157,6 @@ fn main() {
   timed(long_chain)
   timed(deep_overload)
   timed(many_budgets)
+  timed(many_withdrawals)
+  timed(covered_camera)
 }
