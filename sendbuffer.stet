@@ -22,7 +22,9 @@ import ./core/pool
 import ./core/queue { Queue }
 import ./core/refresh
 import ./core/room { Limits, would_fit }
-import ./core/story { Story, are_decodable, ends_with_push, only_drops }
+import ./core/story {
+  Story, are_decodable, ends_with_push, is_waiting_id, only_drops, only_withdraws,
+}
 import ./core/timing { Newcomer, are_on_time }
 
 pub type Id = kinds.Id
@@ -225,8 +227,31 @@ pub fn SendBuffer.push_frame(
 // Takes back a voice packet or a frame, and says whether it was still waiting. If it was, it's
 // dropped as withdrawn, and the frames that depend on it are dropped too.
 pub fn SendBuffer.withdraw(edit self, now: MonotonicTime, id: Id) -> Bool {
+  claim never allocates
+  claim terminates
+  claim @pacer.has_idled(old @pacer, now)
+
+  // The answer is yes just if the item is waiting once time has passed, and a no does nothing more.
+  spec before = (old self).advanced(now)
+
+  claim result == is_waiting_id(before.ledger.stories, id)
+  claim if result {
+    only_withdraws(before.ledger.stories, @ledger.stories, id)
+  } else {
+    identical(self, before)
+  }
+
+  // Whatever the answer, the item isn't left to go out. Nothing more important is lost with it.
+  claim not is_waiting_id(@ledger.stories, id)
+  claim if result {
+    only_drops(before.ledger.stories, @ledger.stories, @ledger.stories[id].rank())
+  }
+
   @advance(now)
-  @queue.withdraw(@pacer, id, edit @ledger)
+  spec stories = @ledger.stories
+  was_waiting = @queue.withdraw(@pacer, id, edit @ledger)
+  proof timing.drops_delay_nothing(stories, @ledger.stories, @pacer, none, kinds.rank_count)
+  was_waiting
 }
 
 // Writes the next slice to the start of `out`, or returns none if nothing may go yet. Call it until
@@ -440,6 +465,13 @@ pub fn SendBuffer.advance(edit self, now: MonotonicTime) {
   if now <= @pacer.now { return }
   @pacer.advance(now)
   @queue.shed(@pacer, 0, 0, edit @ledger, proof_only(none))
+}
+
+// The buffer as it would be if time passed, and nothing else happened.
+spec fn SendBuffer.advanced(self, now: MonotonicTime) -> SendBuffer {
+  var later = self
+  later.advance(now)
+  later
 }
 
 spec fn SendBuffer.is_within_budget(

@@ -23,8 +23,8 @@ import ./pacer { Pacer }
 import ./pool { Capacity, ItemLimit, Payload, Pool }
 import ./room { Limits, count_through, held_in, held_through, would_fit }
 import ./story {
-  Story, are_decodable, are_decodable_before, are_numbered, ends_with_push, lacks_a_need,
-  only_changes_lane,
+  Story, are_decodable, are_decodable_before, are_decodable_until, are_numbered, ends_with_push,
+  is_waiting_id, lacks_a_need, only_changes_lane, only_drops, only_drops_dependents, only_withdraws,
 }
 import ./timing {
   Newcomer, are_on_time, are_on_time_before, can_start_at, is_next_slice, start_of, work_above,
@@ -173,15 +173,41 @@ pub fn Queue.make_room(
 
 // Drops the item with this id and all that depends on it, or returns false if it isn't waiting.
 pub fn Queue.withdraw(edit self, pacer: Pacer, id: Id, edit ledger: Ledger) -> Bool {
+  proved require @agrees_with(ledger.stories), are_decodable(ledger.stories)
+  proved require @is_forecast(ledger.stories, terms_of(pacer))
+
+  claim @agrees_with(ledger.stories) and are_decodable(ledger.stories)
+  claim @is_forecast(ledger.stories, terms_of(pacer))
+  claim ledger.only_dropped(old ledger, 0)
+  claim result == is_waiting_id(old ledger.stories, id)
+  claim if result {
+    only_withdraws(old ledger.stories, ledger.stories, id)
+      and only_drops(old ledger.stories, ledger.stories, ledger.stories[id].rank())
+  } else {
+    identical(self, old self) and identical(ledger, old ledger)
+  }
+
   slot = @find(id, ledger) else return false
   item = @items[slot]
+  proof needs_are_ahead(self, ledger.stories)
+  proof a_drop_spares_what_is_ahead(self, ledger.stories, slot, :withdrawn)
   @evict(pacer, slot, :withdrawn, edit ledger, proof_only(none), proof_only(id))
   if kind_at(item.rank) is :voice { return true }  // Nothing can need voice.
 
   // What depends on it is behind it.
-  @drop_undecodable(pacer, item.next, edit ledger)
+  @drop_undecodable(pacer, proof_only(item.rank), item.next, edit ledger)
   for rank in item.rank + 1..@lanes_used {
-    @drop_undecodable(pacer, @lanes[rank].first, edit ledger)
+    invariant @agrees_with(ledger.stories) and @is_forecast(ledger.stories, terms_of(pacer))
+    invariant are_decodable_before(ledger.stories, rank)
+    invariant only_withdraws(old ledger.stories, ledger.stories, id)
+    invariant only_drops(old ledger.stories, ledger.stories, item.rank)
+
+    proof first_in_lane(self, ledger.stories, rank)
+    @drop_undecodable(pacer, proof_only(rank), @lanes[rank].first, edit ledger)
+  }
+
+  prove every story in ledger.stories {
+    if story.is_waiting() { story.rank() < @lanes_used }
   }
 
   true
@@ -189,6 +215,11 @@ pub fn Queue.withdraw(edit self, pacer: Pacer, id: Id, edit ledger: Ledger) -> B
 
 // The slot of the item with this id, if it's waiting.
 fn Queue.find(self, id: Id, ledger: Ledger) -> Slot? {
+  proved require @agrees_with(ledger.stories)
+
+  claim (result is not none) == is_waiting_id(ledger.stories, id)
+  claim if result is some(slot) { @is_waiting(slot) and @items[slot].id == id }
+
   if not 0 <= id < ledger.history.next_id { return none }
   if ledger.history.get(id) is some(entry) {
     return if entry.fate is :waiting { entry.slot } else { none }
@@ -196,8 +227,14 @@ fn Queue.find(self, id: Id, ledger: Ledger) -> Slot? {
 
   // It's older than the history, so only others that are as old can be ahead of it in its lane.
   for rank in 0..@lanes_used {
+    invariant not ledger.stories[id].waits_through(rank - 1)
+
     var next = @lanes[rank].first
     while next is some(slot) and @items[slot].id <= id {
+      decreases ledger.stories.size - @id_at(next, ledger.stories)
+      invariant if next is some(slot) { @is_waiting(slot) and @items[slot].rank == rank }
+      invariant if ledger.stories[id].waits_in(rank) { @id_at(next, ledger.stories) <= id }
+
       if @items[slot].id == id { return slot }
       next = @items[slot].next
     }
@@ -207,9 +244,33 @@ fn Queue.find(self, id: Id, ledger: Ledger) -> Slot? {
 }
 
 // Drops the frames that have lost a need, from `first` to the end of its lane.
-fn Queue.drop_undecodable(edit self, pacer: Pacer, first: Slot?, edit ledger: Ledger) {
+fn Queue.drop_undecodable(
+  edit self,
+  pacer: Pacer,
+  rank: ProofOnly<Rank>,
+  first: Slot?,
+  edit ledger: Ledger,
+) {
+  proved require @agrees_with(ledger.stories), @is_forecast(ledger.stories, terms_of(pacer))
+  proved require if first is some(slot) { @is_waiting(slot) and @items[slot].rank == rank }
+  proved require are_decodable_until(ledger.stories, rank, @id_at(first, ledger.stories))
+
+  claim @agrees_with(ledger.stories) and @is_forecast(ledger.stories, terms_of(pacer))
+  claim are_decodable_before(ledger.stories, rank + 1)
+  claim only_drops_dependents(old ledger.stories, ledger.stories)
+  claim only_changes_lane(old ledger.stories, ledger.stories, rank)
+
   var next = first
   while next is some(slot) {
+    decreases ledger.stories.size - @id_at(next, ledger.stories)
+    invariant @agrees_with(ledger.stories) and @is_forecast(ledger.stories, terms_of(pacer))
+    invariant if next is some(slot) { @is_waiting(slot) and @items[slot].rank == rank }
+    invariant are_decodable_until(ledger.stories, rank, @id_at(next, ledger.stories))
+    invariant only_drops_dependents(old ledger.stories, ledger.stories)
+    invariant only_changes_lane(old ledger.stories, ledger.stories, rank)
+
+    proof next_in_lane(self, ledger.stories, slot)
+    proof a_drop_spares_what_is_ahead(self, ledger.stories, slot, :need_dropped)
     next = @items[slot].next
     if @has_lost_a_need(slot, ledger.stories) {
       @evict(pacer, slot, :need_dropped, edit ledger, proof_only(none), proof_only(none))
@@ -244,6 +305,7 @@ fn Queue.evict(
   spec before = old ledger.stories
 
   claim @agrees_with(ledger.stories) and @is_forecast(ledger.stories, terms_of(pacer))
+  claim @keeps_others(old self, slot)
   claim ledger.stories == before.with_item_at(id, Story { ..before[id], fate: :dropped(reason) })
   claim old @pool.free_items < @pool.free_items <= 1 << 30
   claim ledger.history.oldest() == (old ledger).history.oldest()
@@ -297,7 +359,7 @@ pub fn Queue.add(
   proved require needs.size <= max_needs and every need in needs {
     ledger.remembers(need)
       and not ledger.stories[need].is_dropped()
-      and ledger.stories[need].rank() <= rank_of(kind)
+      and rank_of(:voice) < ledger.stories[need].rank() <= rank_of(kind)
   }
 
   claim @agrees_with(ledger.stories) and are_decodable(ledger.stories)
@@ -683,12 +745,7 @@ fn Queue.sweep(
       and can_start_at(lane_start, ledger.stories, terms, rank, @id_at(next, ledger.stories))
     invariant @lanes[rank].count <= old @lanes[rank].count
     invariant @lanes[rank].count < old @lanes[rank].count or ledger.stories == old ledger.stories
-    invariant every story in ledger.stories {
-      if story.waits_through(rank)
-          and (story.rank() < rank or story.id < @id_at(next, ledger.stories)) {
-        not lacks_a_need(story.needs, ledger.stories)
-      }
-    }
+    invariant are_decodable_until(ledger.stories, rank, @id_at(next, ledger.stories))
 
     proof needs_are_ahead(self, ledger.stories)
     item = @items[slot]
@@ -698,8 +755,7 @@ fn Queue.sweep(
     proof totals_are_small(self, before, terms, rank)
     spec next_id = @id_at(next, before)
     prove item.matches(before[item.id], @pool.stored)
-    prove item.id < next_id
-      and every story in before { not (story.waits_in(rank) and item.id < story.id < next_id) }
+    proof next_in_lane(self, before, slot)
     proof timing.one_item_more(before, terms, item.id, item.id + 1)
     proof timing.one_item_more(before, terms, item.id, next_id)
     cost_with_item = cost + forecast.cost(pacer, item.payload.remaining())

@@ -23,7 +23,7 @@ spec fn Queue.watches(self, slot: Int, needs: [Id], stories: [Story]) -> Bool {
     and (every need in needs {
       stories.get(need) is some(story)
         and need < item.id
-        and story.rank() <= item.rank
+        and rank_of(:voice) < story.rank() <= item.rank
         and (story.fate is :sent or item.watched.has(need))
     })
     and every k, need in item.watched {
@@ -42,13 +42,15 @@ spec fn Queue.shows_fate(self, need: Story, later: Id) -> Bool {
     and if item.is_waiting and item.id < later { item.id == need.id }
 }
 
-// All that a waiting frame needs comes before it in the order of sending.
+// All that a waiting frame needs is video, and comes before it in the order of sending.
 pub proof fn needs_are_ahead(queue: Queue, stories: [Story]) {
   require queue.matches(stories), queue.watches_needs(stories)
 
   claim every story in stories {
     if story.is_waiting() {
-      every need in story.needs { 0 <= need < story.id and stories[need].is_ahead_of(story) }
+      every need in story.needs {
+        0 <= need < story.id and stories[need].is_ahead_of(story) and stories[need].kind != :voice
+      }
     }
   }
 }
@@ -98,4 +100,41 @@ proof fn last_is_not_needed(queue: Queue, stories: [Story], rank: Rank, slot: Sl
 // The id that a walk along a lane has got to. Past the lane's end, it's the next to be given out.
 spec fn Queue.id_at(self, place: Slot?, stories: [Story]) -> Int {
   if place is some(slot) and slot < @items.size { @items[slot].id } else { stories.size }
+}
+
+// A walk along a lane starts at its oldest item.
+proof fn first_in_lane(queue: Queue, stories: [Story], rank: Rank) {
+  require queue.matches(stories)
+
+  spec first_id = queue.id_at(queue.lanes[rank].first, stories)
+
+  claim every story in stories { not (story.waits_in(rank) and story.id < first_id) }
+}
+
+// It skips nothing on the way.
+proof fn next_in_lane(queue: Queue, stories: [Story], slot: Slot) {
+  require queue.matches(stories), queue.is_waiting(slot)
+
+  spec item = queue.items[slot]
+  spec next_id = queue.id_at(item.next, stories)
+
+  claim item.id < next_id and every story in stories {
+    not (story.waits_in(item.rank) and item.id < story.id < next_id)
+  }
+}
+
+// Dropping an item can only cost a need to the next one in its lane, and those behind that.
+proof fn a_drop_spares_what_is_ahead(queue: Queue, stories: [Story], slot: Slot, reason: Reason) {
+  require queue.agrees_with(stories), queue.is_waiting(slot)
+
+  spec item = queue.items[slot]
+
+  require are_decodable_until(stories, item.rank, item.id)
+
+  spec after = stories.with_item_at(item.id, Story { ..stories[item.id], fate: :dropped(reason) })
+
+  claim are_decodable_until(after, item.rank, queue.id_at(item.next, stories))
+
+  needs_are_ahead(queue, stories)
+  next_in_lane(queue, stories, slot)
 }

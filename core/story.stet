@@ -55,6 +55,15 @@ pub spec fn are_decodable_before(stories: [Story], rank: Int) -> Bool {
   }
 }
 
+// The same, and also for the frames of this rank that come before the id `end`.
+pub spec fn are_decodable_until(stories: [Story], rank: Int, end: Int) -> Bool {
+  every story in stories {
+    if story.waits_through(rank) and (story.rank() < rank or story.id < end) {
+      not lacks_a_need(story.needs, stories)
+    }
+  }
+}
+
 pub spec fn are_decodable(stories: [Story]) -> Bool { are_decodable_before(stories, rank_count) }
 
 // Nothing has happened to the item, unless it was waiting and has been dropped.
@@ -69,6 +78,27 @@ pub spec fn only_drops(before: [Story], after: [Story], first_rank: Int) -> Bool
     after[id].is_same_or_dropped(before[id])
       and (before[id].rank() >= first_rank or after[id] == before[id])
   }
+}
+
+// Nothing has happened to these items, except that some were dropped because a need was.
+pub spec fn only_drops_dependents(before: [Story], after: [Story]) -> Bool {
+  after.size == before.size and every id in 0..before.size {
+    after[id] == before[id]
+      or (before[id].is_waiting()
+        and after[id] == Story { ..before[id], fate: :dropped(:need_dropped) }
+        and lacks_a_need(before[id].needs, after))
+  }
+}
+
+pub spec fn is_waiting_id(stories: [Story], id: Id) -> Bool { stories.get(id)?.fate == :waiting }
+
+// The item was waiting and has been withdrawn. Only what depended on it has changed with it.
+pub spec fn only_withdraws(before: [Story], after: [Story], id: Id) -> Bool {
+  is_waiting_id(before, id)
+    and only_drops_dependents(
+      before.with_item_at(id, Story { ..before[id], fate: :dropped(:withdrawn) }),
+      after,
+    )
 }
 
 // Each item that has changed, or been added, is in this lane.
