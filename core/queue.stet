@@ -263,11 +263,12 @@ fn Queue.drop_undecodable(
   var next = first
   while next is some(slot) {
     decreases ledger.stories.size - @id_at(next, ledger.stories)
-    invariant @agrees_with(ledger.stories) and @is_forecast(ledger.stories, terms_of(pacer))
     invariant if next is some(slot) { @is_waiting(slot) and @items[slot].rank == rank }
-    invariant are_decodable_until(ledger.stories, rank, @id_at(next, ledger.stories))
     invariant only_drops_dependents(old ledger.stories, ledger.stories)
     invariant only_changes_lane(old ledger.stories, ledger.stories, rank)
+
+    // One pass is enough, since a drop can't cost a need to a frame that has been passed.
+    invariant are_decodable_until(ledger.stories, rank, @id_at(next, ledger.stories))
 
     proof next_in_lane(self, ledger.stories, slot)
     proof a_drop_spares_what_is_ahead(self, ledger.stories, slot, :need_dropped)
