@@ -29,6 +29,13 @@ pub fn far_buffer(options: Options = Options {}) -> SendBuffer {
   SendBuffer.new(at(0), far_link(), options)
 }
 
+// This one carries 1,000 bytes in a default burst, and 20,000 before a deadline that's 1.5 s away.
+pub const good_link = Link { bytes_per_second: 100_000, delay: 1300ms }
+
+pub fn good_buffer(options: Options = Options {}) -> SendBuffer {
+  SendBuffer.new(at(0), good_link, options)
+}
+
 pub const voice_plan = Plan { usual_size: 80, period: 20ms }
 
 pub const basic_plan = LayerPlan {
@@ -52,6 +59,10 @@ pub fn planned_buffer(options: Options = Options {}) -> SendBuffer {
 pub fn one_slice(edit buffer: SendBuffer, now: MonotonicTime) -> SliceInfo? {
   var out = bytes(buffer.max_slice())
   buffer.next_slice(now, edit out)
+}
+
+pub fn take_slices(edit buffer: SendBuffer, now: MonotonicTime) {
+  while one_slice(edit buffer, now) is not none {}
 }
 
 // Releases every slice as soon as it may go, and returns the id of each.
