@@ -11,7 +11,7 @@ must only panic explicitly
 
 import ./core/budget { has_time_for, largest_frame }
 import ./core/fairness { may_refuse }
-import ./core/forecast { is_on_time, terms_of }
+import ./core/forecast { is_on_time, terms_of, wire_size }
 import ./core/history
 import ./core/kinds { Rank, max_needs, rank_of }
 import ./core/ledger { Ledger, adds_up, is_true_report }
@@ -25,7 +25,7 @@ import ./core/room { Limits, would_fit }
 import ./core/story {
   Story, are_decodable, ends_with_push, is_waiting_id, only_drops, only_withdraws,
 }
-import ./core/timing { Newcomer, are_on_time }
+import ./core/timing { Newcomer, are_on_time, work_above }
 
 pub type Id = kinds.Id
 pub type Layer = kinds.Layer
@@ -388,6 +388,13 @@ pub fn SendBuffer.budget(
   claim if now <= old @pacer.now { identical(self, old self) }
   claim every size: Size {
     (result is some(most) and size <= most) == @is_within_budget(layer, deadline, size)
+  }
+
+  // A frame of that size would still be in time if no slice were taken for a whole burst.
+  claim if result is some(size) {
+    terms = terms_of(@pacer)
+    work = work_above(@ledger.stories, terms, rank_of(:video(layer)) + 1) + wire_size(terms, size)
+    is_on_time(@pacer.after_a_burst(), work, deadline)
   }
 
   @advance(now)

@@ -108,6 +108,13 @@ pub fn Pacer.advance(edit self, now: MonotonicTime) {
   @totals = proof_only(Totals { ..@totals, capacity: @totals.capacity + carried })
 }
 
+// The pacer as it would be if nothing were released for a whole burst.
+pub spec fn Pacer.after_a_burst(self) -> Pacer {
+  var later = self
+  later.advance(@now + @pacing.burst)
+  later
+}
+
 // The time up to `now` counts at the old speed. The backlog stays, since the link still holds it.
 pub fn Pacer.set_link(edit self, now: MonotonicTime, link: Link) {
   claim @now == max(now, old @now) and @link == link

@@ -4,13 +4,16 @@
 
 import random
 import sendbuffer { Id, Kind, LayerPlan, Link, SendBuffer }
-import ./helpers { at, bytes, no_hurry, one_slice }
+import ./helpers { at, bytes, no_hurry, one_slice, take_slices }
 import ./traffic { Push, Run, apply_plan, apply_push, random_run }
 
 // Something that's pushed again and again.
 data Source { kind: Kind, size: Size, period: Duration, next_push: MonotonicTime }
 
-data Call { buffer: SendBuffer, now: MonotonicTime, frames: List<Id> = [] }
+// A caller with a timer only takes slices when it ticks. Others take each as soon as it may go.
+data Timer { next_tick: MonotonicTime, period: Duration }
+
+data Call { buffer: SendBuffer, now: MonotonicTime, frames: List<Id> = [], timer: Timer? = none }
 
 fn play(run: Run, step_count: Size) -> Call {
   var call = Call { buffer: SendBuffer.new(at(0), run.link, run.options), now: at(0) }
@@ -45,10 +48,14 @@ fn Call.plan_sources(edit self, edit rng: random.Rng, layer: Int) -> List<Source
   sources
 }
 
-// Makes the next push or takes the next slice, whichever is due first.
+// Makes the next push or takes the next slices, whichever is due first.
 fn Call.step(edit self, edit sources: [Source]) {
   edit source = sources.min_by(other => other.next_push) else panic("there are sources")
-  if @buffer.next_slice_time() is some(time) and time < source.next_push {
+  if @timer is some(timer) and timer.next_tick < source.next_push {
+    @now = timer.next_tick
+    @timer = Timer { ..timer, next_tick: @now + timer.period }
+    take_slices(edit @buffer, @now)
+  } else if @timer is none and @buffer.next_slice_time() is some(time) and time < source.next_push {
     @now = time
     expect one_slice(edit @buffer, @now) is not none
   } else {
@@ -65,6 +72,23 @@ test "a frame within its budget is accepted, and never dropped as late" (seed: u
 
   // With no burst, no caller can keep the link busy, since times are rounded up to a microsecond.
   run.options.pacing.burst = max(run.options.pacing.burst, 1us)
+  push_within_budgets(run, edit rng, has_timer: false)
+}
+
+test "so it is if slices are taken within a burst of the push, and then once a burst" (seed: u64) {
+  set_time_limit(120s)
+  var rng = random.new(~seed), run = random_run(seed)
+  run.options.pacing.burst = rng.between(1000, 60_000) * 1us
+  push_within_budgets(run, edit rng, has_timer: true)
+}
+
+// Most often it's the whole burst, since that's the hardest case.
+fn up_to(burst: Duration, edit rng: random.Rng) -> Duration {
+  if rng.below(3) > 0 { burst } else { burst * rng.between(1, 10) / 10 }
+}
+
+fn push_within_budgets(take run: Run, edit rng: random.Rng, has_timer: Bool) {
+  burst = run.options.pacing.burst
   run.options.history = 1000
   for _ in 0..10 {
     var call = play(run, rng.below(100))
@@ -82,6 +106,11 @@ test "a frame within its budget is accepted, and never dropped as late" (seed: u
     needs = call.frames.filter(id => call.buffer.fate(id) == :sent).last_items(2)
     frame = call.buffer.push_frame(call.now, bytes(size), layer, needs, deadline)
     expect call.buffer.fate(frame) == :waiting
+    if has_timer {
+      next_tick = call.now + up_to(burst, edit rng)
+      call.timer = Timer { next_tick, period: up_to(burst, edit rng) }
+    }
+
     while call.buffer.fate(frame) == :waiting { call.step(edit sources) }
 
     // Expected items take no memory, so they may still push the frame out.
