@@ -11,7 +11,7 @@ None.
 5. Everything that I queue either goes out byte for byte, or is reported as dropped. Nothing goes out that's already expected to be late.
 6. If my picture breaks, a fresh one is asked for as soon as it could help, without flooding the encoder. A request that's due and can be met is never withheld, unless a lower layer's is held.
 7. The buffer takes no more memory after it's made, and no valid call panics or hangs.
-8. A frame within its budget, whose needs are remembered and sent, is accepted if I push it at once, and never dropped as late. That's so while the link stays the same and is kept busy, and voice and lower layers keep to their plans' sizes and periods, pushing nothing unplanned.
+8. A frame within its budget, whose needs are remembered and sent, is accepted if I push it at once, and never dropped as late. That's so while the link stays the same, voice and lower layers keep to their plans' sizes and periods, pushing nothing unplanned, and I take the available slices within a burst of the push and at least once a burst after that.
 9. My plans never change what's queued, released or dropped. With no plans, no request is held, and no call is slower for their sake.
 10. Once I'm told that an item is withdrawn, not one more byte of it is released. If I'm told no, nothing has changed that the passing of time wouldn't have changed.
 11. If I never withdraw anything, no call answers differently or is slower for the sake of withdrawing.
@@ -29,12 +29,13 @@ The owner has settled these eight:
 
 Plans, budgets and held requests:
 - Voice and each layer can have a plan, which can be set, replaced or cleared at any time. At first there are none, and pushes needn't keep to them.
-- A budget is the largest payload that fits in both time and memory. Asking for one lets time pass, and changes nothing else. There's none if the link is down or an empty frame wouldn't fit, which differs from 0.
+- A budget is the largest payload that fits in both time and memory, with a margin. Asking for one lets time pass, and changes nothing else. There's none if the link is down or an empty frame wouldn't fit, which differs from 0.
 - The sending time runs from now to the deadline less the delay. In it the link must carry what it still holds, the rest of all waiting voice and frames in this layer or lower, the expected items and the frame, with every slice's header. An exact fit is enough.
+- The margin of time is that the link counts as holding at least one burst: its speed times the burst, unrounded. Expected items are still counted over the whole sending time.
 - The plans of voice and of lower layers each give one expected item of their usual size now, and one more for each whole period in the sending time. The layer's own plan gives none.
 - The frame must fit in memory, by bytes and by count, once higher layers have made way. Expected items take no memory.
 - A layer can be sustained if the link is up, and the plans of voice, that layer and all lower ones need no more than its speed. A plan needs its usual payload, with headers at the present slice size, once a period. Each plan's need is rounded up to whole bytes a second.
-- A request for a layer with a plan is held unless the layer's budget, for its planned deadline counted from now, is at least its smallest fresh frame. One for detail with a plan is also held while its layer can't be sustained, but a keyframe isn't.
+- A request for a layer with a plan is held unless its smallest fresh frame would fit, for its planned deadline counted from now. That goes by a budget's rules, without the margin. One for detail with a plan is also held while its layer can't be sustained, but a keyframe isn't.
 - A held request holds those of higher layers too. Holding neither uses up a request nor starts an interval.
 
 Withdrawing:

@@ -9,7 +9,7 @@ pub module
 // A panic would end the call, so every index and sum in the package has to be proved.
 must only panic explicitly
 
-import ./core/budget { has_time_for, largest_frame }
+import ./core/budget { Fit, has_time_for, largest_frame, margin_lasts_a_burst }
 import ./core/fairness { may_refuse }
 import ./core/forecast { is_on_time, terms_of, wire_size }
 import ./core/history
@@ -210,11 +210,11 @@ pub fn SendBuffer.push_frame(
       and ends_with_push(@ledger.stories, :video(layer), bytes, needs, deadline)
   }
 
-  // A frame that's within its budget, and whose needs have been sent, is accepted if no time
-  // passes.
+  // A frame that fits, even without a budget's margins, and whose needs have been sent, is accepted
+  // if no time passes.
   claim if succeeds
       and now <= old @pacer.now
-      and (old self).is_within_budget(layer, deadline, bytes.size)
+      and (old self).fits(layer, deadline, bytes.size, :exact)
       and every need in needs { (old self).fate(need) == :sent } {
     @ledger.stories[result].is_waiting()
   }
@@ -373,9 +373,10 @@ pub fn SendBuffer.fate(self, id: Id) -> Fate? {
   @ledger.history.get(id)?.fate
 }
 
-// The largest frame that would fit in this layer and arrive by `deadline`, if it were pushed now.
-// It leaves time for what the plans of voice and of lower layers expect. It's none if the link is
-// down, or if even an empty frame wouldn't fit.
+// The size to aim at, for a frame in this layer that's pushed now and has to arrive by `deadline`.
+// It leaves time for what the plans of voice and of lower layers expect, and for slices to be taken
+// up to a burst later. It's none if the link is down, or if even an empty frame wouldn't fit. If
+// the frame has yet to be encoded, take the time for that off `deadline`.
 pub fn SendBuffer.budget(
   edit self,
   now: MonotonicTime,
@@ -387,10 +388,11 @@ pub fn SendBuffer.budget(
   claim @pacer.has_idled(old @pacer, now)
   claim if now <= old @pacer.now { identical(self, old self) }
   claim every size: Size {
-    (result is some(most) and size <= most) == @is_within_budget(layer, deadline, size)
+    (result is some(most) and size <= most) == @fits(layer, deadline, size, :with_margins)
   }
 
-  // A frame of that size would still be in time if no slice were taken for a whole burst.
+  // A frame of that size fits now, and would still be in time if no slice were taken for a burst.
+  claim if result is some(size) { @fits(layer, deadline, size, :exact) }
   claim if result is some(size) {
     terms = terms_of(@pacer)
     work = work_above(@ledger.stories, terms, rank_of(:video(layer)) + 1) + wire_size(terms, size)
@@ -398,7 +400,16 @@ pub fn SendBuffer.budget(
   }
 
   @advance(now)
-  @present_budget(layer, deadline)
+  most = try @largest_fit(layer, deadline, :with_margins)
+  proof margin_lasts_a_burst(
+    most,
+    @ledger.stories,
+    @pacer,
+    @plans,
+    rank_of(:video(layer)),
+    deadline,
+  )
+  most
 }
 
 // Whether the link is up, and fast enough for the plans of voice, this layer and all lower ones.
@@ -481,34 +492,28 @@ spec fn SendBuffer.advanced(self, now: MonotonicTime) -> SendBuffer {
   later
 }
 
-spec fn SendBuffer.is_within_budget(
-  self,
-  layer: Layer,
-  deadline: MonotonicTime,
-  size: Int,
-) -> Bool {
+spec fn SendBuffer.fits(self, layer: Layer, deadline: MonotonicTime, size: Int, fit: Fit) -> Bool {
   rank = rank_of(:video(layer))
-  has_time_for(size, @ledger.stories, @pacer, @plans, rank, deadline)
+  has_time_for(size, @ledger.stories, @pacer, @plans, rank, deadline, fit)
     and would_fit(@ledger.stories, @queue.limits, rank, size)
 }
 
-fn SendBuffer.present_budget(self, layer: Layer, deadline: MonotonicTime) -> Size? {
+fn SendBuffer.largest_fit(self, layer: Layer, deadline: MonotonicTime, fit: Fit) -> Size? {
   claim every size: Size {
-    (result is some(most) and size <= most) == @is_within_budget(layer, deadline, size)
+    (result is some(most) and size <= most) == @fits(layer, deadline, size, fit)
   }
 
-  largest_frame(@pacer, @queue, @plans, rank_of(:video(layer)), deadline, @ledger.stories)
+  largest_frame(@pacer, @queue, @plans, rank_of(:video(layer)), deadline, fit, @ledger.stories)
 }
 
 // With no plan for its layer, any request is taken to be one that can be met.
 spec fn SendBuffer.can_meet(self, request: Refresh) -> Bool {
   match request {
     :keyframe => if @plans.layers[0] is some(plan) {
-      @is_within_budget(0, @pacer.now + plan.due_in, plan.min_fresh_size)
+      @fits(0, @pacer.now + plan.due_in, plan.min_fresh_size, :exact)
     }
     :detail(layer) => if @plans.layers[layer] is some(plan) {
-      @is_within_budget(layer, @pacer.now + plan.due_in, plan.min_fresh_size)
-        and @can_sustain(layer)
+      @fits(layer, @pacer.now + plan.due_in, plan.min_fresh_size, :exact) and @can_sustain(layer)
     }
   }
 }
@@ -520,8 +525,8 @@ fn SendBuffer.is_held(self, request: Refresh) -> Bool {
   layer = if request is :detail(detail) { detail } else { 0 }
   plan = @plans.layers[layer] else return false
   if request is :detail(_) and not @can_sustain(layer) { return true }
-  budget = @present_budget(layer, @pacer.now + plan.due_in) else return true
-  budget < plan.min_fresh_size
+  largest = @largest_fit(layer, @pacer.now + plan.due_in, :exact) else return true
+  largest < plan.min_fresh_size
 }
 
 fn SendBuffer.take_request(edit self) -> Refresh? {

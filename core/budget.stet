@@ -11,6 +11,10 @@ import ./room { Limits, would_fit }
 import ./story { Story }
 import ./timing { work_above }
 
+// A budget leaves margins, for slices that are taken up to a burst late. A request is held by what
+// would fit exactly.
+pub type Fit = exact | with_margins
+
 // The link has time for all that goes ahead of the frame, waiting or expected, and then the frame.
 pub spec fn has_time_for(
   size: Int,
@@ -19,12 +23,36 @@ pub spec fn has_time_for(
   plans: Plans,
   rank: Rank,
   deadline: MonotonicTime,
+  fit: Fit,
 ) -> Bool {
   terms = terms_of(pacer)
   sending_time = deadline - pacer.now - pacer.link.delay
   if not pacer.is_up() or sending_time < 0s { return false }
   ahead = work_above(stories, terms, rank + 1) + plans.expected_above(terms, rank, sending_time)
-  is_on_time(pacer, ahead + wire_size(terms, size), deadline)
+  work = ahead + wire_size(terms, size)
+
+  // With margins, that's also so if the link holds one burst, in place of what it really holds.
+  speed = pacer.link.bytes_per_second
+  is_on_time(pacer, work, deadline)
+    and if fit is :with_margins {
+      speed * pacer.pacing.burst.micros() + work * 1_000_000 <= sending_time.micros() * speed
+    }
+}
+
+// The margin is enough for the link to be given nothing for a whole burst.
+pub proof fn margin_lasts_a_burst(
+  size: Size,
+  stories: [Story],
+  pacer: Pacer,
+  plans: Plans,
+  rank: Rank,
+  deadline: MonotonicTime,
+) {
+  spec work = work_above(stories, terms_of(pacer), rank + 1) + wire_size(terms_of(pacer), size)
+
+  claim if has_time_for(size, stories, pacer, plans, rank, deadline, :with_margins) {
+    is_on_time(pacer.after_a_burst(), work, deadline)
+  }
 }
 
 // The largest payload that could be pushed to this rank now, if even an empty one could.
@@ -34,13 +62,14 @@ pub fn largest_frame(
   plans: Plans,
   rank: Rank,
   deadline: MonotonicTime,
+  fit: Fit,
   stories: ProofOnly<List<Story>>,
 ) -> Size? {
   proved require queue.agrees_with(stories), queue.is_forecast(stories, terms_of(pacer))
 
   claim every size: Size {
     (result is some(most) and size <= most)
-      == (has_time_for(size, stories, pacer, plans, rank, deadline)
+      == (has_time_for(size, stories, pacer, plans, rank, deadline, fit)
         and would_fit(stories, queue.limits, rank, size))
   }
 
@@ -49,7 +78,7 @@ pub fn largest_frame(
   sending_time = deadline - pacer.now - pacer.link.delay
   if not pacer.is_up() or sending_time < 0s { return none }
 
-  after_waiting = spare_bytes(pacer, sending_time) - queue.cost_through(rank)
+  after_waiting = spare_bytes(pacer, sending_time, fit) - queue.cost_through(rank)
   after_expected = try plans.left_after_expected(pacer, rank, sending_time, after_waiting)
   by_time = try largest_payload(pacer, after_expected)
   by_memory = try queue.room_for(rank, stories)
@@ -57,8 +86,11 @@ pub fn largest_frame(
 }
 
 // The whole bytes that the link can carry in this time, after those that it still holds.
-fn spare_bytes(pacer: Pacer, time: Duration) -> i128 {
-  (i128(time.micros()) * pacer.link.bytes_per_second - pacer.backlog).floor_div(parts_per_byte)
+fn spare_bytes(pacer: Pacer, time: Duration, fit: Fit) -> i128 {
+  speed = pacer.link.bytes_per_second
+  burst = speed * pacer.pacing.burst.micros()
+  held = if fit is :with_margins { max(pacer.backlog, burst) } else { pacer.backlog }
+  (i128(time.micros()) * speed - held).floor_div(parts_per_byte)
 }
 
 // The largest payload that takes at most this many bytes, with a header for each slice.

@@ -23,8 +23,8 @@ pub type Delay = Duration where it >= 0s
 pub data Link { bytes_per_second: Speed, delay: Delay = 0s }
 
 pub data Pacing {
-  // How far ahead of the link the buffer may run. A caller that asks for slices at least this often
-  // keeps the link busy.
+  // How far ahead of the link the buffer may run. Taking slices this often keeps a busy link busy.
+  // An idle one still waits for the first slice after a push, so a budget leaves a burst for that.
   burst: Burst = 10ms,
   // A slice is what the link carries in one burst, within these bounds. So slices shrink as the
   // link fades, and voice isn't held up for long by video that has just left.

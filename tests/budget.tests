@@ -9,23 +9,23 @@ fn budgets(edit buffer: SendBuffer) -> List<Size?> {
   [0, 1, 2].map(layer => buffer.budget(at(0), layer, at(1300)))
 }
 
-test "a frame of just the budget is queued, and one byte more is late" {
+test "a frame that just fits is queued, one byte more is late, and the budget is a burst less" {
   layer = each(0, 15)
-  (options, budget) = each((Options {}, 3000), (with_headers, 2440))
+  (options, budget, largest) = each((Options {}, 2900, 3000), (with_headers, 2368, 2440))
   var buffer = far_buffer(options)
   expect buffer.budget(at(0), layer, at(1300)) == budget
-  over = buffer.push_frame(at(0), bytes(budget + 1), layer, [], at(1300))
-  exact = buffer.push_frame(at(0), bytes(budget), layer, [], at(1300))
+  over = buffer.push_frame(at(0), bytes(largest + 1), layer, [], at(1300))
+  exact = buffer.push_frame(at(0), bytes(largest), layer, [], at(1300))
   expect buffer.fate(over) == :dropped(:late) and buffer.fate(exact) == :waiting
 }
 
 test "no budget differs from a budget of 0" {
   var buffer = far_buffer()
-  expect buffer.budget(at(0), 0, at(1000)) == 0
-  expect buffer.budget(at(0), 0, at(1000) - 1us) is none
+  expect buffer.budget(at(0), 0, at(1010)) == 0
+  expect buffer.budget(at(0), 0, at(1010) - 1us) is none
 
   buffer = far_buffer(with_headers)
-  expect buffer.budget(at(0), 0, at(1000)) is none
+  expect buffer.budget(at(0), 0, at(1010)) is none
 }
 
 test "there's no budget while the link is down" {
@@ -44,7 +44,7 @@ fn busy_buffer(options: Options) -> SendBuffer {
 
 test "what's ahead counts against the budget, whether it's waiting or the link holds it" {
   var buffer = busy_buffer(Options {})
-  expect budgets(edit buffer) == [2420, 2420, 1420]
+  expect budgets(edit buffer) == [2320, 2320, 1320]
   expect [0, 1, 2].map(_ => one_slice(edit buffer, at(0))?.size) == [80, 128, none]
   expect budgets(edit buffer) == [2420, 2420, 1420]
 }
@@ -54,14 +54,14 @@ test "a frame has to fit in memory too, once higher layers have made way" {
   expect budgets(edit buffer) == [1420, 1420, 420]
 
   buffer = busy_buffer(Options { max_items: 3 })
-  expect budgets(edit buffer) == [2420, 2420, none]
+  expect budgets(edit buffer) == [2320, 2320, none]
 }
 
 test "asking for a budget lets time pass, and never turns it back" {
   var buffer = far_buffer()
   frame = buffer.push_frame(at(0), bytes(3000), 0, [], at(1300))
-  expect buffer.budget(at(100), 0, at(1300)) == 2000 and buffer.fate(frame) == :dropped(:late)
-  expect buffer.budget(at(0), 0, at(1300)) == 2000
+  expect buffer.budget(at(100), 0, at(1300)) == 1900 and buffer.fate(frame) == :dropped(:late)
+  expect buffer.budget(at(0), 0, at(1300)) == 1900
 }
 
 test "the most extreme times and speeds don't overflow a budget" {
@@ -75,11 +75,11 @@ test "the most extreme times and speeds don't overflow a budget" {
 test "a plan expects one item now, and one for each whole period in the sending time" {
   var buffer = far_buffer()
   buffer.set_voice_plan(voice_plan)
-  expect buffer.budget(at(0), 0, at(1300)) == 1720
-  expect buffer.budget(at(0), 0, at(1300) - 1us) == 1799
+  expect buffer.budget(at(0), 0, at(1300)) == 1620
+  expect buffer.budget(at(0), 0, at(1300) - 1us) == 1699
 }
 
-test "a frame within its budget is sent, with all the voice that was planned" {
+test "a frame that just fits is sent, with all the voice that was planned" {
   var buffer = far_buffer()
   buffer.set_voice_plan(voice_plan)
   frame = buffer.push_frame(at(0), bytes(1720), 0, [], at(1300))
@@ -104,22 +104,22 @@ test "a frame over its budget is still queued, until voice makes it late" {
 
 test "a budget expects lower layers but not its own, by their latest plans" {
   var buffer = planned_buffer()
-  expect budgets(edit buffer) == [1720, 920, none]
+  expect budgets(edit buffer) == [1620, 820, none]
   buffer.set_voice_plan(Plan { ..voice_plan, period: 301ms })
-  expect budgets(edit buffer) == [2920, 2120, 520]
+  expect budgets(edit buffer) == [2820, 2020, 420]
   buffer.set_layer_plan(0, none)
-  expect budgets(edit buffer) == [2920, 2920, 1320]
+  expect budgets(edit buffer) == [2820, 2820, 1220]
   buffer.set_voice_plan(none)
-  expect budgets(edit buffer) == [3000, 3000, 1400]
+  expect budgets(edit buffer) == [2900, 2900, 1300]
 }
 
 test "expected items take no memory, and even an empty one has a header" {
-  var buffer = planned_buffer(Options { capacity: 900, max_items: 1 })
-  expect buffer.budget(at(0), 1, at(1300)) == 900
+  var buffer = planned_buffer(Options { capacity: 800, max_items: 1 })
+  expect buffer.budget(at(0), 1, at(1300)) == 800
 
   buffer = far_buffer(with_headers)
   buffer.set_voice_plan(Plan { ..voice_plan, usual_size: 0 })
-  expect buffer.budget(at(0), 0, at(1300)) == 2076
+  expect buffer.budget(at(0), 0, at(1300)) == 2004
 }
 
 test "the most extreme plans don't overflow a budget" {

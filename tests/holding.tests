@@ -1,5 +1,5 @@
 import sendbuffer { LayerPlan, Options, Refresh, SendBuffer }
-import ./helpers { at, basic_plan, bytes, detail_plan, far_link, planned_buffer }
+import ./helpers { at, basic_plan, bytes, detail_plan, far_link, good_buffer, planned_buffer }
 
 fn requests(edit buffer: SendBuffer, ms: Int) -> List<Refresh> {
   var all = List<Refresh>()
@@ -31,11 +31,11 @@ test "a keyframe isn't asked for until it would fit, and its interval starts the
   var buffer = broken_buffer()
   expect requests(edit buffer, 0) == [] and requests(edit buffer, 600) == []
   buffer.set_link(at(700), far_link(11_000))
-  expect buffer.budget(at(700), 0, at(2000)) == 2020
+  expect buffer.budget(at(700), 0, at(2000)) == 1910
   expect [700, 1199, 1200].map(ms => buffer.next_refresh(at(ms))) == [:keyframe, none, :keyframe]
 }
 
-test "a budget of just the smallest fresh frame is enough" {
+test "time for just the smallest fresh frame is enough" {
   var buffer = broken_buffer()
   buffer.set_layer_plan(0, LayerPlan { ..basic_plan, min_fresh_size: 1721 })
   expect requests(edit buffer, 0) == []
@@ -43,7 +43,7 @@ test "a budget of just the smallest fresh frame is enough" {
   expect requests(edit buffer, 0) == [:keyframe]
 }
 
-test "even a fresh frame of no bytes needs a budget" {
+test "even a fresh frame of no bytes has to fit" {
   var buffer = broken_buffer()
   buffer.set_voice_plan(none)
   buffer.set_layer_plan(0, LayerPlan { ..basic_plan, min_fresh_size: 0, due_in: 1s - 1us })
@@ -57,6 +57,20 @@ test "a keyframe is held for memory too" {
   var buffer = broken_buffer(Options { capacity })
   buffer.set_layer_plan(0, LayerPlan { ..basic_plan, min_fresh_size: 1000 })
   expect requests(edit buffer, 0) == expected
+}
+
+// Loses a keyframe, and says whether another is asked for when it can't be under this size.
+fn is_asked_for(min_fresh_size: Size, edit buffer: SendBuffer) -> Bool {
+  buffer.set_layer_plan(0, LayerPlan { ..basic_plan, min_fresh_size, due_in: 1500ms })
+  _ = buffer.push_frame(at(0), bytes(100_000), 0, [], at(1500))
+  requests(edit buffer, 0) == [:keyframe]
+}
+
+test "a request is held by what would fit without the budget's margin of time" {
+  size = each(20_000, 20_001)
+  var buffer = good_buffer()
+  expect is_asked_for(size, edit buffer) == (size == 20_000)
+  expect buffer.budget(at(0), 0, at(1500)) == 19_000
 }
 
 test "a keyframe that fits is asked for, even if its layer can't be sustained" {

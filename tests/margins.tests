@@ -1,7 +1,7 @@
 // An encoder that fills its budget has to get its picture through.
 
-import sendbuffer { Fate, Id, SendBuffer }
-import ./helpers { at, bytes, good_buffer, take_slices }
+import sendbuffer { Fate, Id, Link, Options, Pacing, SendBuffer }
+import ./helpers { at, bytes, good_buffer, one_slice, take_slices }
 
 const deadline = at(1500)
 
@@ -17,6 +17,30 @@ test "a frame that fills its budget is sent, if slices are first taken within a 
   var buffer = good_buffer()
   budget = try buffer.budget(at(0), 0, deadline)
   expect fate_on_timer(budget, first_take: each(0s, 1us, 10ms)) == :sent
+}
+
+test "the margin is just one burst, and a frame needn't leave it" {
+  var buffer = good_buffer()
+  expect buffer.budget(at(0), 0, deadline) == 19_000
+  expect fate_on_timer(19_000, first_take: 10ms + 1us) == :dropped(:late)
+  expect fate_on_timer(20_000, first_take: 0s) == :sent
+}
+
+test "a budget counts the link as holding a burst, or more if it really does" {
+  var buffer = good_buffer()
+  expect buffer.budget(at(0), 0, at(1310)) == 0 and buffer.budget(at(0), 0, at(1310) - 1us) is none
+  _ = buffer.push_frame(at(0), bytes(5000), 1, [], deadline)
+  expect [0, 1, 2].map(_ => one_slice(edit buffer, at(0))?.size) == [1000, 1000, none]
+  expect buffer.budget(at(0), 0, deadline) == 18_000
+  expect buffer.budget(at(15), 0, deadline) == 17_500
+
+  buffer = good_buffer(Options { pacing: Pacing { burst: 0s } })
+  expect buffer.budget(at(0), 0, deadline) == 20_000
+}
+
+test "the burst isn't rounded to whole bytes" {
+  var buffer = SendBuffer.new(at(0), Link { bytes_per_second: 150 })  // A burst is 1.5 bytes.
+  expect [9, 10, 16, 17].map(ms => buffer.budget(at(0), 0, at(ms))) == [none, 0, 0, 1]
 }
 
 // The first basic frame, and any that's asked for, is a keyframe of just its budget.

@@ -67,9 +67,20 @@ fn Model.fits(self, ids: [Id]) -> Bool {
 }
 
 fn Model.is_within_budget(self, layer: Int, deadline: MonotonicTime, size: Int) -> Bool {
+  @has_time(layer, deadline, size, held: max(@backlog, @burst()))
+    and @free_bytes(layer) is some(free)
+    and size <= free
+}
+
+// What's waiting in this layer, or is more important.
+fn Model.ahead_of(self, layer: Int) -> List<Id> {
+  @in_order().filter(id => importance(@items[id].push.kind) >= -layer)
+}
+
+// The link is taken to hold `held` millionths of a byte.
+fn Model.has_time(self, layer: Int, deadline: MonotonicTime, size: Int, held: Int) -> Bool {
   sending_time = deadline - @now - @link.delay
-  ahead = @in_order().filter(id => importance(@items[id].push.kind) >= -layer)
-  var work = ahead.sum(id => @cost(id)) + @with_headers(size)
+  var work = @ahead_of(layer).sum(id => @cost(id)) + @with_headers(size)
   for kind, plan in @plans {
     if importance(kind) > -layer {
       work += (1 + max(sending_time, 0s) / plan.period) * @with_headers(plan.usual_size)
@@ -77,9 +88,14 @@ fn Model.is_within_budget(self, layer: Int, deadline: MonotonicTime, size: Int) 
   }
 
   @link.bytes_per_second > 0
-    and @backlog + work * 1_000_000 <= sending_time.micros() * @link.bytes_per_second
-    and ahead.size < @options.max_items
-    and ahead.sum(id => @items[id].push.bytes.size) + size <= @options.capacity
+    and held + work * 1_000_000 <= sending_time.micros() * @link.bytes_per_second
+}
+
+// It's none if there's no room for one more item.
+fn Model.free_bytes(self, layer: Int) -> Int? {
+  ahead = @ahead_of(layer)
+  if ahead.size >= @options.max_items { return none }
+  @options.capacity - ahead.sum(id => @items[id].push.bytes.size)
 }
 
 fn Model.can_sustain(self, layer: Int) -> Bool {
@@ -186,7 +202,9 @@ fn Model.is_stuck(self, layer: Int) -> Bool {
 
 fn Model.is_held(self, layer: Int) -> Bool {
   plan = @plans.get(:video(layer)) else return false
-  not @is_within_budget(layer, @now + plan.due_in, plan.min_fresh_size)
+  free = @free_bytes(layer) else return true
+  plan.min_fresh_size > free
+    or not @has_time(layer, @now + plan.due_in, plan.min_fresh_size, held: @backlog)
     or (layer > 0 and not @can_sustain(layer))
 }
 

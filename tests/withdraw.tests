@@ -39,9 +39,9 @@ test "a withdrawn packet is reported once, and the others go out in order" {
 test "a withdrawn frame's time is free at once" {
   var buffer = far_buffer()
   frame = push_frame(edit buffer, 2000, layer: 0)
-  expect buffer.budget(at(0), 0, deadline) == 1000
+  expect buffer.budget(at(0), 0, deadline) == 900
   expect buffer.withdraw(at(0), frame)
-  expect buffer.budget(at(0), 0, deadline) == 3000
+  expect buffer.budget(at(0), 0, deadline) == 2900
   larger = push_frame(edit buffer, 3000, layer: 0)
   expect buffer.fate(larger) == :waiting
 }
