@@ -1,7 +1,7 @@
 // An encoder that fills its budget has to get its picture through.
 
 import sendbuffer { Fate, Id, Link, Options, Pacing, SendBuffer }
-import ./helpers { at, bytes, good_buffer, one_slice, take_slices }
+import ./helpers { at, bytes, good_buffer, one_slice, take_slices, voice_plan }
 
 const deadline = at(1500)
 
@@ -68,4 +68,19 @@ test "no frame is lost in a minute of taking slices out of step with the pushes"
   }
 
   expect buffer.totals(:video(0)).sent == 1500 and encoder.requests == 0
+}
+
+test "no frame is lost in a minute of voice, in a small buffer" {
+  link = Link { bytes_per_second: 100_000 }
+  var buffer = SendBuffer.new(at(0), link, Options { capacity: 10_000 })
+  var encoder = Encoder { due_in: 400ms }
+  buffer.set_voice_plan(voice_plan)
+  for ms in 0..60_000 by 10 {
+    if ms % 40 == 0 { encoder.push(edit buffer, at(ms)) }
+    if ms % 20 == 10 { buffer.push_voice(at(ms), bytes(80), at(ms + 400)) }
+    take_slices(edit buffer, at(ms))
+  }
+
+  expect buffer.totals(:video(0)).sent == 1500 and encoder.requests == 0
+  expect buffer.totals(:voice).sent == 3000
 }
