@@ -1,6 +1,6 @@
 // Pushes a frame that's within its budget, at some point in a random run. Whatever is more
 // important then keeps to its plan, the other layers do as they like, and the frame must never be
-// late.
+// late, or be pushed out by less than its budget.
 
 import random
 import sendbuffer { Id, Kind, LayerPlan, Link, SendBuffer }
@@ -8,7 +8,9 @@ import ./helpers { at, bytes, no_hurry, one_slice, take_slices }
 import ./traffic { Push, Run, apply_plan, apply_push, random_run }
 
 // Something that's pushed again and again.
-data Source { kind: Kind, size: Size, period: Duration, next_push: MonotonicTime }
+data Source { kind: Kind, size: Size, period: Duration, next_push: MonotonicTime, pushes: Int = 0 }
+
+fn is_ahead(kind: Kind, layer: Int) -> Bool { not (kind is :video(other) and other >= layer) }
 
 // A caller with a timer only takes slices when it ticks. Others take each as soon as it may go.
 data Timer { next_tick: MonotonicTime, period: Duration }
@@ -40,8 +42,7 @@ fn Call.plan_sources(edit self, edit rng: random.Rng, layer: Int) -> List<Source
     usual_size = rng.below(150)
     period = rng.between(10_000, 100_000) * 1us
     apply_plan(edit @buffer, kind, LayerPlan { usual_size, period, min_fresh_size: 0, due_in: 0s })
-    is_free = kind is :video(other) and other >= layer
-    size = if is_free { rng.below(1000) } else { usual_size }
+    size = if is_ahead(kind, layer) { usual_size } else { rng.below(1000) }
     sources.push(Source { kind, size, period, next_push: @now + rng.below(2) * period / 3 })
   }
 
@@ -63,6 +64,7 @@ fn Call.step(edit self, edit sources: [Source]) {
     push = Push { index: 0, kind: source.kind, bytes: bytes(source.size), needs: [], due_in: 1h }
     _ = apply_push(edit @buffer, @now, push)
     source.next_push += source.period
+    source.pushes += 1
   }
 }
 
@@ -113,8 +115,12 @@ fn push_within_budgets(take run: Run, edit rng: random.Rng, has_timer: Bool) {
 
     while call.buffer.fate(frame) == :waiting { call.step(edit sources) }
 
-    // Expected items take no memory, so they may still push the frame out.
-    is_memory_short = run.options.capacity < 100_000 or run.options.max_items < 200
+    // Expected items take no memory, so they may still push the frame out. But that takes more
+    // bytes of them than the budget itself, unless the limit on items is reached.
+    ahead = sources.filter(source => is_ahead(source.kind, layer))
+    is_outgrown = ahead.sum(source => source.pushes * source.size) > budget
+    is_memory_short =
+      (is_outgrown and run.options.capacity < 100_000) or run.options.max_items < 200
     fate = call.buffer.fate(frame)
     expect fate == :sent or (is_memory_short and fate == :dropped(:no_room))
   }
