@@ -29,13 +29,14 @@ The owner has settled these eight:
 
 Plans, budgets and held requests:
 - Voice and each layer can have a plan, which can be set, replaced or cleared at any time. At first there are none, and pushes needn't keep to them.
-- A budget is the largest payload that fits in both time and memory, with a margin. Asking for one lets time pass, and changes nothing else. There's none if the link is down or an empty frame wouldn't fit, which differs from 0.
+- A budget is the largest payload that fits in both time and memory, with a margin of each. Asking for one lets time pass, and changes nothing else. There's none if the link is down or an empty frame wouldn't fit, which differs from 0.
 - The sending time runs from now to the deadline less the delay. In it the link must carry what it still holds, the rest of all waiting voice and frames in this layer or lower, the expected items and the frame, with every slice's header. An exact fit is enough.
 - The margin of time is that the link counts as holding at least one burst: its speed times the burst, unrounded. Expected items are still counted over the whole sending time.
 - The plans of voice and of lower layers each give one expected item of their usual size now, and one more for each whole period in the sending time. The layer's own plan gives none.
 - The frame must fit in memory, by bytes and by count, once higher layers have made way. Expected items take no memory.
+- The margin of memory is that a budget offers at most half of those free bytes, rounded down. The count of items has no margin.
 - A layer can be sustained if the link is up, and the plans of voice, that layer and all lower ones need no more than its speed. A plan needs its usual payload, with headers at the present slice size, once a period. Each plan's need is rounded up to whole bytes a second.
-- A request for a layer with a plan is held unless its smallest fresh frame would fit, for its planned deadline counted from now. That goes by a budget's rules, without the margin. One for detail with a plan is also held while its layer can't be sustained, but a keyframe isn't.
+- A request for a layer with a plan is held unless its smallest fresh frame would fit, for its planned deadline counted from now. That goes by a budget's rules, without the margins. One for detail with a plan is also held while its layer can't be sustained, but a keyframe isn't.
 - A held request holds those of higher layers too. Holding neither uses up a request nor starts an interval.
 
 Withdrawing:

@@ -9,7 +9,7 @@ pub module
 // A panic would end the call, so every index and sum in the package has to be proved.
 must only panic explicitly
 
-import ./core/budget { Fit, has_time_for, largest_frame, margin_lasts_a_burst }
+import ./core/budget { Fit, has_room_for, has_time_for, largest_frame, margin_lasts_a_burst }
 import ./core/fairness { may_refuse }
 import ./core/forecast { is_on_time, terms_of, wire_size }
 import ./core/history
@@ -21,7 +21,7 @@ import ./core/plans { Plans }
 import ./core/pool
 import ./core/queue { Queue }
 import ./core/refresh
-import ./core/room { Limits, would_fit }
+import ./core/room { Limits }
 import ./core/story {
   Story, are_decodable, ends_with_push, is_waiting_id, only_drops, only_withdraws,
 }
@@ -375,8 +375,9 @@ pub fn SendBuffer.fate(self, id: Id) -> Fate? {
 
 // The size to aim at, for a frame in this layer that's pushed now and has to arrive by `deadline`.
 // It leaves time for what the plans of voice and of lower layers expect, and for slices to be taken
-// up to a burst later. It's none if the link is down, or if even an empty frame wouldn't fit. If
-// the frame has yet to be encoded, take the time for that off `deadline`.
+// up to a burst later, and it leaves half of the free memory. It's none if the link is down, or if
+// even an empty frame wouldn't fit. If the frame has yet to be encoded, take the time for that off
+// `deadline`.
 pub fn SendBuffer.budget(
   edit self,
   now: MonotonicTime,
@@ -495,7 +496,7 @@ spec fn SendBuffer.advanced(self, now: MonotonicTime) -> SendBuffer {
 spec fn SendBuffer.fits(self, layer: Layer, deadline: MonotonicTime, size: Int, fit: Fit) -> Bool {
   rank = rank_of(:video(layer))
   has_time_for(size, @ledger.stories, @pacer, @plans, rank, deadline, fit)
-    and would_fit(@ledger.stories, @queue.limits, rank, size)
+    and has_room_for(size, @ledger.stories, @queue.limits, rank, fit)
 }
 
 fn SendBuffer.largest_fit(self, layer: Layer, deadline: MonotonicTime, fit: Fit) -> Size? {

@@ -11,8 +11,8 @@ import ./room { Limits, would_fit }
 import ./story { Story }
 import ./timing { work_above }
 
-// A budget leaves margins, for slices that are taken up to a burst late. A request is held by what
-// would fit exactly.
+// A budget leaves margins: time for slices to be taken up to a burst late, and memory for what's
+// pushed next. A request is held by what would fit exactly.
 pub type Fit = exact | with_margins
 
 // The link has time for all that goes ahead of the frame, waiting or expected, and then the frame.
@@ -39,7 +39,18 @@ pub spec fn has_time_for(
     }
 }
 
-// The margin is enough for the link to be given nothing for a whole burst.
+// With margins, there's memory for the frame and as much again.
+pub spec fn has_room_for(
+  size: Int,
+  stories: [Story],
+  limits: Limits,
+  rank: Rank,
+  fit: Fit,
+) -> Bool {
+  would_fit(stories, limits, rank, if fit is :with_margins { 2 * size } else { size })
+}
+
+// The margin of time is enough for the link to be given nothing for a whole burst.
 pub proof fn margin_lasts_a_burst(
   size: Size,
   stories: [Story],
@@ -70,7 +81,7 @@ pub fn largest_frame(
   claim every size: Size {
     (result is some(most) and size <= most)
       == (has_time_for(size, stories, pacer, plans, rank, deadline, fit)
-        and would_fit(stories, queue.limits, rank, size))
+        and has_room_for(size, stories, queue.limits, rank, fit))
   }
 
   proof costs_are_small(queue, stories, terms_of(pacer))
@@ -81,7 +92,8 @@ pub fn largest_frame(
   after_waiting = spare_bytes(pacer, sending_time, fit) - queue.cost_through(rank)
   after_expected = try plans.left_after_expected(pacer, rank, sending_time, after_waiting)
   by_time = try largest_payload(pacer, after_expected)
-  by_memory = try queue.room_for(rank, stories)
+  free = try queue.room_for(rank, stories)
+  by_memory = if fit is :with_margins { free / 2 } else { free }
   Int(min(by_time, i128(by_memory)))
 }
 

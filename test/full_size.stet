@@ -96,7 +96,7 @@ fn many_budgets(start: MonotonicTime) -> Text {
   _ = buffer.push_frame(start, frame, 0, [], start)
   for step in 0..count {
     now = start + step * 1us
-    check(buffer.budget(now, 15, now + 1h) == 1000, "the budget is the memory that's left")
+    check(buffer.budget(now, 15, now + 1h) == 500, "the budget is half the memory that's left")
     check(buffer.can_sustain(15), "the link sustains every layer")
     check(buffer.next_refresh(now) is none, "a keyframe that wouldn't fit isn't asked for")
   }
@@ -127,7 +127,7 @@ fn many_withdrawals(start: MonotonicTime) -> Text {
   check(buffer.withdraw(start, first + count / 2), "a forgotten frame can be withdrawn")
   check(buffer.waiting(:video(0)) == count / 2, "just the rest of its chain goes with it")
   check(buffer.withdraw(start, first), "the first frame can be withdrawn")
-  check(buffer.budget(start, 0, deadline) == options.capacity, "all the memory is free again")
+  check(buffer.budget(start, 0, deadline) == options.capacity / 2, "all the memory is free again")
   "{count} voice packets and a chain of as many frames, pushed and withdrawn"
 }
 

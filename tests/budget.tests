@@ -51,7 +51,7 @@ test "what's ahead counts against the budget, whether it's waiting or the link h
 
 test "a frame has to fit in memory too, once higher layers have made way" {
   var buffer = busy_buffer(Options { capacity: 2000 })
-  expect budgets(edit buffer) == [1420, 1420, 420]
+  expect budgets(edit buffer) == [710, 710, 210]
 
   buffer = busy_buffer(Options { max_items: 3 })
   expect budgets(edit buffer) == [2320, 2320, none]
@@ -68,7 +68,7 @@ test "the most extreme times and speeds don't overflow a budget" {
   start = MonotonicTime.distant_past()
   link = Link { bytes_per_second: each(1, 1 << 40), delay: each(0s, 1h * 1_000_000_000) }
   var buffer = SendBuffer.new(start, link, with_headers)
-  expect buffer.budget(start, 0, no_hurry) == if link.delay == 0s { some(1 << 20) } else { none }
+  expect buffer.budget(start, 0, no_hurry) == if link.delay == 0s { some(1 << 19) } else { none }
   expect buffer.budget(no_hurry, 0, start) is none
 }
 
@@ -115,7 +115,7 @@ test "a budget expects lower layers but not its own, by their latest plans" {
 
 test "expected items take no memory, and even an empty one has a header" {
   var buffer = planned_buffer(Options { capacity: 800, max_items: 1 })
-  expect buffer.budget(at(0), 1, at(1300)) == 800
+  expect buffer.budget(at(0), 1, at(1300)) == 400
 
   buffer = far_buffer(with_headers)
   buffer.set_voice_plan(Plan { ..voice_plan, usual_size: 0 })
@@ -126,7 +126,7 @@ test "the most extreme plans don't overflow a budget" {
   start = MonotonicTime.distant_past()
   pacing = Pacing { min_slice: 1, max_slice: 1, header_size: 1 << 16 }
   var buffer = SendBuffer.new(start, Link { bytes_per_second: 1 << 40 }, Options { pacing })
-  (period, budget) = each<(Duration, Size?)>((1us, none), (no_hurry - start, 1 << 20))
+  (period, budget) = each<(Duration, Size?)>((1us, none), (no_hurry - start, 1 << 19))
   buffer.set_voice_plan(Plan { usual_size: 1 << 56, period })
   expect buffer.budget(start, 0, no_hurry) == budget
 }

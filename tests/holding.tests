@@ -73,6 +73,13 @@ test "a request is held by what would fit without the budget's margin of time" {
   expect buffer.budget(at(0), 0, at(1500)) == 19_000
 }
 
+test "a request is held by what would fit without the budget's margin of memory" {
+  size = each(10_000, 10_001)
+  var buffer = good_buffer(Options { capacity: 10_000 })
+  expect is_asked_for(size, edit buffer) == (size == 10_000)
+  expect buffer.budget(at(0), 0, at(1500)) == 5000
+}
+
 test "a keyframe that fits is asked for, even if its layer can't be sustained" {
   var buffer = broken_buffer()
   buffer.set_layer_plan(0, LayerPlan { ..basic_plan, usual_size: 1000, min_fresh_size: 1000 })

@@ -19,7 +19,7 @@ test "a frame that fills its budget is sent, if slices are first taken within a 
   expect fate_on_timer(budget, first_take: each(0s, 1us, 10ms)) == :sent
 }
 
-test "the margin is just one burst, and a frame needn't leave it" {
+test "the margin of time is just one burst, and a frame needn't leave it" {
   var buffer = good_buffer()
   expect buffer.budget(at(0), 0, deadline) == 19_000
   expect fate_on_timer(19_000, first_take: 10ms + 1us) == :dropped(:late)
@@ -41,6 +41,25 @@ test "a budget counts the link as holding a burst, or more if it really does" {
 test "the burst isn't rounded to whole bytes" {
   var buffer = SendBuffer.new(at(0), Link { bytes_per_second: 150 })  // A burst is 1.5 bytes.
   expect [9, 10, 16, 17].map(ms => buffer.budget(at(0), 0, at(ms))) == [none, 0, 0, 1]
+}
+
+test "a budget offers half of the memory that's free, and a frame may still take it all" {
+  var buffer = good_buffer(Options { capacity: 10_000 })
+  expect buffer.budget(at(0), 0, deadline) == 5000
+  buffer.push_voice(at(0), bytes(81), deadline)
+  _ = buffer.push_frame(at(0), bytes(4000), 1, [], deadline)
+  expect buffer.budget(at(0), 0, deadline) == 4959 and buffer.budget(at(0), 1, deadline) == 2959
+  frame = buffer.push_frame(at(0), bytes(9919), 0, [], deadline)
+  expect buffer.fate(frame) == :waiting and buffer.budget(at(0), 0, deadline) == 0
+}
+
+test "later pushes can still push out a frame that's within its budget" {
+  var buffer = good_buffer(Options { capacity: 10_000 })
+  frame = buffer.push_frame(at(0), bytes(5000), 0, [], deadline)
+  buffer.push_voice(at(0), bytes(5000), deadline)
+  expect buffer.fate(frame) == :waiting
+  buffer.push_voice(at(0), bytes(1), deadline)
+  expect buffer.fate(frame) == :dropped(:no_room)
 }
 
 // The first basic frame, and any that's asked for, is a keyframe of just its budget.

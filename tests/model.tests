@@ -69,7 +69,7 @@ fn Model.fits(self, ids: [Id]) -> Bool {
 fn Model.is_within_budget(self, layer: Int, deadline: MonotonicTime, size: Int) -> Bool {
   @has_time(layer, deadline, size, held: max(@backlog, @burst()))
     and @free_bytes(layer) is some(free)
-    and size <= free
+    and size <= free / 2
 }
 
 // What's waiting in this layer, or is more important.
