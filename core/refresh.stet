@@ -57,6 +57,11 @@ pub fn Refresher.note_frame(
     other == layer or @details[other].since() == (old @details)[other].since()
   }
 
+  // A frame that lacks no need doesn't show that a broken chain has ended, so it ends no wait.
+  claim if refusal is not some(:need_dropped | :need_forgotten) {
+    @details[layer].since() == (old @details)[layer].since()
+  }
+
   claim @is_broken == if layer == 0 { refusal is not none } else { old @is_broken }
 
   if layer == 0 {

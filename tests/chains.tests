@@ -1,7 +1,8 @@
 // A broken chain of detail has to be asked for, even if other frames in its layer get through.
 
-import sendbuffer { BadNeeds, Id, Refresh, SendBuffer }
-import ./helpers { at, bytes, good_buffer, take_slices }
+import random
+import sendbuffer { BadNeeds, Id, Link, Options, Refresh, SendBuffer }
+import ./helpers { at, bytes, good_buffer, no_hurry, take_slices }
 
 // More than the link has time for.
 const too_large = 100_000
@@ -32,4 +33,43 @@ test "a broken chain is asked for, although every tenth frame stands outside it"
   })
 
   expect request == (600, Refresh.detail(1))
+}
+
+// The encoder ignores its requests, so each has to come again after another interval.
+test "frames that get through change nothing about when a broken chain is asked for" (seed: u64) {
+  var rng = random.new(seed)
+  layer = rng.between(1, 3)
+  refresh_interval = try rng.choice([0s, 50ms, 200ms, 500ms])
+  options = Options { capacity: 10_000, history: try rng.choice([1, 4, 1000]), refresh_interval }
+  var now = at(0), buffer = SendBuffer.new(now, Link { bytes_per_second: 1_000_000 }, options)
+  var chain: List<Id> = [buffer.push_frame(now, bytes(20_000), layer, [], no_hurry)]
+  var waiting_since: MonotonicTime? = none, is_due = false, last_other: Id? = none
+  others_in_ten = rng.below(10)
+  for _ in 0..300 {
+    now += try rng.choice([0s, 1us, 10ms, 40ms])
+    expect buffer.next_refresh(now) == if is_due { some(:detail(layer)) } else { none }
+    if is_due { (waiting_since, is_due) = (none, false) }
+
+    var needs = List<Id>()
+    if last_other is some(id) and rng.below(2) == 0 { needs.push(id) }
+    if rng.below(10) < others_in_ten {
+      // It may be in any layer, and in layer 0 it's a keyframe.
+      other_layer = rng.below(5)
+      if other_layer < layer { needs.clear() }
+      other = buffer.push_frame(now, bytes(100), other_layer, needs, no_hurry)
+      take_slices(edit buffer, now)
+      expect buffer.fate(other) is not some(:dropped(_))
+      last_other = if other_layer <= layer { other } else { none }
+    } else {
+      needs.push(try rng.choice(chain.last_items(3)))
+      rng.shuffle(edit needs)
+      chain.push(buffer.push_frame(now, bytes(100), layer, needs, no_hurry))
+      last_other = none
+      if waiting_since is some(since) {
+        is_due = now - since >= refresh_interval
+      } else {
+        waiting_since = now
+      }
+    }
+  }
 }
