@@ -15,6 +15,7 @@ None.
 9. My plans never change what's queued, released or dropped. With no plans, no request is held, and no call is slower for their sake.
 10. Once I'm told that an item is withdrawn, not one more byte of it is released. If I'm told no, nothing has changed that the passing of time wouldn't have changed.
 11. If I never withdraw anything, no call answers differently or is slower for the sake of withdrawing.
+12. If I keep pushing a broken chain of detail, ask before each frame, and lose nothing else, frames that get through never keep its request from me.
 
 ## Other rules that a user would notice
 The owner has settled these eight:
@@ -56,7 +57,9 @@ The rest:
 - An item keeps all of its memory until it's finished. If memory is full of items that are at least as important, the newcomer is the one that's dropped.
 - A frame that names one from before the history is dropped as `need_forgotten`, even if that one was sent.
 - A request for a keyframe is due while the newest frame of layer 0 is a dropped one. So a frame that nothing will need belongs in a higher layer.
-- A request for a layer of detail to start again is due once every frame pushed to it for a whole `refresh_interval` has lacked a need. That takes at least two frames, and the lowest such layer is asked for first. A keyframe that's queued puts the request off until the layer's next frame, and it's due then if that frame still lacks a need.
+- A layer of detail begins to wait when a frame that's pushed to it lacks a need, whether that was dropped or forgotten. A request for it to start again is due once another frame there lacks one, a whole `refresh_interval` or more after the wait began. The lowest such layer is asked for first, and the request ends its wait.
+- A frame that lacks no need when it's pushed suspends its layer's wait, even if it's then dropped, and no request is due meanwhile. When a frame there next lacks a need, the wait counts from when it began, if any missing need is no newer than the wait's latest frame to lack one. Otherwise a new wait begins.
+- A keyframe that's queued puts a request for detail off until the layer's next frame, and it's due then if that frame still lacks a need.
 - A keyframe is asked for at most once at any one time, even with a `refresh_interval` of 0s.
 - Nothing is asked for while the link is down, and no detail while the basic picture is broken.
 - When `max_reports` losses are unread, the newer ones are only counted.

@@ -422,9 +422,10 @@ pub fn SendBuffer.can_sustain(self, layer: Layer) -> Bool {
   @plans.are_sustained(@pacer, rank_of(:video(layer)))
 }
 
-// What the encoder should make next, if the picture can't recover without it. Ask before encoding
-// each frame. A request is returned once, and again after each interval for as long as it's needed.
-// If its layer has a plan, it's held until it can be met.
+// What the encoder should make next, if the picture can't recover without it. Ask before every
+// frame in every layer, since asking less often can miss a request for good. A request is returned
+// once, and again after each interval for as long as it's needed. If its layer has a plan, it's
+// held until it can be met.
 pub fn SendBuffer.next_refresh(edit self, now: MonotonicTime) -> Refresh? {
   claim never allocates
   claim terminates
@@ -607,7 +608,7 @@ fn SendBuffer.push(edit self, kind: Kind, bytes: [u8], needs: [Id], deadline: Mo
   cost = @queue.cost_with(@pacer, rank, bytes.size)
   refusal = @ledger.missing_need(needs) else @obstacle(rank, bytes.size, cost, deadline)
   if kind is :video(layer) {
-    @ledger.refresher.note_frame(@pacer.now, id, layer, needs, refusal)
+    @ledger.refresher.note_frame(@pacer.now, id, layer, needs, refusal, @ledger.history)
   }
 
   if refusal is some(reason) {

@@ -1,6 +1,6 @@
 // Gives out ids, and remembers what became of the most recent ones.
 
-import ./kinds { Fate, Id, Kind, Slot }
+import ./kinds { Fate, Id, Kind, Reason, Slot }
 
 pub type HistorySize = Size where it >= 1
 
@@ -29,6 +29,12 @@ fn History.place(self, id: Id) -> Size? {
 
 // Returns none for an id that has been forgotten, or that hasn't been given out.
 pub fn History.get(self, id: Id) -> Entry? { @ring[try @place(id)] }
+
+// Why a frame that needs this one could never be decoded, if it couldn't.
+pub fn History.why_missing(self, need: Id) -> Reason? {
+  entry = @get(need) else return :need_forgotten
+  if entry.fate is :dropped(_) { :need_dropped } else { none }
+}
 
 // Records the entry under `next_id`, in place of the oldest one.
 pub fn History.add(edit self, entry: Entry) {

@@ -133,8 +133,7 @@ pub fn Ledger.missing_need(self, needs: [Id]) -> Reason? {
   }
 
   for need in needs {
-    entry = @history.get(need) else return :need_forgotten
-    if entry.fate is :dropped(_) { return :need_dropped }
+    if @history.why_missing(need) is some(reason) { return reason }
   }
 
   none

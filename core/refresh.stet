@@ -1,5 +1,6 @@
 // Decides when to ask the encoder for a frame that doesn't depend on what was dropped.
 
+import ./history { History }
 import ./kinds { Id, Layer, Reason, layer_count }
 
 // A keyframe is a complete picture: a frame in layer 0 that needs no other. `detail` asks for a
@@ -8,15 +9,33 @@ pub type Refresh = keyframe | detail(Layer)
 
 pub type Interval = Duration where it >= 0s
 
-// A layer is cut off while every frame that's pushed to it needs one that's missing. That often
-// ends by itself, at its next frame that starts from a lower layer. It's stuck if it hasn't ended
-// after a whole interval. Both cases hold the time at which it began.
-type Detail = flowing | cut_off(MonotonicTime) | stuck(MonotonicTime)
+// When a layer began to wait, and the latest of its frames to lack a need.
+data Wait { since: MonotonicTime, latest: Id }
+
+// A layer is cut off when a frame that's pushed to it needs one that's missing. That often ends by
+// itself, at its next frame that starts from a lower layer. It's stuck if it hasn't ended after a
+// whole interval. A frame that lacks no need may be a fresh start, or may just stand outside the
+// broken chain, so it only suspends the wait.
+type Detail = flowing | cut_off(Wait) | stuck(Wait) | suspended(Wait)
 
 spec fn Detail.since(self) -> MonotonicTime? {
   match self {
     :flowing => none
-    :cut_off(time) | :stuck(time) => time
+    :cut_off(wait) | :stuck(wait) | :suspended(wait) => wait.since
+  }
+}
+
+// The wait that a frame goes on with, if it lacks one of these needs. After a suspension, lacking
+// only newer frames means that this is another loss.
+fn Detail.wait_to_continue(self, needs: [Id], history: History) -> Wait? {
+  match self {
+    :flowing => none
+    :cut_off(wait) | :stuck(wait) => wait
+    :suspended(wait) => {
+      is_same_loss =
+        needs.any(need => need <= wait.latest and history.why_missing(need) is not none)
+      if is_same_loss { wait } else { none }
+    }
   }
 }
 
@@ -40,6 +59,7 @@ pub fn Refresher.note_frame(
   layer: Layer,
   needs: [Id],
   refusal: Reason?,
+  history: History,
 ) {
   // Only a keyframe that was queued puts off the requests of layers other than its own.
   spec is_fresh_start = layer == 0 and needs.is_empty() and refusal is none
@@ -52,7 +72,7 @@ pub fn Refresher.note_frame(
     }
   }
 
-  // Only a layer's own frames can show that it has recovered, or restart its wait.
+  // Only a layer's own frames can begin or restart its wait.
   claim every other in 1..layer_count {
     other == layer or @details[other].since() == (old @details)[other].since()
   }
@@ -69,13 +89,13 @@ pub fn Refresher.note_frame(
     @is_broken = refusal is not none
     if needs.is_empty() and not @is_broken { @put_off_details() }
   } else if refusal is some(:need_dropped | :need_forgotten) {
-    match @details[layer] {
-      :flowing => @details[layer] = :cut_off(now)
-      :cut_off(since) => if now - since >= @interval { @details[layer] = :stuck(since) }
-      :stuck(_) => {}
+    @details[layer] = match @details[layer].wait_to_continue(needs, history) {
+      none => :cut_off(Wait { since: now, latest: id })
+      some(wait) if now - wait.since < @interval => :cut_off(Wait { ..wait, latest: id })
+      some(wait) => :stuck(Wait { ..wait, latest: id })
     }
-  } else {
-    @details[layer] = :flowing
+  } else if @details[layer] is :cut_off(wait) | :stuck(wait) {
+    @details[layer] = :suspended(wait)
   }
 }
 
@@ -83,7 +103,7 @@ pub fn Refresher.note_frame(
 // until its next frame has shown which.
 fn Refresher.put_off_details(edit self) {
   for edit detail in @details {
-    if detail is :stuck(since) { detail = :cut_off(since) }
+    if detail is :stuck(wait) { detail = :cut_off(wait) }
   }
 }
 

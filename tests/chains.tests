@@ -35,6 +35,51 @@ test "a broken chain is asked for, although every tenth frame stands outside it"
   expect request == (600, Refresh.detail(1))
 }
 
+test "a chain that starts again, and then breaks again, has a new wait" {
+  request = first_request((edit buffer, ms, latest) => match ms {
+    400 => push_detail(edit buffer, ms, [])
+    1000 => push_detail(edit buffer, ms, [latest], too_large)
+    else => push_detail(edit buffer, ms, [latest])
+  })
+
+  expect request == (1600, Refresh.detail(1))
+}
+
+test "no request is due while a wait is suspended, and a request ends the wait" {
+  var buffer = good_buffer()
+  lost = push_detail(edit buffer, 0, [], too_large)
+  for ms in [0, 500] { push_detail(edit buffer, ms, [lost]) }
+  push_detail(edit buffer, 500, [])
+  expect buffer.next_refresh(at(500)) is none
+  push_detail(edit buffer, 500, [lost])
+  expect [0, 1].map(_ => buffer.next_refresh(at(500))) == [:detail(1), none]
+  push_detail(edit buffer, 500, [lost])
+  expect buffer.next_refresh(at(500)) is none
+}
+
+test "a suspended wait goes on just if some need that's missing is old enough" {
+  var buffer = good_buffer()
+  whole = push_detail(edit buffer, 0, [])
+  lost = push_detail(edit buffer, 0, [], too_large)
+  latest = push_detail(edit buffer, 0, [lost])
+  newer = push_detail(edit buffer, 0, [], too_large)  // It lacks no need, so it suspends the wait.
+  take_slices(edit buffer, at(0))
+  old_need = each(whole, lost, latest)
+  push_detail(edit buffer, 500, each([newer, old_need], [old_need, newer]))
+  expect buffer.next_refresh(at(500)) == if old_need == whole { none } else { some(:detail(1)) }
+}
+
+test "an encoder that only asks after the frames that get through misses the request" {
+  var buffer = good_buffer()
+  var latest = push_detail(edit buffer, 0, [], too_large)
+  for ms in 40..60_000 by 40 {
+    expect buffer.next_refresh(at(ms)) is none
+    latest = push_detail(edit buffer, ms, [latest])
+    push_detail(edit buffer, ms, [])
+    take_slices(edit buffer, at(ms))
+  }
+}
+
 // The encoder ignores its requests, so each has to come again after another interval.
 test "frames that get through change nothing about when a broken chain is asked for" (seed: u64) {
   var rng = random.new(seed)

@@ -11,6 +11,7 @@ data Item {
   push: Push,
   pushed_at: MonotonicTime,
   deadline: MonotonicTime,
+  missing: List<Id>,  // The needs that it lacked when it was pushed.
   refusal: Reason? = none,
   offset: Size = 0,
   fate: Fate = :waiting,
@@ -152,7 +153,11 @@ fn Model.refusal(self, push: Push) -> Reason? {
 }
 
 fn Model.push(edit self, push: Push, deadline: MonotonicTime) {
-  @items.push(Item { push, pushed_at: @now, deadline })
+  missing = push.needs.filter(need => {
+    push.index - need > @options.history or @items[need].fate is :dropped(_)
+  })
+
+  @items.push(Item { push, pushed_at: @now, deadline, missing })
   if @refusal(push) is some(reason) {
     @items[push.index].refusal = reason
     return @drop(push.index, reason)
@@ -185,19 +190,29 @@ fn Model.next_slice(edit self) -> SliceInfo? {
   SliceInfo { id, kind: item.push.kind, offset: item.offset, size, item_size: item.push.bytes.size }
 }
 
-// Looks back over the frames of a layer that lacked a need, as far as one that didn't or the last
-// request for the layer. The newest of them has to come after any keyframe that was queued.
+// Goes over all that was pushed since the last request for a layer, to find the frames of its wait.
+// The latest of them has to come after any keyframe that was queued.
 fn Model.is_stuck(self, layer: Int) -> Bool {
-  var times = List<MonotonicTime>()
-  for item in reverse @items[@detail_asked_after[layer]..] {
+  var wait = List<Item>(), is_suspended = false, is_put_off = false
+  for item in @items[@detail_asked_after[layer]..] {
     is_keyframe = item.push.kind == :video(0) and item.push.needs.is_empty()
-    if is_keyframe and item.refusal is none and times.is_empty() { return false }
+    if is_keyframe and item.refusal is none { is_put_off = true }
     if item.push.kind != :video(layer) { continue }
-    if item.refusal is not some(:need_dropped | :need_forgotten) { break }
-    times.push(item.pushed_at)
+    if item.missing.is_empty() {
+      is_suspended = true
+      continue
+    }
+
+    if is_suspended and wait.last() is some(latest) {
+      if item.missing.all(need => need > latest.push.index) { wait.clear() }
+    }
+
+    wait.push(item)
+    (is_suspended, is_put_off) = (false, false)
   }
 
-  times.size >= 2 and times[0] - times[times.size - 1] >= @options.refresh_interval
+  if is_suspended or is_put_off or wait.size < 2 { return false }
+  wait[wait.size - 1].pushed_at - wait[0].pushed_at >= @options.refresh_interval
 }
 
 fn Model.is_held(self, layer: Int) -> Bool {
