@@ -1,8 +1,10 @@
 // The limits that follow from the rules that the owner settled, with the numbers that README.md
 // gives.
 
-import sendbuffer { Link, Options, Pacing, SendBuffer }
-import ./helpers { at, bytes, far_buffer, far_link, no_hurry, one_slice, voice_plan }
+import sendbuffer { Id, LayerPlan, Link, Options, Pacing, SendBuffer }
+import ./helpers {
+  at, bytes, far_buffer, far_link, good_buffer, no_hurry, one_slice, take_slices, voice_plan,
+}
 
 // Detail fills a link of 1.5 MB/s, which falls to 10 kB/s after an outage of this length, if any.
 // Returns how many of the voice packets after that are lost, when each has 400 ms to arrive.
@@ -45,4 +47,52 @@ test "voice and dropped detail use up the basic picture's history" {
   _ = buffer.push_frame(at(0), bytes(10), 1, [], at(0))
   next = buffer.push_frame(at(0), bytes(10), 0, [key], no_hurry)
   expect buffer.fate(next) == :dropped(:need_forgotten) and buffer.waiting(:video(0)) == 1
+}
+
+// Plays a minute at 50 kB/s, in which the basic frame at 1 s is lost. The detail needs nothing, and
+// would fill the link. Returns how many requests came, and whether the last basic frame was sent.
+fn recovery_under_detail(burst: Duration, has_detail: Bool) -> (Int, Bool) {
+  link = Link { bytes_per_second: 50_000, delay: 1300ms }
+  var buffer = SendBuffer.new(at(0), link, Options { pacing: Pacing { burst } })
+  plan = LayerPlan { usual_size: 500, period: 40ms, min_fresh_size: 8000, due_in: 1500ms }
+  buffer.set_voice_plan(voice_plan)
+  buffer.set_layer_plan(0, plan)
+  var needs = List<Id>(), requests = 0
+  for ms in 0..60_000 by 10 {
+    (now, deadline) = (at(ms), at(ms + 1500))
+    if ms % 20 == 0 { buffer.push_voice(now, bytes(80), deadline) }
+    if ms % 40 == 0 {
+      var size = if ms == 1000 { 100_000 } else { plan.usual_size }
+      if buffer.next_refresh(now) is not none {
+        requests += 1
+        size = plan.min_fresh_size
+        needs.clear()
+      }
+
+      needs = [buffer.push_frame(now, bytes(size), 0, needs, deadline)]
+      if has_detail { _ = buffer.push_frame(now, bytes(2000), 1, [], deadline) }
+    }
+
+    take_slices(edit buffer, now)
+  }
+
+  (requests, buffer.fate(needs[0]) == :sent)
+}
+
+test "detail can hold a keyframe request for good, unless it stops or the burst is shorter" {
+  expect recovery_under_detail(burst: 50ms, has_detail: true) == (0, false)
+  expect recovery_under_detail(burst: 50ms, has_detail: false) == (1, true)
+  expect recovery_under_detail(burst: 10ms, has_detail: true) == (1, true)
+}
+
+test "a lost layer that's paused is only asked for if it was pushed to for a whole interval" {
+  // The first frame to lack a need is at 40 ms.
+  (last_ms, is_asked_for) = each((200, false), (520, false), (560, true))
+  var buffer = good_buffer()
+  var latest = buffer.push_frame(at(0), bytes(100_000), 1, [], at(1500))
+  for ms in 40..=last_ms by 40 {
+    latest = buffer.push_frame(at(ms), bytes(1000), 1, [latest], at(ms + 1500))
+  }
+
+  expect buffer.next_refresh(at(60_000)) == if is_asked_for { some(:detail(1)) } else { none }
 }
