@@ -1,7 +1,7 @@
 # Notes
 
 ## Open questions about the spec
-None.
+Should a request for detail that was held outlast a suspension of its wait? Rule 12 says that frames which get through never keep a broken chain's request from me. But a request is held until it can be met, and none is due while its wait is suspended. So if a layer's plan holds it just after each chained frame, and a frame outside the chain always comes next, it's never made, although it could be met between pictures (tests/limits.tests). For now those two rules win, and rule 12 covers requests that aren't held.
 
 ## Rules that must always hold
 1. I'm never sent the start of a frame that I can't decode: everything that it needs went out in full before it.

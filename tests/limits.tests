@@ -96,3 +96,36 @@ test "a lost layer that's paused is only asked for if it was pushed to for a who
 
   expect buffer.next_refresh(at(60_000)) == if is_asked_for { some(:detail(1)) } else { none }
 }
+
+// Layer 1 is a broken chain, whose fresh frame only fits between pictures. The encoder asks before
+// every frame, and a frame outside the chain comes just before the chained one, or just after.
+fn is_held_chain_asked_for(is_chain_last: Bool) -> Bool {
+  var buffer = good_buffer()
+  plan = LayerPlan { usual_size: 1000, period: 40ms, min_fresh_size: 19_000, due_in: 1500ms }
+  buffer.set_layer_plan(1, plan)
+  var latest = buffer.push_frame(at(0), bytes(100_000), 1, [], at(1500))
+  for ms in 40..60_000 by 10 {
+    (now, deadline) = (at(ms), at(ms + 1500))
+    if ms % 40 == 0 {
+      if buffer.next_refresh(now) is not none { return true }
+      _ = buffer.push_frame(now, bytes(2000), 0, [], deadline)
+      for is_chained in [not is_chain_last, is_chain_last] {
+        if buffer.next_refresh(now) is not none { return true }
+        if is_chained {
+          latest = buffer.push_frame(now, bytes(1000), 1, [latest], deadline)
+        } else {
+          _ = buffer.push_frame(now, bytes(100), 1, [], deadline)
+        }
+      }
+    }
+
+    take_slices(edit buffer, now)
+  }
+
+  false
+}
+
+test "a request that's held until its wait is suspended is missed" {
+  expect not is_held_chain_asked_for(is_chain_last: false)
+  expect is_held_chain_asked_for(is_chain_last: true)
+}
