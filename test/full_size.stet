@@ -146,6 +146,32 @@ fn covered_camera(start: MonotonicTime) -> Text {
   "a full buffer of {count} frames, withdrawn one at a time"
 }
 
+// Each layer of detail is a broken chain, and every other frame stands outside it. A chained frame
+// has the most needs that it can, and only the last is missing, which takes the longest to find.
+fn broken_chains(start: MonotonicTime) -> Text {
+  pictures = 100_000
+  var buffer = SendBuffer.new(start, Link { bytes_per_second: 1_000_000 })
+  var packet = [u8(0); 1200], requests = 0
+  var latest = List.filled(16, buffer.push_frame(start, [0], 1, [], start))
+  frame = [u8(0); 100]
+  for picture in 0..pictures {
+    now = start + picture * 40ms
+    var needs = [buffer.push_frame(now, frame, 0, [], now + 1s); 16]
+    for layer in 1..16 {
+      needs[15] = latest[layer]
+      latest[layer] = buffer.push_frame(now, frame, layer, needs, now + 1s)
+      if buffer.next_refresh(now) == :detail(layer) { requests += 1 }
+      _ = buffer.push_frame(now, frame, layer, [], now + 1s)
+    }
+
+    while buffer.next_slice(now, edit packet) is not none {}
+  }
+
+  // The first frame of a wait, and then 13 more, make a whole interval.
+  check(requests == 15 * (pictures / 14), "each chain is asked for, again and again")
+  "{pictures} pictures with 15 broken chains: {requests} requests"
+}
+
 fn timed(load: fn(MonotonicTime) -> Text fails BadNeeds) {
   start = Clock.monotonic()
   summary = load(start)
@@ -159,4 +185,5 @@ fn main() {
   timed(many_budgets)
   timed(many_withdrawals)
   timed(covered_camera)
+  timed(broken_chains)
 }
