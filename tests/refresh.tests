@@ -39,9 +39,10 @@ test "lost voice, and detail that recovers by itself, call for nothing" {
   var buffer = new_buffer()
   key = buffer.push_frame(at(0), bytes(10), 0, [], no_hurry)
   buffer.push_voice(at(0), bytes(10), at(0))
-  lost = push_late(edit buffer, 1, [key])
   for ms in 0..2000 by 200 {
+    lost = push_late(edit buffer, 1, [key])
     _ = buffer.push_frame(at(ms), bytes(10), 1, [lost], no_hurry)
+    expect buffer.next_refresh(at(ms)) is none
     _ = buffer.push_frame(at(ms + 100), bytes(10), 1, [key], no_hurry)
     expect buffer.next_refresh(at(ms + 100)) is none
     _ = drain(edit buffer)
