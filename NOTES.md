@@ -1,8 +1,5 @@
 # Notes
 
-## Open questions about the spec
-Should a request for detail that was held outlast a suspension of its wait? Rule 12 says that frames which get through never keep a broken chain's request from me. But a request is held until it can be met, and none is due while its wait is suspended. So if a layer's plan holds it just after each chained frame, and a frame outside the chain always comes next, it's never made, although it could be met between pictures (tests/limits.tests). For now those two rules win, and rule 12 covers requests that aren't held.
-
 ## Rules that must always hold
 1. I'm never sent the start of a frame that I can't decode: everything that it needs went out in full before it.
 2. My voice never waits behind video that's still in the buffer.
@@ -15,7 +12,7 @@ Should a request for detail that was held outlast a suspension of its wait? Rule
 9. My plans never change what's queued, released or dropped. With no plans, no request is held, and no call is slower for their sake.
 10. Once I'm told that an item is withdrawn, not one more byte of it is released. If I'm told no, nothing has changed that the passing of time wouldn't have changed.
 11. If I never withdraw anything, no call answers differently or is slower for the sake of withdrawing.
-12. If I keep pushing a broken chain of detail, ask before each frame, and lose nothing else, frames that get through never keep its request from me.
+12. If I keep pushing a broken chain of detail, ask before each frame, and lose nothing else, frames that get through never keep its request from me. This covers requests that aren't held, since a held one doesn't outlast a suspension of its wait.
 
 ## Other rules that a user would notice
 The owner has settled these eight:
