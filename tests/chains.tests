@@ -2,20 +2,13 @@
 
 import random
 import sendbuffer { BadNeeds, Id, Link, Options, Refresh, SendBuffer }
-import ./helpers { at, bytes, good_buffer, no_hurry, take_slices }
-
-// More than the link has time for.
-const too_large = 100_000
-
-fn push_detail(edit buffer: SendBuffer, ms: Int, needs: [Id], size: Size = 1000) -> ignorable Id {
-  buffer.push_frame(at(ms), bytes(size), 1, needs, at(ms + 1500))
-}
+import ./helpers { at, bytes, good_buffer, no_hurry, push_frame, take_slices, too_large }
 
 // Loses the first frame of a chain, and then asks and calls `push_next` every 40 ms, for a minute.
 // That's given the chain's latest frame, and returns the new latest one.
 fn first_request(push_next: fn(edit SendBuffer, Int, Id) -> Id fails BadNeeds) -> (Int, Refresh)? {
   var buffer = good_buffer()
-  var latest = push_detail(edit buffer, 0, [], too_large)
+  var latest = push_frame(edit buffer, layer: 1, size: too_large)
   for ms in 40..60_000 by 40 {
     if buffer.next_refresh(at(ms)) is some(request) { return (ms, request) }
     latest = push_next(edit buffer, ms, latest)
@@ -27,8 +20,11 @@ fn first_request(push_next: fn(edit SendBuffer, Int, Id) -> Id fails BadNeeds) -
 
 test "a broken chain is asked for, although every tenth frame stands outside it" {
   request = first_request((edit buffer, ms, latest) => {
-    if ms % 400 != 0 { return push_detail(edit buffer, ms, [latest]) }
-    push_detail(edit buffer, ms, [])
+    if ms % 400 != 0 {
+      return push_frame(edit buffer, layer: 1, needs: [latest], at_ms: ms)
+    }
+
+    push_frame(edit buffer, layer: 1, at_ms: ms)
     latest
   })
 
@@ -37,9 +33,9 @@ test "a broken chain is asked for, although every tenth frame stands outside it"
 
 test "a chain that starts again, and then breaks again, has a new wait" {
   request = first_request((edit buffer, ms, latest) => match ms {
-    400 => push_detail(edit buffer, ms, [])
-    1000 => push_detail(edit buffer, ms, [latest], too_large)
-    else => push_detail(edit buffer, ms, [latest])
+    400 => push_frame(edit buffer, layer: 1, at_ms: ms)
+    1000 => push_frame(edit buffer, layer: 1, size: too_large, needs: [latest], at_ms: ms)
+    else => push_frame(edit buffer, layer: 1, needs: [latest], at_ms: ms)
   })
 
   expect request == (1600, Refresh.detail(1))
@@ -47,35 +43,37 @@ test "a chain that starts again, and then breaks again, has a new wait" {
 
 test "no request is due while a wait is suspended, and a request ends the wait" {
   var buffer = good_buffer()
-  lost = push_detail(edit buffer, 0, [], too_large)
-  for ms in [0, 500] { push_detail(edit buffer, ms, [lost]) }
-  push_detail(edit buffer, 500, [])
+  lost = push_frame(edit buffer, layer: 1, size: too_large)
+  for ms in [0, 500] { push_frame(edit buffer, layer: 1, needs: [lost], at_ms: ms) }
+  push_frame(edit buffer, layer: 1, at_ms: 500)
   expect buffer.next_refresh(at(500)) is none
-  push_detail(edit buffer, 500, [lost])
+  push_frame(edit buffer, layer: 1, needs: [lost], at_ms: 500)
   expect [0, 1].map(_ => buffer.next_refresh(at(500))) == [:detail(1), none]
-  push_detail(edit buffer, 500, [lost])
+  push_frame(edit buffer, layer: 1, needs: [lost], at_ms: 500)
   expect buffer.next_refresh(at(500)) is none
 }
 
 test "a suspended wait goes on just if some need that's missing is old enough" {
   var buffer = good_buffer()
-  whole = push_detail(edit buffer, 0, [])
-  lost = push_detail(edit buffer, 0, [], too_large)
-  latest = push_detail(edit buffer, 0, [lost])
-  newer = push_detail(edit buffer, 0, [], too_large)  // It lacks no need, so it suspends the wait.
+  whole = push_frame(edit buffer, layer: 1)
+  lost = push_frame(edit buffer, layer: 1, size: too_large)
+  latest = push_frame(edit buffer, layer: 1, needs: [lost])
+
+  // This one lacks no need, so it suspends the wait.
+  newer = push_frame(edit buffer, layer: 1, size: too_large)
   take_slices(edit buffer, at(0))
   old_need = each(whole, lost, latest)
-  push_detail(edit buffer, 500, each([newer, old_need], [old_need, newer]))
+  push_frame(edit buffer, layer: 1, needs: each([newer, old_need], [old_need, newer]), at_ms: 500)
   expect buffer.next_refresh(at(500)) == if old_need == whole { none } else { some(:detail(1)) }
 }
 
 test "an encoder that only asks after the frames that get through misses the request" {
   var buffer = good_buffer()
-  var latest = push_detail(edit buffer, 0, [], too_large)
+  var latest = push_frame(edit buffer, layer: 1, size: too_large)
   for ms in 40..60_000 by 40 {
     expect buffer.next_refresh(at(ms)) is none
-    latest = push_detail(edit buffer, ms, [latest])
-    push_detail(edit buffer, ms, [])
+    latest = push_frame(edit buffer, layer: 1, needs: [latest], at_ms: ms)
+    push_frame(edit buffer, layer: 1, at_ms: ms)
     take_slices(edit buffer, at(ms))
   }
 }

@@ -56,6 +56,42 @@ pub fn planned_buffer(options: Options = Options {}) -> SendBuffer {
   buffer
 }
 
+// None of these links has time for a frame of this size, unless it's in no hurry.
+pub const too_large = 100_000
+
+// Pushes a frame this many milliseconds into the call, which has to arrive within `due_in`.
+pub fn push_frame(
+  edit buffer: SendBuffer,
+  layer: Int,
+  size: Size = 1000,
+  needs: [Id] = [],
+  at_ms: Int = 0,
+  due_in: Duration = 1500ms,
+) -> ignorable Id {
+  buffer.push_frame(at(at_ms), bytes(size), layer, needs, at(at_ms) + due_in)
+}
+
+// Pushes a frame that's dropped at once, since it has no time at all.
+pub fn push_late(edit buffer: SendBuffer, layer: Int, needs: [Id] = []) -> ignorable Id {
+  push_frame(edit buffer, layer, size: 10, needs, due_in: 0s)
+}
+
+pub fn push_voice(edit buffer: SendBuffer, size: Size) -> ignorable Id {
+  buffer.push_voice(at(0), bytes(size), at(1500))
+}
+
+// Leaves these layers of detail with a request due, as of 500 ms.
+pub fn with_stuck_layers(take buffer: SendBuffer, layers: [Int]) -> SendBuffer {
+  lost = push_late(edit buffer, layer: 1)
+  for ms in [0, 500] {
+    for layer in layers {
+      push_frame(edit buffer, layer, size: 10, needs: [lost], at_ms: ms)
+    }
+  }
+
+  buffer
+}
+
 pub fn one_slice(edit buffer: SendBuffer, now: MonotonicTime) -> SliceInfo? {
   var out = bytes(buffer.max_slice())
   buffer.next_slice(now, edit out)

@@ -1,5 +1,8 @@
 import sendbuffer { LayerPlan, Options, Refresh, SendBuffer }
-import ./helpers { at, basic_plan, bytes, detail_plan, far_link, good_buffer, planned_buffer }
+import ./helpers {
+  at, basic_plan, bytes, detail_plan, far_link, good_buffer, planned_buffer, push_frame, too_large,
+  with_stuck_layers,
+}
 
 fn requests(edit buffer: SendBuffer, ms: Int) -> List<Refresh> {
   var all = List<Refresh>()
@@ -11,19 +14,6 @@ fn broken_buffer(options: Options = Options {}) -> SendBuffer {
   var buffer = planned_buffer(options)
   key = buffer.push_frame(at(0), bytes(5000), 0, [], at(1300))
   expect buffer.fate(key) == :dropped(:late)
-  buffer
-}
-
-// Leaves these layers stuck, as of 500 ms.
-fn stuck_buffer(layers: [Int]) -> SendBuffer {
-  var buffer = planned_buffer()
-  lost = buffer.push_frame(at(0), bytes(5000), 1, [], at(1300))
-  for ms in [0, 500] {
-    for layer in layers {
-      _ = buffer.push_frame(at(ms), bytes(10), layer, [lost], at(ms + 1300))
-    }
-  }
-
   buffer
 }
 
@@ -62,7 +52,7 @@ test "a keyframe is held for memory too" {
 // Loses a keyframe, and says whether another is asked for when it can't be under this size.
 fn is_asked_for(min_fresh_size: Size, edit buffer: SendBuffer) -> Bool {
   buffer.set_layer_plan(0, LayerPlan { ..basic_plan, min_fresh_size, due_in: 1500ms })
-  _ = buffer.push_frame(at(0), bytes(100_000), 0, [], at(1500))
+  push_frame(edit buffer, layer: 0, size: too_large)
   requests(edit buffer, 0) == [:keyframe]
 }
 
@@ -93,7 +83,7 @@ test "the planned deadline counts from the latest time that was given" {
 }
 
 test "detail that can't be sustained is held, and holds the layers above it" {
-  var buffer = stuck_buffer([1, 2])
+  var buffer = with_stuck_layers(planned_buffer(), [1, 2])
   expect requests(edit buffer, 500) == []
   if each(true, false) {
     buffer.set_link(at(500), far_link(11_500))
@@ -105,7 +95,7 @@ test "detail that can't be sustained is held, and holds the layers above it" {
 }
 
 test "detail that can be sustained is still held until its fresh frame fits" {
-  var buffer = stuck_buffer([1])
+  var buffer = with_stuck_layers(planned_buffer(), [1])
   buffer.set_link(at(500), far_link(11_500))
   buffer.set_layer_plan(1, LayerPlan { ..detail_plan, min_fresh_size: 1371 })
   expect requests(edit buffer, 500) == []
@@ -114,7 +104,7 @@ test "detail that can be sustained is still held until its fresh frame fits" {
 }
 
 test "a layer with no plan isn't held by a lower one that has no request" {
-  var buffer = stuck_buffer([2])
+  var buffer = with_stuck_layers(planned_buffer(), [2])
   expect not buffer.can_sustain(2) and requests(edit buffer, 500) == [:detail(2)]
 }
 

@@ -3,7 +3,8 @@
 
 import sendbuffer { Id, LayerPlan, Link, Options, Pacing, SendBuffer }
 import ./helpers {
-  at, bytes, far_buffer, far_link, good_buffer, no_hurry, one_slice, take_slices, voice_plan,
+  at, bytes, far_buffer, far_link, good_buffer, no_hurry, push_frame, take_slices, too_large,
+  voice_plan,
 }
 
 // Detail fills a link of 1.5 MB/s, which falls to 10 kB/s after an outage of this length, if any.
@@ -13,13 +14,13 @@ fn voice_lost_in_fade(burst: Duration, outage: Duration) -> Int {
   var buffer = SendBuffer.new(at(0), Link { bytes_per_second: 1_500_000 }, options)
   buffer.set_voice_plan(voice_plan)
   _ = buffer.push_frame(at(0), bytes(100_000), 1, [], no_hurry)
-  while one_slice(edit buffer, at(0)) is not none {}
+  take_slices(edit buffer, at(0))
   buffer.set_link(at(0), Link { bytes_per_second: 0 })
   buffer.set_link(at(0) + outage, Link { bytes_per_second: 10_000 })
   for ms in 0..4000 {
     now = at(ms) + outage
     if ms % 20 == 0 { buffer.push_voice(now, bytes(80), now + 400ms) }
-    while one_slice(edit buffer, now) is not none {}
+    take_slices(edit buffer, now)
   }
 
   buffer.totals(:voice).dropped
@@ -62,7 +63,7 @@ fn recovery_under_detail(burst: Duration, has_detail: Bool) -> (Int, Bool) {
     (now, deadline) = (at(ms), at(ms + 1500))
     if ms % 20 == 0 { buffer.push_voice(now, bytes(80), deadline) }
     if ms % 40 == 0 {
-      var size = if ms == 1000 { 100_000 } else { plan.usual_size }
+      var size = if ms == 1000 { too_large } else { plan.usual_size }
       if buffer.next_refresh(now) is not none {
         requests += 1
         size = plan.min_fresh_size
@@ -89,9 +90,9 @@ test "a lost layer that's paused is only asked for if it was pushed to for a who
   // The first frame to lack a need is at 40 ms.
   (last_ms, is_asked_for) = each((200, false), (520, false), (560, true))
   var buffer = good_buffer()
-  var latest = buffer.push_frame(at(0), bytes(100_000), 1, [], at(1500))
+  var latest = push_frame(edit buffer, layer: 1, size: too_large)
   for ms in 40..=last_ms by 40 {
-    latest = buffer.push_frame(at(ms), bytes(1000), 1, [latest], at(ms + 1500))
+    latest = push_frame(edit buffer, layer: 1, needs: [latest], at_ms: ms)
   }
 
   expect buffer.next_refresh(at(60_000)) == if is_asked_for { some(:detail(1)) } else { none }
@@ -103,7 +104,7 @@ fn is_held_chain_asked_for(is_chain_last: Bool) -> Bool {
   var buffer = good_buffer()
   plan = LayerPlan { usual_size: 1000, period: 40ms, min_fresh_size: 19_000, due_in: 1500ms }
   buffer.set_layer_plan(1, plan)
-  var latest = buffer.push_frame(at(0), bytes(100_000), 1, [], at(1500))
+  var latest = push_frame(edit buffer, layer: 1, size: too_large)
   for ms in 40..60_000 by 10 {
     (now, deadline) = (at(ms), at(ms + 1500))
     if ms % 40 == 0 {

@@ -3,7 +3,7 @@
 
 import random
 import sendbuffer { Id, Link, Options, Refresh, SendBuffer }
-import ./helpers { at, bytes, one_slice }
+import ./helpers { at, bytes, take_slices }
 
 const frame_time = 40ms
 
@@ -41,7 +41,7 @@ fn Encoder.send_picture(edit self, edit buffer: SendBuffer, link: Link) {
     @previous[layer] = buffer.push_frame(now, bytes(100), layer, needs, now + 100ms)
   }
 
-  while one_slice(edit buffer, now) is not none {}
+  take_slices(edit buffer, now)
   @pictures += 1
 }
 

@@ -1,15 +1,13 @@
-import sendbuffer { Id, Options, SendBuffer }
-import ./helpers { at, bytes, drain, new_buffer, no_hurry, no_link, plain, slow_link }
-
-fn push_late(edit buffer: SendBuffer, layer: Int, needs: [Id]) -> Id {
-  buffer.push_frame(at(0), bytes(10), layer, needs, at(0))
+import sendbuffer { Id, Options }
+import ./helpers {
+  at, bytes, drain, new_buffer, no_hurry, no_link, plain, push_late, slow_link, with_stuck_layers,
 }
 
 test "a broken picture is asked for at once, and then once an interval until it's mended" {
   var buffer = new_buffer()
   key = buffer.push_frame(at(0), bytes(10), 0, [], no_hurry)
   expect buffer.next_refresh(at(0)) is none
-  _ = push_late(edit buffer, 0, [key])
+  push_late(edit buffer, layer: 0, needs: [key])
   expect [0, 0, 499, 500, 501].map(ms => buffer.next_refresh(at(ms)))
     == [:keyframe, none, none, :keyframe, none]
 
@@ -40,7 +38,7 @@ test "lost voice, and detail that recovers by itself, call for nothing" {
   key = buffer.push_frame(at(0), bytes(10), 0, [], no_hurry)
   buffer.push_voice(at(0), bytes(10), at(0))
   for ms in 0..2000 by 200 {
-    lost = push_late(edit buffer, 1, [key])
+    lost = push_late(edit buffer, layer: 1, needs: [key])
     _ = buffer.push_frame(at(ms), bytes(10), 1, [lost], no_hurry)
     expect buffer.next_refresh(at(ms)) is none
     _ = buffer.push_frame(at(ms + 100), bytes(10), 1, [key], no_hurry)
@@ -52,7 +50,7 @@ test "lost voice, and detail that recovers by itself, call for nothing" {
 test "a layer that stays cut off is asked to start again" {
   var buffer = new_buffer(), asked_at = List<Int>()
   key = buffer.push_frame(at(0), bytes(10), 0, [], no_hurry)
-  var previous = push_late(edit buffer, 2, [key])
+  var previous = push_late(edit buffer, layer: 2, needs: [key])
   for ms in 0..1500 by 100 {
     previous = buffer.push_frame(at(ms), bytes(10), 2, [key, previous], no_hurry)
     if buffer.next_refresh(at(ms)) is some(refresh) {
@@ -78,7 +76,7 @@ test "a frame that names a forgotten one leads to a request" {
 
 test "a keyframe puts off a request for detail" {
   var buffer = new_buffer()
-  lost = push_late(edit buffer, 1, [])
+  lost = push_late(edit buffer, layer: 1)
   for ms in [0, 500] {
     _ = buffer.push_frame(at(ms), bytes(10), 1, [lost], no_hurry)
   }
@@ -87,31 +85,18 @@ test "a keyframe puts off a request for detail" {
   expect buffer.next_refresh(at(500)) is none
 }
 
-// Leaves these layers stuck, as of 500 ms.
-fn stuck_buffer(layers: [Int]) -> SendBuffer {
-  var buffer = new_buffer()
-  lost = push_late(edit buffer, 1, [])
-  for ms in [0, 500] {
-    for layer in layers {
-      _ = buffer.push_frame(at(ms), bytes(10), layer, [lost], no_hurry)
-    }
-  }
-
-  buffer
-}
-
 test "stuck layers are asked for once each, from the lowest up" {
-  var buffer = stuck_buffer([15, 1, 7])
+  var buffer = with_stuck_layers(new_buffer(), [15, 1, 7])
   expect [0, 1, 2, 3].map(_ => buffer.next_refresh(at(500)))
     == [:detail(1), :detail(7), :detail(15), none]
 }
 
 test "no detail is asked for while the basic picture is broken, or the link is down" {
-  var buffer = stuck_buffer([1])
-  _ = push_late(edit buffer, 0, [])
+  var buffer = with_stuck_layers(new_buffer(), [1])
+  push_late(edit buffer, layer: 0)
   expect buffer.next_refresh(at(500)) == :keyframe and buffer.next_refresh(at(500)) is none
 
-  buffer = stuck_buffer([1])
+  buffer = with_stuck_layers(new_buffer(), [1])
   buffer.set_link(at(500), no_link)
   expect buffer.next_refresh(at(500)) is none
   buffer.set_link(at(600), slow_link)
@@ -121,19 +106,19 @@ test "no detail is asked for while the basic picture is broken, or the link is d
 test "a keyframe that's dropped at once doesn't put off a request for detail" {
   var buffer = new_buffer()
   key = buffer.push_frame(at(0), bytes(10), 0, [], no_hurry)
-  lost = push_late(edit buffer, 1, [key])
+  lost = push_late(edit buffer, layer: 1, needs: [key])
   for ms in [0, 500] {
     _ = buffer.push_frame(at(ms), bytes(10), 1, [lost], no_hurry)
   }
 
-  _ = push_late(edit buffer, 0, [])
+  push_late(edit buffer, layer: 0)
   _ = buffer.push_frame(at(500), bytes(10), 0, [key], no_hurry)  // This mends the basic picture.
   expect buffer.next_refresh(at(500)) == :detail(1)
 }
 
 test "a layer that stays cut off is asked for, however often keyframes come" {
   var buffer = new_buffer(), asked_at = List<Int>()
-  var previous = push_late(edit buffer, 1, [])
+  var previous = push_late(edit buffer, layer: 1)
   for ms in 0..1500 by 100 {
     key = buffer.push_frame(at(ms), bytes(10), 0, [], no_hurry)
     previous = buffer.push_frame(at(ms), bytes(10), 1, [key, previous], no_hurry)
@@ -145,7 +130,7 @@ test "a layer that stays cut off is asked for, however often keyframes come" {
 
 test "with no interval, a keyframe is still asked for just once at each moment" {
   var buffer = new_buffer(Options { ..plain, refresh_interval: 0s })
-  _ = push_late(edit buffer, 0, [])
+  push_late(edit buffer, layer: 0)
   expect [0us, 0us, 1us, 1us].map(time => buffer.next_refresh(at(0) + time))
     == [:keyframe, none, :keyframe, none]
 }

@@ -2,7 +2,7 @@
 // basic picture, but not quite a keyframe of the encoder's usual size.
 
 import sendbuffer { Id, LayerPlan, Link, Options, Pacing, Refresh, SendBuffer }
-import ./helpers { at, bytes, one_slice, voice_plan }
+import ./helpers { at, bytes, take_slices, voice_plan }
 
 const usual_sizes = [1200, 3000, 8000]
 const fresh_sizes = [14_400, 12_000, 32_000]
@@ -39,7 +39,7 @@ fn Call.play(edit self, bytes_per_second: Int, seconds: Int) -> Stretch {
     }
 
     if @ms % 33 == 0 { @push_picture(now, edit stretch) }
-    while one_slice(edit @buffer, now) is not none {}
+    take_slices(edit @buffer, now)
     @ms += 1
   }
 

@@ -1,15 +1,5 @@
 import sendbuffer { Id, Loss, Options, Pacing, Reason, SendBuffer, SliceInfo, Totals }
-import ./helpers { at, bytes, drain, far_buffer, far_link, one_slice }
-
-const deadline = at(1300)
-
-fn push_voice(edit buffer: SendBuffer, size: Size) -> ignorable Id {
-  buffer.push_voice(at(0), bytes(size), deadline)
-}
-
-fn push_frame(edit buffer: SendBuffer, size: Size, layer: Int, needs: [Id] = []) -> Id {
-  buffer.push_frame(at(0), bytes(size), layer, needs, deadline)
-}
+import ./helpers { at, drain, far_buffer, far_link, one_slice, push_frame, push_voice }
 
 fn read_losses(edit buffer: SendBuffer) -> List<Loss> {
   var losses = List<Loss>()
@@ -38,18 +28,18 @@ test "a withdrawn packet is reported once, and the others go out in order" {
 
 test "a withdrawn frame's time is free at once" {
   var buffer = far_buffer()
-  frame = push_frame(edit buffer, 2000, layer: 0)
-  expect buffer.budget(at(0), 0, deadline) == 900
+  frame = push_frame(edit buffer, layer: 0, size: 2000, due_in: 1300ms)
+  expect buffer.budget(at(0), 0, at(1300)) == 900
   expect buffer.withdraw(at(0), frame)
-  expect buffer.budget(at(0), 0, deadline) == 2900
-  larger = push_frame(edit buffer, 3000, layer: 0)
+  expect buffer.budget(at(0), 0, at(1300)) == 2900
+  larger = push_frame(edit buffer, layer: 0, size: 3000, due_in: 1300ms)
   expect buffer.fate(larger) == :waiting
 }
 
 test "a frame that's partly released stops, and its slice stays with the link" {
   var buffer = far_buffer()
-  first = push_frame(edit buffer, 1000, layer: 1)
-  second = push_frame(edit buffer, 300, layer: 2)
+  first = push_frame(edit buffer, layer: 1, size: 1000)
+  second = push_frame(edit buffer, layer: 2, size: 300)
   expect one_slice(edit buffer, at(0))?.size == 128 and one_slice(edit buffer, at(0)) is none
   expect buffer.withdraw(at(0), first)
   expect read_losses(edit buffer)
@@ -61,32 +51,32 @@ test "a frame that's partly released stops, and its slice stays with the link" {
 
 test "the time for its remaining headers is freed too" {
   var buffer = far_buffer(Options { pacing: Pacing { header_size: 28 } })
-  frame = push_frame(edit buffer, 1000, layer: 0)
+  frame = push_frame(edit buffer, layer: 0, size: 1000, due_in: 1300ms)
   expect one_slice(edit buffer, at(0))?.size == 128
   expect buffer.withdraw(at(0), frame)
-  expect buffer.budget(at(0), 0, deadline) == 2440 - 128
+  expect buffer.budget(at(0), 0, at(1300)) == 2440 - 128
 }
 
 test "its memory is free at once, but what was dropped for room stays dropped" {
   var buffer = far_buffer(each(Options { capacity: 1000 }, Options { max_items: 1 }))
-  first = push_frame(edit buffer, 1000, layer: 1)
-  second = push_frame(edit buffer, 1000, layer: 1)
+  first = push_frame(edit buffer, layer: 1, size: 1000)
+  second = push_frame(edit buffer, layer: 1, size: 1000)
   expect buffer.fate(second) == :dropped(:no_room)
   expect buffer.withdraw(at(0), first)
-  third = push_frame(edit buffer, 1000, layer: 1)
+  third = push_frame(edit buffer, layer: 1, size: 1000)
   expect buffer.fate(third) == :waiting and buffer.fate(second) == :dropped(:no_room)
 }
 
 test "time passes first, so a frame that's late by then isn't withdrawn" {
   var buffer = far_buffer()
-  frame = push_frame(edit buffer, 3000, layer: 1)
+  frame = push_frame(edit buffer, layer: 1, size: 3000, due_in: 1300ms)
   expect not buffer.withdraw(at(0) + 1us, frame)
   expect read_reasons(edit buffer) == [(frame, Reason.late)]
 }
 
 test "a frame whose fate is forgotten can still be withdrawn, once" {
   var buffer = far_buffer(Options { history: 4 })
-  frame = push_frame(edit buffer, 500, layer: 1)
+  frame = push_frame(edit buffer, layer: 1, size: 500)
   for _ in 0..4 { push_voice(edit buffer, 10) }
   expect buffer.fate(frame) is none
   expect buffer.withdraw(at(0), frame)
@@ -115,26 +105,26 @@ test "the id of an item that was sent doesn't withdraw the one that took its mem
 
 test "all that depends on a withdrawn frame goes with it, and nothing else does" {
   var buffer = far_buffer()
-  key = push_frame(edit buffer, 10, layer: 0)
-  unwanted = push_frame(edit buffer, 10, layer: 0, needs: [key])
-  unrelated = push_frame(edit buffer, 10, layer: 0, needs: [key])
-  next = push_frame(edit buffer, 10, layer: 0, needs: [unwanted])
-  detail = push_frame(edit buffer, 10, layer: 15, needs: [key, next])
-  other_detail = push_frame(edit buffer, 10, layer: 15, needs: [unrelated])
+  key = push_frame(edit buffer, layer: 0, size: 10)
+  unwanted = push_frame(edit buffer, layer: 0, size: 10, needs: [key])
+  unrelated = push_frame(edit buffer, layer: 0, size: 10, needs: [key])
+  next = push_frame(edit buffer, layer: 0, size: 10, needs: [unwanted])
+  detail = push_frame(edit buffer, layer: 15, size: 10, needs: [key, next])
+  other_detail = push_frame(edit buffer, layer: 15, size: 10, needs: [unrelated])
   expect buffer.withdraw(at(0), unwanted)
   expect read_reasons(edit buffer)
     == [(unwanted, Reason.withdrawn), (next, Reason.need_dropped), (detail, Reason.need_dropped)]
 
-  later = push_frame(edit buffer, 10, layer: 1, needs: [unwanted])
+  later = push_frame(edit buffer, layer: 1, size: 10, needs: [unwanted])
   expect buffer.fate(later) == :dropped(:need_dropped)
   expect drain(edit buffer) == [key, unrelated, other_detail]
 }
 
 test "a keyframe is asked for if withdrawing a frame breaks the picture" {
   var buffer = far_buffer()
-  old_key = push_frame(edit buffer, 10, layer: 0)
-  key = push_frame(edit buffer, 10, layer: 0)
-  newest = push_frame(edit buffer, 10, layer: 0, needs: [key])
+  old_key = push_frame(edit buffer, layer: 0, size: 10)
+  key = push_frame(edit buffer, layer: 0, size: 10)
+  newest = push_frame(edit buffer, layer: 0, size: 10, needs: [key])
   expect buffer.withdraw(at(0), old_key)
   expect buffer.next_refresh(at(0)) is none
   expect buffer.withdraw(at(0), each(key, newest))
