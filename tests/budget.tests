@@ -1,6 +1,6 @@
 import sendbuffer { Link, Options, Pacing, Plan, SendBuffer }
 import ./helpers {
-  at, bytes, far_buffer, far_link, no_hurry, one_slice, planned_buffer, voice_plan,
+  at, buffer_at_10k, bytes, link_1s_away, no_hurry, one_slice, planned_buffer, voice_plan,
 }
 
 const with_headers = Options { pacing: Pacing { header_size: 28 } }
@@ -12,7 +12,7 @@ fn budgets(edit buffer: SendBuffer) -> List<Size?> {
 test "a frame that just fits is queued, one byte more is late, and the budget is a burst less" {
   layer = each(0, 15)
   (options, budget, largest) = each((Options {}, 2900, 3000), (with_headers, 2368, 2440))
-  var buffer = far_buffer(options)
+  var buffer = buffer_at_10k(options)
   expect buffer.budget(at(0), layer, at(1300)) == budget
   over = buffer.push_frame(at(0), bytes(largest + 1), layer, [], at(1300))
   exact = buffer.push_frame(at(0), bytes(largest), layer, [], at(1300))
@@ -20,22 +20,22 @@ test "a frame that just fits is queued, one byte more is late, and the budget is
 }
 
 test "no budget differs from a budget of 0" {
-  var buffer = far_buffer()
+  var buffer = buffer_at_10k()
   expect buffer.budget(at(0), 0, at(1010)) == 0
   expect buffer.budget(at(0), 0, at(1010) - 1us) is none
 
-  buffer = far_buffer(with_headers)
+  buffer = buffer_at_10k(with_headers)
   expect buffer.budget(at(0), 0, at(1010)) is none
 }
 
 test "there's no budget while the link is down" {
-  var buffer = far_buffer()
-  buffer.set_link(at(0), far_link(0))
+  var buffer = buffer_at_10k()
+  buffer.set_link(at(0), link_1s_away(0))
   expect buffer.budget(at(0), 0, each(at(1300), no_hurry)) is none
 }
 
 fn busy_buffer(options: Options) -> SendBuffer {
-  var buffer = far_buffer(options)
+  var buffer = buffer_at_10k(options)
   buffer.push_voice(at(0), bytes(80), at(1300))
   _ = buffer.push_frame(at(0), bytes(500), 0, [], at(1300))
   _ = buffer.push_frame(at(0), bytes(1000), 2, [], at(1300))
@@ -58,7 +58,7 @@ test "a frame has to fit in memory too, once higher layers have made way" {
 }
 
 test "asking for a budget lets time pass, and never turns it back" {
-  var buffer = far_buffer()
+  var buffer = buffer_at_10k()
   frame = buffer.push_frame(at(0), bytes(3000), 0, [], at(1300))
   expect buffer.budget(at(100), 0, at(1300)) == 1900 and buffer.fate(frame) == :dropped(:late)
   expect buffer.budget(at(0), 0, at(1300)) == 1900
@@ -73,14 +73,14 @@ test "the most extreme times and speeds don't overflow a budget" {
 }
 
 test "a plan expects one item now, and one for each whole period in the sending time" {
-  var buffer = far_buffer()
+  var buffer = buffer_at_10k()
   buffer.set_voice_plan(voice_plan)
   expect buffer.budget(at(0), 0, at(1300)) == 1620
   expect buffer.budget(at(0), 0, at(1300) - 1us) == 1699
 }
 
 test "a frame that just fits is sent, with all the voice that was planned" {
-  var buffer = far_buffer()
+  var buffer = buffer_at_10k()
   buffer.set_voice_plan(voice_plan)
   frame = buffer.push_frame(at(0), bytes(1720), 0, [], at(1300))
   for ms in 0..400 by 20 {
@@ -94,7 +94,7 @@ test "a frame that just fits is sent, with all the voice that was planned" {
 }
 
 test "a frame over its budget is still queued, until voice makes it late" {
-  var buffer = far_buffer()
+  var buffer = buffer_at_10k()
   buffer.set_voice_plan(voice_plan)
   frame = buffer.push_frame(at(0), bytes(3000), 0, [], at(1300))
   expect buffer.fate(frame) == :waiting
@@ -117,7 +117,7 @@ test "expected items take no memory, and even an empty one has a header" {
   var buffer = planned_buffer(Options { capacity: 800, max_items: 1 })
   expect buffer.budget(at(0), 1, at(1300)) == 400
 
-  buffer = far_buffer(with_headers)
+  buffer = buffer_at_10k(with_headers)
   buffer.set_voice_plan(Plan { ..voice_plan, usual_size: 0 })
   expect buffer.budget(at(0), 0, at(1300)) == 2004
 }

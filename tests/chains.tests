@@ -2,12 +2,12 @@
 
 import random
 import sendbuffer { BadNeeds, Id, Link, Options, Refresh, SendBuffer }
-import ./helpers { at, bytes, good_buffer, no_hurry, push_frame, take_slices, too_large }
+import ./helpers { at, buffer_at_100k, bytes, no_hurry, push_frame, take_slices, too_large }
 
 // Loses the first frame of a chain, and then asks and calls `push_next` every 40 ms, for a minute.
 // That's given the chain's latest frame, and returns the new latest one.
 fn first_request(push_next: fn(edit SendBuffer, Int, Id) -> Id fails BadNeeds) -> (Int, Refresh)? {
-  var buffer = good_buffer()
+  var buffer = buffer_at_100k()
   var latest = push_frame(edit buffer, layer: 1, size: too_large)
   for ms in 40..60_000 by 40 {
     if buffer.next_refresh(at(ms)) is some(request) { return (ms, request) }
@@ -42,7 +42,7 @@ test "a chain that starts again, and then breaks again, has a new wait" {
 }
 
 test "no request is due while a wait is suspended, and a request ends the wait" {
-  var buffer = good_buffer()
+  var buffer = buffer_at_100k()
   lost = push_frame(edit buffer, layer: 1, size: too_large)
   for ms in [0, 500] { push_frame(edit buffer, layer: 1, needs: [lost], at_ms: ms) }
   push_frame(edit buffer, layer: 1, at_ms: 500)
@@ -54,7 +54,7 @@ test "no request is due while a wait is suspended, and a request ends the wait" 
 }
 
 test "a suspended wait goes on just if some need that's missing is old enough" {
-  var buffer = good_buffer()
+  var buffer = buffer_at_100k()
   whole = push_frame(edit buffer, layer: 1)
   lost = push_frame(edit buffer, layer: 1, size: too_large)
   latest = push_frame(edit buffer, layer: 1, needs: [lost])
@@ -68,7 +68,7 @@ test "a suspended wait goes on just if some need that's missing is old enough" {
 }
 
 test "an encoder that only asks after the frames that get through misses the request" {
-  var buffer = good_buffer()
+  var buffer = buffer_at_100k()
   var latest = push_frame(edit buffer, layer: 1, size: too_large)
   for ms in 40..60_000 by 40 {
     expect buffer.next_refresh(at(ms)) is none

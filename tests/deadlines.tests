@@ -1,8 +1,14 @@
 import sendbuffer { Link, Options, Pacing }
-import ./helpers { at, bytes, drain, new_buffer, no_hurry, no_link, one_slice, plain, slow_link }
+import ./helpers {
+  at, bytes, drain, no_hurry, no_link, one_slice, slow_link, small_buffer_at_1k, small_fixed_slices,
+}
 
 test "a frame may arrive exactly at its deadline, counting headers and the delay" {
-  var buffer = new_buffer(Options { ..plain, pacing: Pacing { ..plain.pacing, header_size: 10 } })
+  var buffer = small_buffer_at_1k(Options {
+    ..small_fixed_slices,
+    pacing: Pacing { ..small_fixed_slices.pacing, header_size: 10 },
+  })
+
   buffer.set_link(at(0), Link { ..slow_link, delay: 1300ms })
   late = buffer.push_frame(at(0), bytes(250), layer: 0, needs: [], deadline: at(1580) - 1us)
   exact = buffer.push_frame(at(0), bytes(250), layer: 0, needs: [], deadline: at(1580))
@@ -11,7 +17,7 @@ test "a frame may arrive exactly at its deadline, counting headers and the delay
 }
 
 test "when the link fades, the finest detail goes first, and voice last" {
-  var buffer = new_buffer()
+  var buffer = small_buffer_at_1k()
   for layer in reverse 0..3 { _ = buffer.push_frame(at(0), bytes(100), layer, [], at(400)) }
   buffer.push_voice(at(0), bytes(100), at(400))
   for (speed, kept) in [(1000, 4), (999, 3), (749, 2), (499, 1), (249, 0)] {
@@ -23,7 +29,7 @@ test "when the link fades, the finest detail goes first, and voice last" {
 }
 
 test "a basic frame takes the time of detail, even of detail that has been started" {
-  var buffer = new_buffer()
+  var buffer = small_buffer_at_1k()
   detail = buffer.push_frame(at(0), bytes(300), layer: 1, needs: [], deadline: at(350))
   expect one_slice(edit buffer, at(0))?.id == detail
   basic = buffer.push_frame(at(0), bytes(100), layer: 0, needs: [], deadline: at(200))
@@ -32,7 +38,7 @@ test "a basic frame takes the time of detail, even of detail that has been start
 }
 
 test "a frame that's dropped leaves its time to the ones behind it" {
-  var buffer = new_buffer()
+  var buffer = small_buffer_at_1k()
   _ = buffer.push_frame(at(0), bytes(300), layer: 0, needs: [], deadline: at(300))
   small = buffer.push_frame(at(0), bytes(100), layer: 0, needs: [], deadline: at(400))
   voice = buffer.push_voice(at(0), bytes(50), at(400))
@@ -40,21 +46,25 @@ test "a frame that's dropped leaves its time to the ones behind it" {
 }
 
 test "a push that's too late costs nothing else its place" {
-  var buffer = new_buffer()
+  var buffer = small_buffer_at_1k()
   frame = buffer.push_frame(at(0), bytes(100), layer: 1, needs: [], deadline: at(100))
   buffer.push_voice(at(0), bytes(50), at(49))
   expect drain(edit buffer) == [frame]
 }
 
 test "a caller that leaves the link idle isn't given what has become late" {
-  var buffer = new_buffer()
+  var buffer = small_buffer_at_1k()
   id = buffer.push_voice(at(0), bytes(100), at(150))
   expect one_slice(edit buffer, at(51)) is none and buffer.fate(id) == :dropped(:late)
 }
 
 test "a frame with no time to spare needs a burst, since times are rounded up to a microsecond" {
   burst = each(0s, 1us)
-  var buffer = new_buffer(Options { ..plain, pacing: Pacing { ..plain.pacing, burst } })
+  var buffer = small_buffer_at_1k(Options {
+    ..small_fixed_slices,
+    pacing: Pacing { ..small_fixed_slices.pacing, burst },
+  })
+
   buffer.set_link(at(0), Link { bytes_per_second: 3000 })
   id = buffer.push_frame(at(0), bytes(300), layer: 0, needs: [], deadline: at(100))
   while buffer.next_slice_time() is some(time) { _ = one_slice(edit buffer, time) }
@@ -62,7 +72,7 @@ test "a frame with no time to spare needs a burst, since times are rounded up to
 }
 
 test "an outage only drops what can no longer arrive at any speed" {
-  var buffer = new_buffer()
+  var buffer = small_buffer_at_1k()
   for deadline in [300, 400, 600] { buffer.push_voice(at(0), bytes(100), at(deadline)) }
   buffer.set_link(at(0), Link { ..no_link, delay: 50ms })
   buffer.advance(at(250))
@@ -74,7 +84,7 @@ test "an outage only drops what can no longer arrive at any speed" {
 }
 
 test "the most extreme times and speeds don't overflow" {
-  var buffer = new_buffer()
+  var buffer = small_buffer_at_1k()
   link = Link { bytes_per_second: each(0, 1, 1 << 40), delay: each(0s, 1h * 1_000_000_000) }
   buffer.set_link(at(0), link)
   past = buffer.push_voice(at(0), bytes(100), MonotonicTime.distant_past())

@@ -7,33 +7,33 @@ pub const no_hurry = MonotonicTime.distant_future()
 
 pub fn bytes(size: Size) -> List<u8> { List.filled_by(size, i => u8(i % 251)) }
 
-// With these, a byte takes a millisecond, and a slice of 100 goes once the link is idle.
 pub const slow_link = Link { bytes_per_second: 1000 }
 pub const no_link = Link { bytes_per_second: 0 }
 
-pub const plain = Options {
+pub fn link_1s_away(bytes_per_second: Int = 10_000) -> Link { Link { bytes_per_second, delay: 1s } }
+
+// The memory is small, and there's no burst, so a slice of 100 goes once the link is idle.
+pub const small_fixed_slices = Options {
   capacity: 10_000,
   max_items: 16,
   history: 64,
   pacing: Pacing { burst: 0s, min_slice: 100, max_slice: 100 },
 }
 
-pub fn new_buffer(options: Options = plain) -> SendBuffer {
+// At 1 kB/s with no delay, a byte takes a millisecond.
+pub fn small_buffer_at_1k(options: Options = small_fixed_slices) -> SendBuffer {
   SendBuffer.new(at(0), slow_link, options)
 }
 
-// With the default options, this link has time for 3,000 bytes before a deadline that's 1.3 s away.
-pub fn far_link(bytes_per_second: Int = 10_000) -> Link { Link { bytes_per_second, delay: 1s } }
-
-pub fn far_buffer(options: Options = Options {}) -> SendBuffer {
-  SendBuffer.new(at(0), far_link(), options)
+// At 10 kB/s with a delay of 1 s, there's time for 3,000 bytes before a deadline that's 1.3 s away.
+pub fn buffer_at_10k(options: Options = Options {}) -> SendBuffer {
+  SendBuffer.new(at(0), link_1s_away(), options)
 }
 
-// This one carries 1,000 bytes in a default burst, and 20,000 before a deadline that's 1.5 s away.
-pub const good_link = Link { bytes_per_second: 100_000, delay: 1300ms }
-
-pub fn good_buffer(options: Options = Options {}) -> SendBuffer {
-  SendBuffer.new(at(0), good_link, options)
+// At 100 kB/s with a delay of 1.3 s, there's time for 20,000 bytes before a deadline that's 1.5 s
+// away. A default burst is 1,000 bytes.
+pub fn buffer_at_100k(options: Options = Options {}) -> SendBuffer {
+  SendBuffer.new(at(0), Link { bytes_per_second: 100_000, delay: 1300ms }, options)
 }
 
 pub const voice_plan = Plan { usual_size: 80, period: 20ms }
@@ -47,9 +47,9 @@ pub const basic_plan = LayerPlan {
 
 pub const detail_plan = LayerPlan { ..basic_plan, usual_size: 200, min_fresh_size: 400 }
 
-// A far buffer with those three plans.
+// A buffer at 10 kB/s with those three plans.
 pub fn planned_buffer(options: Options = Options {}) -> SendBuffer {
-  var buffer = far_buffer(options)
+  var buffer = buffer_at_10k(options)
   buffer.set_voice_plan(voice_plan)
   buffer.set_layer_plan(0, basic_plan)
   buffer.set_layer_plan(1, detail_plan)

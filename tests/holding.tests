@@ -1,7 +1,7 @@
 import sendbuffer { LayerPlan, Options, Refresh, SendBuffer }
 import ./helpers {
-  at, basic_plan, bytes, detail_plan, far_link, good_buffer, planned_buffer, push_frame, too_large,
-  with_stuck_layers,
+  at, basic_plan, buffer_at_100k, bytes, detail_plan, link_1s_away, planned_buffer, push_frame,
+  too_large, with_stuck_layers,
 }
 
 fn requests(edit buffer: SendBuffer, ms: Int) -> List<Refresh> {
@@ -20,7 +20,7 @@ fn broken_buffer(options: Options = Options {}) -> SendBuffer {
 test "a keyframe isn't asked for until it would fit, and its interval starts then" {
   var buffer = broken_buffer()
   expect requests(edit buffer, 0) == [] and requests(edit buffer, 600) == []
-  buffer.set_link(at(700), far_link(11_000))
+  buffer.set_link(at(700), link_1s_away(11_000))
   expect buffer.budget(at(700), 0, at(2000)) == 1910
   expect [700, 1199, 1200].map(ms => buffer.next_refresh(at(ms))) == [:keyframe, none, :keyframe]
 }
@@ -58,14 +58,14 @@ fn is_asked_for(min_fresh_size: Size, edit buffer: SendBuffer) -> Bool {
 
 test "a request is held by what would fit without the budget's margin of time" {
   size = each(20_000, 20_001)
-  var buffer = good_buffer()
+  var buffer = buffer_at_100k()
   expect is_asked_for(size, edit buffer) == (size == 20_000)
   expect buffer.budget(at(0), 0, at(1500)) == 19_000
 }
 
 test "a request is held by what would fit without the budget's margin of memory" {
   size = each(10_000, 10_001)
-  var buffer = good_buffer(Options { capacity: 10_000 })
+  var buffer = buffer_at_100k(Options { capacity: 10_000 })
   expect is_asked_for(size, edit buffer) == (size == 10_000)
   expect buffer.budget(at(0), 0, at(1500)) == 5000
 }
@@ -78,7 +78,7 @@ test "a keyframe that fits is asked for, even if its layer can't be sustained" {
 
 test "the planned deadline counts from the latest time that was given" {
   var buffer = broken_buffer()
-  buffer.set_link(at(700), far_link(11_000))
+  buffer.set_link(at(700), link_1s_away(11_000))
   expect requests(edit buffer, 0) == [:keyframe]
 }
 
@@ -86,7 +86,7 @@ test "detail that can't be sustained is held, and holds the layers above it" {
   var buffer = with_stuck_layers(planned_buffer(), [1, 2])
   expect requests(edit buffer, 500) == []
   if each(true, false) {
-    buffer.set_link(at(500), far_link(11_500))
+    buffer.set_link(at(500), link_1s_away(11_500))
   } else {
     buffer.set_layer_plan(1, none)
   }
@@ -96,7 +96,7 @@ test "detail that can't be sustained is held, and holds the layers above it" {
 
 test "detail that can be sustained is still held until its fresh frame fits" {
   var buffer = with_stuck_layers(planned_buffer(), [1])
-  buffer.set_link(at(500), far_link(11_500))
+  buffer.set_link(at(500), link_1s_away(11_500))
   buffer.set_layer_plan(1, LayerPlan { ..detail_plan, min_fresh_size: 1371 })
   expect requests(edit buffer, 500) == []
   buffer.set_layer_plan(1, LayerPlan { ..detail_plan, min_fresh_size: 1370 })
@@ -112,6 +112,6 @@ test "a request that stops being due while it's held is never made" {
   var buffer = broken_buffer()
   expect requests(edit buffer, 0) == []
   _ = buffer.push_frame(at(0), bytes(10), 0, [], at(1300))
-  buffer.set_link(at(0), far_link(100_000))
+  buffer.set_link(at(0), link_1s_away(100_000))
   expect requests(edit buffer, 0) == []
 }

@@ -3,8 +3,8 @@
 
 import sendbuffer { Id, LayerPlan, Link, Options, Pacing, SendBuffer }
 import ./helpers {
-  at, bytes, far_buffer, far_link, good_buffer, no_hurry, push_frame, take_slices, too_large,
-  voice_plan,
+  at, buffer_at_100k, buffer_at_10k, bytes, link_1s_away, no_hurry, push_frame, take_slices,
+  too_large, voice_plan,
 }
 
 // Detail fills a link of 1.5 MB/s, which falls to 10 kB/s after an outage of this length, if any.
@@ -34,15 +34,15 @@ test "a deep fade costs voice, even after a long outage, and a shorter burst sav
 
 test "a brief fade drops a frame that an outage would keep" {
   speed = each(0, 100)
-  var buffer = far_buffer()
+  var buffer = buffer_at_10k()
   frame = buffer.push_frame(at(0), bytes(1000), 0, [], at(1300))
-  buffer.set_link(at(0), far_link(speed))
-  buffer.set_link(at(1), far_link())
+  buffer.set_link(at(0), link_1s_away(speed))
+  buffer.set_link(at(1), link_1s_away())
   expect buffer.fate(frame) == if speed == 0 { :waiting } else { :dropped(:late) }
 }
 
 test "voice and dropped detail use up the basic picture's history" {
-  var buffer = far_buffer(Options { history: 2 })
+  var buffer = buffer_at_10k(Options { history: 2 })
   key = buffer.push_frame(at(0), bytes(10), 0, [], no_hurry)
   buffer.push_voice(at(0), bytes(10), no_hurry)
   _ = buffer.push_frame(at(0), bytes(10), 1, [], at(0))
@@ -89,7 +89,7 @@ test "detail can hold a keyframe request for good, unless it stops or the burst 
 test "a lost layer that's paused is only asked for if it was pushed to for a whole interval" {
   // The first frame to lack a need is at 40 ms.
   (last_ms, is_asked_for) = each((200, false), (520, false), (560, true))
-  var buffer = good_buffer()
+  var buffer = buffer_at_100k()
   var latest = push_frame(edit buffer, layer: 1, size: too_large)
   for ms in 40..=last_ms by 40 {
     latest = push_frame(edit buffer, layer: 1, needs: [latest], at_ms: ms)
@@ -101,7 +101,7 @@ test "a lost layer that's paused is only asked for if it was pushed to for a who
 // Layer 1 is a broken chain, whose fresh frame only fits between pictures. The encoder asks before
 // every frame, and a frame outside the chain comes just before the chained one, or just after.
 fn is_held_chain_asked_for(is_chain_last: Bool) -> Bool {
-  var buffer = good_buffer()
+  var buffer = buffer_at_100k()
   plan = LayerPlan { usual_size: 1000, period: 40ms, min_fresh_size: 19_000, due_in: 1500ms }
   buffer.set_layer_plan(1, plan)
   var latest = push_frame(edit buffer, layer: 1, size: too_large)

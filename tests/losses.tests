@@ -1,8 +1,8 @@
 import sendbuffer { Loss, Options, Totals }
-import ./helpers { at, bytes, drain, new_buffer, no_hurry, one_slice, plain }
+import ./helpers { at, bytes, drain, no_hurry, one_slice, small_buffer_at_1k, small_fixed_slices }
 
 test "a drop is reported with its reason and what had gone out, before the drops that it causes" {
-  var buffer = new_buffer()
+  var buffer = small_buffer_at_1k()
   key = buffer.push_frame(at(0), bytes(250), 0, [], at(250))
   detail = buffer.push_frame(at(0), bytes(30), 1, [key], no_hurry)
   expect one_slice(edit buffer, at(0))?.id == key and buffer.next_loss() is none
@@ -20,7 +20,7 @@ test "a drop is reported with its reason and what had gone out, before the drops
 
 test "losses that find no room for a report are still counted" {
   max_reports = each(0, 1, 3)
-  var buffer = new_buffer(Options { ..plain, max_reports })
+  var buffer = small_buffer_at_1k(Options { ..small_fixed_slices, max_reports })
   for round in 0..3 {
     for _ in 0..5 { buffer.push_voice(at(0), bytes(10), at(0)) }
     for i in 0..max_reports { expect buffer.next_loss()?.id == round * 5 + i }
@@ -33,7 +33,9 @@ test "losses that find no room for a report are still counted" {
 
 test "reports come in order, however reading and dropping are mixed" (steps: List<Bool>) {
   max_reports = each(0..4)
-  var buffer = new_buffer(Options { ..plain, max_reports }), unread = Deque<Int>(), missed = 0
+  var buffer = small_buffer_at_1k(Options { ..small_fixed_slices, max_reports })
+  var unread = Deque<Int>()
+  var missed = 0
   for is_read in steps {
     if is_read {
       expect buffer.next_loss()?.id == unread.pop_front()

@@ -1,40 +1,40 @@
 // An encoder that fills its budget has to get its picture through.
 
 import sendbuffer { Fate, Id, Link, Options, Pacing, SendBuffer }
-import ./helpers { at, bytes, good_buffer, one_slice, take_slices, voice_plan }
+import ./helpers { at, buffer_at_100k, bytes, one_slice, take_slices, voice_plan }
 
 const deadline = at(1500)
 
 // Pushes a keyframe at time 0, and takes slices every 10 ms from `first_take` on.
 fn fate_on_timer(size: Size, first_take: Duration) -> Fate? {
-  var buffer = good_buffer()
+  var buffer = buffer_at_100k()
   frame = buffer.push_frame(at(0), bytes(size), 0, [], deadline)
   for ms in 0..300 by 10 { take_slices(edit buffer, at(ms) + first_take) }
   buffer.fate(frame)
 }
 
 test "a frame that fills its budget is sent, if slices are first taken within a burst" {
-  var buffer = good_buffer()
+  var buffer = buffer_at_100k()
   budget = try buffer.budget(at(0), 0, deadline)
   expect fate_on_timer(budget, first_take: each(0s, 1us, 10ms)) == :sent
 }
 
 test "the margin of time is just one burst, and a frame needn't leave it" {
-  var buffer = good_buffer()
+  var buffer = buffer_at_100k()
   expect buffer.budget(at(0), 0, deadline) == 19_000
   expect fate_on_timer(19_000, first_take: 10ms + 1us) == :dropped(:late)
   expect fate_on_timer(20_000, first_take: 0s) == :sent
 }
 
 test "a budget counts the link as holding a burst, or more if it really does" {
-  var buffer = good_buffer()
+  var buffer = buffer_at_100k()
   expect buffer.budget(at(0), 0, at(1310)) == 0 and buffer.budget(at(0), 0, at(1310) - 1us) is none
   _ = buffer.push_frame(at(0), bytes(5000), 1, [], deadline)
   expect [0, 1, 2].map(_ => one_slice(edit buffer, at(0))?.size) == [1000, 1000, none]
   expect buffer.budget(at(0), 0, deadline) == 18_000
   expect buffer.budget(at(15), 0, deadline) == 17_500
 
-  buffer = good_buffer(Options { pacing: Pacing { burst: 0s } })
+  buffer = buffer_at_100k(Options { pacing: Pacing { burst: 0s } })
   expect buffer.budget(at(0), 0, deadline) == 20_000
 }
 
@@ -44,7 +44,7 @@ test "the burst isn't rounded to whole bytes" {
 }
 
 test "a budget offers half of the memory that's free, and a frame may still take it all" {
-  var buffer = good_buffer(Options { capacity: 10_000 })
+  var buffer = buffer_at_100k(Options { capacity: 10_000 })
   expect buffer.budget(at(0), 0, deadline) == 5000
   buffer.push_voice(at(0), bytes(81), deadline)
   _ = buffer.push_frame(at(0), bytes(4000), 1, [], deadline)
@@ -54,7 +54,7 @@ test "a budget offers half of the memory that's free, and a frame may still take
 }
 
 test "later pushes can still push out a frame that's within its budget" {
-  var buffer = good_buffer(Options { capacity: 10_000 })
+  var buffer = buffer_at_100k(Options { capacity: 10_000 })
   frame = buffer.push_frame(at(0), bytes(5000), 0, [], deadline)
   buffer.push_voice(at(0), bytes(5000), deadline)
   expect buffer.fate(frame) == :waiting
@@ -80,7 +80,7 @@ fn Encoder.push(edit self, edit buffer: SendBuffer, now: MonotonicTime) {
 }
 
 test "no frame is lost in a minute of taking slices out of step with the pushes" {
-  var buffer = good_buffer(), encoder = Encoder { due_in: 1500ms }
+  var buffer = buffer_at_100k(), encoder = Encoder { due_in: 1500ms }
   for ms in 0..60_000 by 10 {
     if ms % 40 == 0 { encoder.push(edit buffer, at(ms)) }
     take_slices(edit buffer, at(ms + 5))

@@ -1,8 +1,8 @@
 import sendbuffer { BadNeeds, Id, Link, Options }
-import ./helpers { at, bytes, drain, new_buffer, no_hurry, one_slice, plain }
+import ./helpers { at, bytes, drain, no_hurry, one_slice, small_buffer_at_1k, small_fixed_slices }
 
 test "a late frame takes along all that depends on it, and nothing else" {
-  var buffer = new_buffer()
+  var buffer = small_buffer_at_1k()
   key = buffer.push_frame(at(0), bytes(10), 0, [], no_hurry)
   late = buffer.push_frame(at(0), bytes(100), 0, [key], at(110))
   child = buffer.push_frame(at(0), bytes(10), 0, [late], no_hurry)
@@ -23,7 +23,7 @@ test "a frame is dropped for the loss of any one of its needs, however many it n
   position = each(0..count)
   trouble = each(Trouble.all)
   history = if trouble is :forgotten { count } else { 64 }
-  var buffer = new_buffer(Options { ..plain, max_items: 20, history })
+  var buffer = small_buffer_at_1k(Options { ..small_fixed_slices, max_items: 20, history })
   lost = buffer.push_frame(at(0), bytes(10), 0, [], at(10))
   var others = List<Id>()
   for _ in 0..count {
@@ -44,7 +44,8 @@ test "a frame is dropped for the loss of any one of its needs, however many it n
 }
 
 test "a frame with 16 needs goes once they all have, whichever had gone when it was pushed" {
-  var buffer = new_buffer(Options { ..plain, max_items: 20 }), needs = List<Id>()
+  var buffer = small_buffer_at_1k(Options { ..small_fixed_slices, max_items: 20 })
+  var needs = List<Id>()
   for _ in 0..16 {
     needs.push(buffer.push_frame(at(0), bytes(100), 0, [], no_hurry))
   }
@@ -56,7 +57,7 @@ test "a frame with 16 needs goes once they all have, whichever had gone when it 
 }
 
 test "a frame that's abandoned halfway counts as dropped" {
-  var buffer = new_buffer()
+  var buffer = small_buffer_at_1k()
   key = buffer.push_frame(at(0), bytes(200), 0, [], at(200))
   detail = buffer.push_frame(at(0), bytes(10), 1, [key], no_hurry)
   expect one_slice(edit buffer, at(0))?.id == key
@@ -66,7 +67,7 @@ test "a frame that's abandoned halfway counts as dropped" {
 }
 
 test "a need that was sent isn't mistaken for the next item in its place" {
-  var buffer = new_buffer()
+  var buffer = small_buffer_at_1k()
   key = buffer.push_frame(at(0), bytes(100), 0, [], no_hurry)
   detail = buffer.push_frame(at(0), bytes(100), 1, [key], no_hurry)
   expect one_slice(edit buffer, at(0))?.id == key
@@ -77,7 +78,7 @@ test "a need that was sent isn't mistaken for the next item in its place" {
 }
 
 test "a frame that names a forgotten one is dropped" {
-  var buffer = new_buffer(Options { ..plain, history: 2 })
+  var buffer = small_buffer_at_1k(Options { ..small_fixed_slices, history: 2 })
   key = buffer.push_frame(at(0), bytes(10), 0, [], no_hurry)
   for _ in 0..3 { _ = buffer.push_frame(at(0), bytes(10), 1, [key], no_hurry) }
   expect buffer.fate(3) == :dropped(:need_forgotten)
@@ -85,7 +86,7 @@ test "a frame that names a forgotten one is dropped" {
 }
 
 test "a drop reaches frames that have waited for longer than the history" {
-  var buffer = new_buffer(Options { ..plain, history: 1 })
+  var buffer = small_buffer_at_1k(Options { ..small_fixed_slices, history: 1 })
   key = buffer.push_frame(at(0), bytes(100), 0, [], at(120))
   _ = buffer.push_frame(at(0), bytes(10), 1, [key], no_hurry)
   for _ in 0..3 { buffer.push_voice(at(0), bytes(10), no_hurry) }
@@ -93,7 +94,7 @@ test "a drop reaches frames that have waited for longer than the history" {
 }
 
 test "needs that make no sense are refused" {
-  var buffer = new_buffer()
+  var buffer = small_buffer_at_1k()
   voice = buffer.push_voice(at(0), bytes(10), no_hurry)
   detail = buffer.push_frame(at(0), bytes(10), 1, [], no_hurry)
   for id in [Int.min_value(), -1, voice, 2, Int.max_value()] {
@@ -106,7 +107,7 @@ test "needs that make no sense are refused" {
 }
 
 test "a bad need is refused wherever it is in the list" {
-  var buffer = new_buffer()
+  var buffer = small_buffer_at_1k()
   key = buffer.push_frame(at(0), bytes(10), 0, [], no_hurry)
   detail = buffer.push_frame(at(0), bytes(10), 1, [], no_hurry)
   var needs = [key; 16]

@@ -1,10 +1,11 @@
 import sendbuffer { Id, Options }
 import ./helpers {
-  at, bytes, drain, new_buffer, no_hurry, no_link, plain, push_late, slow_link, with_stuck_layers,
+  at, bytes, drain, no_hurry, no_link, push_late, slow_link, small_buffer_at_1k, small_fixed_slices,
+  with_stuck_layers,
 }
 
 test "a broken picture is asked for at once, and then once an interval until it's mended" {
-  var buffer = new_buffer()
+  var buffer = small_buffer_at_1k()
   key = buffer.push_frame(at(0), bytes(10), 0, [], no_hurry)
   expect buffer.next_refresh(at(0)) is none
   push_late(edit buffer, layer: 0, needs: [key])
@@ -16,7 +17,7 @@ test "a broken picture is asked for at once, and then once an interval until it'
 }
 
 test "no keyframe is asked for if a later basic frame does without the lost one" {
-  var buffer = new_buffer()
+  var buffer = small_buffer_at_1k()
   key = buffer.push_frame(at(0), bytes(10), 0, [], no_hurry)
   lost = buffer.push_frame(at(0), bytes(10), 0, [key], at(20))
   _ = buffer.push_frame(at(0), bytes(10), 0, each<List<Id>>([key], []), no_hurry)
@@ -25,7 +26,7 @@ test "no keyframe is asked for if a later basic frame does without the lost one"
 }
 
 test "a keyframe that's lost in an outage is asked for when the link returns" {
-  var buffer = new_buffer()
+  var buffer = small_buffer_at_1k()
   buffer.set_link(at(0), no_link)
   key = buffer.push_frame(at(0), bytes(10), 0, [], at(400))
   expect buffer.next_refresh(at(2000)) is none and buffer.fate(key) == :dropped(:late)
@@ -34,7 +35,7 @@ test "a keyframe that's lost in an outage is asked for when the link returns" {
 }
 
 test "lost voice, and detail that recovers by itself, call for nothing" {
-  var buffer = new_buffer()
+  var buffer = small_buffer_at_1k()
   key = buffer.push_frame(at(0), bytes(10), 0, [], no_hurry)
   buffer.push_voice(at(0), bytes(10), at(0))
   for ms in 0..2000 by 200 {
@@ -48,7 +49,7 @@ test "lost voice, and detail that recovers by itself, call for nothing" {
 }
 
 test "a layer that stays cut off is asked to start again" {
-  var buffer = new_buffer(), asked_at = List<Int>()
+  var buffer = small_buffer_at_1k(), asked_at = List<Int>()
   key = buffer.push_frame(at(0), bytes(10), 0, [], no_hurry)
   var previous = push_late(edit buffer, layer: 2, needs: [key])
   for ms in 0..1500 by 100 {
@@ -64,7 +65,7 @@ test "a layer that stays cut off is asked to start again" {
 
 test "a frame that names a forgotten one leads to a request" {
   layer = each(0, 1)
-  var buffer = new_buffer(Options { ..plain, history: 1 })
+  var buffer = small_buffer_at_1k(Options { ..small_fixed_slices, history: 1 })
   key = buffer.push_frame(at(0), bytes(10), 0, [], no_hurry)
   buffer.push_voice(at(0), bytes(10), no_hurry)
   for ms in [0, 500] {
@@ -75,7 +76,7 @@ test "a frame that names a forgotten one leads to a request" {
 }
 
 test "a keyframe puts off a request for detail" {
-  var buffer = new_buffer()
+  var buffer = small_buffer_at_1k()
   lost = push_late(edit buffer, layer: 1)
   for ms in [0, 500] {
     _ = buffer.push_frame(at(ms), bytes(10), 1, [lost], no_hurry)
@@ -86,17 +87,17 @@ test "a keyframe puts off a request for detail" {
 }
 
 test "stuck layers are asked for once each, from the lowest up" {
-  var buffer = with_stuck_layers(new_buffer(), [15, 1, 7])
+  var buffer = with_stuck_layers(small_buffer_at_1k(), [15, 1, 7])
   expect [0, 1, 2, 3].map(_ => buffer.next_refresh(at(500)))
     == [:detail(1), :detail(7), :detail(15), none]
 }
 
 test "no detail is asked for while the basic picture is broken, or the link is down" {
-  var buffer = with_stuck_layers(new_buffer(), [1])
+  var buffer = with_stuck_layers(small_buffer_at_1k(), [1])
   push_late(edit buffer, layer: 0)
   expect buffer.next_refresh(at(500)) == :keyframe and buffer.next_refresh(at(500)) is none
 
-  buffer = with_stuck_layers(new_buffer(), [1])
+  buffer = with_stuck_layers(small_buffer_at_1k(), [1])
   buffer.set_link(at(500), no_link)
   expect buffer.next_refresh(at(500)) is none
   buffer.set_link(at(600), slow_link)
@@ -104,7 +105,7 @@ test "no detail is asked for while the basic picture is broken, or the link is d
 }
 
 test "a keyframe that's dropped at once doesn't put off a request for detail" {
-  var buffer = new_buffer()
+  var buffer = small_buffer_at_1k()
   key = buffer.push_frame(at(0), bytes(10), 0, [], no_hurry)
   lost = push_late(edit buffer, layer: 1, needs: [key])
   for ms in [0, 500] {
@@ -117,7 +118,7 @@ test "a keyframe that's dropped at once doesn't put off a request for detail" {
 }
 
 test "a layer that stays cut off is asked for, however often keyframes come" {
-  var buffer = new_buffer(), asked_at = List<Int>()
+  var buffer = small_buffer_at_1k(), asked_at = List<Int>()
   var previous = push_late(edit buffer, layer: 1)
   for ms in 0..1500 by 100 {
     key = buffer.push_frame(at(ms), bytes(10), 0, [], no_hurry)
@@ -129,7 +130,7 @@ test "a layer that stays cut off is asked for, however often keyframes come" {
 }
 
 test "with no interval, a keyframe is still asked for just once at each moment" {
-  var buffer = new_buffer(Options { ..plain, refresh_interval: 0s })
+  var buffer = small_buffer_at_1k(Options { ..small_fixed_slices, refresh_interval: 0s })
   push_late(edit buffer, layer: 0)
   expect [0us, 0us, 1us, 1us].map(time => buffer.next_refresh(at(0) + time))
     == [:keyframe, none, :keyframe, none]

@@ -1,8 +1,10 @@
 import sendbuffer { Options, Pacing }
-import ./helpers { at, bytes, drain, new_buffer, no_hurry, no_link, one_slice, plain, slow_link }
+import ./helpers {
+  at, bytes, drain, no_hurry, no_link, one_slice, slow_link, small_buffer_at_1k, small_fixed_slices,
+}
 
 test "a frame comes out byte for byte, in paced slices" {
-  var buffer = new_buffer(), out = bytes(100), received = List<u8>()
+  var buffer = small_buffer_at_1k(), out = bytes(100), received = List<u8>()
   id = buffer.push_frame(at(0), bytes(650), layer: 0, needs: [], deadline: no_hurry)
   for ms in [0, 100, 200, 300, 400, 500, 550] {
     expect buffer.fate(id) == :waiting and buffer.next_slice_time() == at(ms)
@@ -17,7 +19,7 @@ test "a frame comes out byte for byte, in paced slices" {
 }
 
 test "voice goes first, then the basic picture, then each layer of detail" {
-  var buffer = new_buffer()
+  var buffer = small_buffer_at_1k()
   finest = buffer.push_frame(at(0), bytes(10), layer: 15, needs: [], deadline: no_hurry)
   detail = buffer.push_frame(at(0), bytes(10), layer: 1, needs: [], deadline: no_hurry)
   first = buffer.push_frame(at(0), bytes(10), layer: 0, needs: [], deadline: no_hurry)
@@ -28,7 +30,7 @@ test "voice goes first, then the basic picture, then each layer of detail" {
 }
 
 test "voice interrupts a frame that has been started" {
-  var buffer = new_buffer()
+  var buffer = small_buffer_at_1k()
   frame = buffer.push_frame(at(0), bytes(300), layer: 0, needs: [], deadline: no_hurry)
   expect one_slice(edit buffer, at(0))?.id == frame
   voice = buffer.push_voice(at(1), bytes(50), deadline: no_hurry)
@@ -36,7 +38,7 @@ test "voice interrupts a frame that has been started" {
 }
 
 test "a small frame doesn't slip past voice that's waiting for its allowance" {
-  var buffer = new_buffer()
+  var buffer = small_buffer_at_1k()
   buffer.push_voice(at(0), bytes(60), deadline: no_hurry)
   buffer.push_voice(at(0), bytes(60), deadline: no_hurry)
   _ = buffer.push_frame(at(0), bytes(1), layer: 0, needs: [], deadline: no_hurry)
@@ -45,14 +47,18 @@ test "a small frame doesn't slip past voice that's waiting for its allowance" {
 }
 
 test "headers count against the allowance" {
-  var buffer = new_buffer(Options { ..plain, pacing: Pacing { ..plain.pacing, header_size: 30 } })
+  var buffer = small_buffer_at_1k(Options {
+    ..small_fixed_slices,
+    pacing: Pacing { ..small_fixed_slices.pacing, header_size: 30 },
+  })
+
   _ = buffer.push_frame(at(0), bytes(200), layer: 0, needs: [], deadline: no_hurry)
   expect one_slice(edit buffer, at(0))?.size == 100
   expect buffer.next_slice_time() == at(130)
 }
 
 test "nothing goes while the link is down, not even an empty packet" {
-  var buffer = new_buffer()
+  var buffer = small_buffer_at_1k()
   buffer.set_link(at(0), no_link)
   id = buffer.push_voice(at(0), [], deadline: no_hurry)
   expect one_slice(edit buffer, at(500)) is none and buffer.next_slice_time() is none
@@ -61,7 +67,7 @@ test "nothing goes while the link is down, not even an empty packet" {
 }
 
 test "what doesn't fit is dropped, and sending makes room again" {
-  var buffer = new_buffer(Options { ..plain, capacity: 100, max_items: 2 })
+  var buffer = small_buffer_at_1k(Options { ..small_fixed_slices, capacity: 100, max_items: 2 })
   fates = [60, 41, 40, 0].map(size => {
     id = buffer.push_voice(at(0), bytes(size), deadline: no_hurry)
     buffer.fate(id)
@@ -74,7 +80,7 @@ test "what doesn't fit is dropped, and sending makes room again" {
 }
 
 test "only the latest fates are remembered" {
-  var buffer = new_buffer(Options { ..plain, history: 2 })
+  var buffer = small_buffer_at_1k(Options { ..small_fixed_slices, history: 2 })
   for _ in 0..3 { buffer.push_voice(at(0), bytes(100), deadline: no_hurry) }
   expect one_slice(edit buffer, at(0))?.id == 0
   expect [-1, 0, 1, 2, 3].map(id => buffer.fate(id)) == [none, none, :waiting, :waiting, none]

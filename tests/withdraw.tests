@@ -1,5 +1,5 @@
 import sendbuffer { Id, Loss, Options, Pacing, Reason, SendBuffer, SliceInfo, Totals }
-import ./helpers { at, drain, far_buffer, far_link, one_slice, push_frame, push_voice }
+import ./helpers { at, buffer_at_10k, drain, link_1s_away, one_slice, push_frame, push_voice }
 
 fn read_losses(edit buffer: SendBuffer) -> List<Loss> {
   var losses = List<Loss>()
@@ -12,7 +12,7 @@ fn read_reasons(edit buffer: SendBuffer) -> List<(Id, Reason)> {
 }
 
 test "a withdrawn packet is reported once, and the others go out in order" {
-  var buffer = far_buffer()
+  var buffer = buffer_at_10k()
   for _ in 0..3 { push_voice(edit buffer, 80) }
   expect buffer.withdraw(at(0), 1)
   expect buffer.waiting(:voice) == 2
@@ -27,7 +27,7 @@ test "a withdrawn packet is reported once, and the others go out in order" {
 }
 
 test "a withdrawn frame's time is free at once" {
-  var buffer = far_buffer()
+  var buffer = buffer_at_10k()
   frame = push_frame(edit buffer, layer: 0, size: 2000, due_in: 1300ms)
   expect buffer.budget(at(0), 0, at(1300)) == 900
   expect buffer.withdraw(at(0), frame)
@@ -37,7 +37,7 @@ test "a withdrawn frame's time is free at once" {
 }
 
 test "a frame that's partly released stops, and its slice stays with the link" {
-  var buffer = far_buffer()
+  var buffer = buffer_at_10k()
   first = push_frame(edit buffer, layer: 1, size: 1000)
   second = push_frame(edit buffer, layer: 2, size: 300)
   expect one_slice(edit buffer, at(0))?.size == 128 and one_slice(edit buffer, at(0)) is none
@@ -50,7 +50,7 @@ test "a frame that's partly released stops, and its slice stays with the link" {
 }
 
 test "the time for its remaining headers is freed too" {
-  var buffer = far_buffer(Options { pacing: Pacing { header_size: 28 } })
+  var buffer = buffer_at_10k(Options { pacing: Pacing { header_size: 28 } })
   frame = push_frame(edit buffer, layer: 0, size: 1000, due_in: 1300ms)
   expect one_slice(edit buffer, at(0))?.size == 128
   expect buffer.withdraw(at(0), frame)
@@ -58,7 +58,7 @@ test "the time for its remaining headers is freed too" {
 }
 
 test "its memory is free at once, but what was dropped for room stays dropped" {
-  var buffer = far_buffer(each(Options { capacity: 1000 }, Options { max_items: 1 }))
+  var buffer = buffer_at_10k(each(Options { capacity: 1000 }, Options { max_items: 1 }))
   first = push_frame(edit buffer, layer: 1, size: 1000)
   second = push_frame(edit buffer, layer: 1, size: 1000)
   expect buffer.fate(second) == :dropped(:no_room)
@@ -68,14 +68,14 @@ test "its memory is free at once, but what was dropped for room stays dropped" {
 }
 
 test "time passes first, so a frame that's late by then isn't withdrawn" {
-  var buffer = far_buffer()
+  var buffer = buffer_at_10k()
   frame = push_frame(edit buffer, layer: 1, size: 3000, due_in: 1300ms)
   expect not buffer.withdraw(at(0) + 1us, frame)
   expect read_reasons(edit buffer) == [(frame, Reason.late)]
 }
 
 test "a frame whose fate is forgotten can still be withdrawn, once" {
-  var buffer = far_buffer(Options { history: 4 })
+  var buffer = buffer_at_10k(Options { history: 4 })
   frame = push_frame(edit buffer, layer: 1, size: 500)
   for _ in 0..4 { push_voice(edit buffer, 10) }
   expect buffer.fate(frame) is none
@@ -86,16 +86,16 @@ test "a frame whose fate is forgotten can still be withdrawn, once" {
 }
 
 test "an item can be withdrawn in an outage, and with no room for its report" {
-  var buffer = SendBuffer.new(at(0), far_link(0), Options { max_reports: 0 })
+  var buffer = SendBuffer.new(at(0), link_1s_away(0), Options { max_reports: 0 })
   packet = push_voice(edit buffer, 80)
   expect buffer.withdraw(at(100), packet)
-  buffer.set_link(at(200), far_link())
+  buffer.set_link(at(200), link_1s_away())
   expect one_slice(edit buffer, at(200)) is none and buffer.next_slice_time() is none
   expect buffer.next_loss() is none and buffer.unreported_losses() == 1
 }
 
 test "the id of an item that was sent doesn't withdraw the one that took its memory" {
-  var buffer = far_buffer(Options { max_items: 1, history: each(1, 64) })
+  var buffer = buffer_at_10k(Options { max_items: 1, history: each(1, 64) })
   sent = push_voice(edit buffer, 10)
   expect drain(edit buffer) == [sent]
   waiting = push_voice(edit buffer, 10)
@@ -104,7 +104,7 @@ test "the id of an item that was sent doesn't withdraw the one that took its mem
 }
 
 test "all that depends on a withdrawn frame goes with it, and nothing else does" {
-  var buffer = far_buffer()
+  var buffer = buffer_at_10k()
   key = push_frame(edit buffer, layer: 0, size: 10)
   unwanted = push_frame(edit buffer, layer: 0, size: 10, needs: [key])
   unrelated = push_frame(edit buffer, layer: 0, size: 10, needs: [key])
@@ -121,7 +121,7 @@ test "all that depends on a withdrawn frame goes with it, and nothing else does"
 }
 
 test "a keyframe is asked for if withdrawing a frame breaks the picture" {
-  var buffer = far_buffer()
+  var buffer = buffer_at_10k()
   old_key = push_frame(edit buffer, layer: 0, size: 10)
   key = push_frame(edit buffer, layer: 0, size: 10)
   newest = push_frame(edit buffer, layer: 0, size: 10, needs: [key])
