@@ -115,3 +115,17 @@ test "a request that stops being due while it's held is never made" {
   buffer.set_link(at(0), link_1s_away(100_000))
   expect requests(edit buffer, 0) == []
 }
+
+test "a held request for detail doesn't outlast a suspension, and comes when its wait goes on" {
+  var buffer = buffer_at_100k()
+  plan = LayerPlan { usual_size: 1000, period: 40ms, min_fresh_size: 20_001, due_in: 1500ms }
+  buffer.set_layer_plan(1, plan)
+  lost = push_frame(edit buffer, layer: 1, size: too_large)
+  for ms in [0, 500] { push_frame(edit buffer, layer: 1, needs: [lost], at_ms: ms) }
+  expect requests(edit buffer, 500) == []
+  push_frame(edit buffer, layer: 1, at_ms: 500)
+  buffer.set_layer_plan(1, none)
+  expect requests(edit buffer, 500) == []
+  push_frame(edit buffer, layer: 1, needs: [lost], at_ms: 500)
+  expect requests(edit buffer, 500) == [:detail(1)]
+}

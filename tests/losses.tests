@@ -1,5 +1,8 @@
 import sendbuffer { Loss, Options, Totals }
-import ./helpers { at, bytes, drain, no_hurry, one_slice, small_buffer_at_1k, small_fixed_slices }
+import ./helpers {
+  at, buffer_at_100k, bytes, drain, no_hurry, one_slice, push_frame, small_buffer_at_1k,
+  small_fixed_slices,
+}
 
 test "a drop is reported with its reason and what had gone out, before the drops that it causes" {
   var buffer = small_buffer_at_1k()
@@ -16,6 +19,15 @@ test "a drop is reported with its reason and what had gone out, before the drops
   expect buffer.next_loss() is none
   expect buffer.totals(:voice) == Totals { sent: 1, sent_bytes: 10 }
   expect buffer.totals(:video(0)) == Totals { dropped: 1, dropped_bytes: 250 }
+}
+
+test "a new frame is judged by its needs, then by time, and then by memory" {
+  var buffer = buffer_at_100k(Options { capacity: 10_000 })
+  first = push_frame(edit buffer, layer: 1, size: 20_001)
+  second = push_frame(edit buffer, layer: 1, size: 20_000)
+  third = push_frame(edit buffer, layer: 1, size: 20_001, needs: [first])
+  expect [first, second, third].map(id => buffer.fate(id))
+    == [:dropped(:late), :dropped(:no_room), :dropped(:need_dropped)]
 }
 
 test "losses that find no room for a report are still counted" {

@@ -1,5 +1,8 @@
-import sendbuffer { BadNeeds, Id, Link, Options }
-import ./helpers { at, bytes, drain, no_hurry, one_slice, small_buffer_at_1k, small_fixed_slices }
+import sendbuffer { BadNeeds, Id, Link, Options, Reason }
+import ./helpers {
+  at, buffer_at_100k, bytes, drain, no_hurry, one_slice, push_frame, push_voice, small_buffer_at_1k,
+  small_fixed_slices, too_large,
+}
 
 test "a late frame takes along all that depends on it, and nothing else" {
   var buffer = small_buffer_at_1k()
@@ -85,6 +88,16 @@ test "a frame that names a forgotten one is dropped" {
   expect drain(edit buffer) == [key, 1, 2]
 }
 
+test "a frame is dropped for the first of its needs that's missing" {
+  (needs, reason) = each(([0, 2], Reason.need_forgotten), ([2, 0], Reason.need_dropped))
+  var buffer = buffer_at_100k(Options { history: 2 })
+  push_frame(edit buffer, layer: 0)
+  push_voice(edit buffer, 80)
+  push_frame(edit buffer, layer: 0, size: too_large)
+  frame = push_frame(edit buffer, layer: 0, needs: needs)
+  expect buffer.fate(frame) == :dropped(reason)
+}
+
 test "a drop reaches frames that have waited for longer than the history" {
   var buffer = small_buffer_at_1k(Options { ..small_fixed_slices, history: 1 })
   key = buffer.push_frame(at(0), bytes(100), 0, [], at(120))
@@ -113,6 +126,24 @@ test "a bad need is refused wherever it is in the list" {
   var needs = [key; 16]
   needs[each(0..16)] = detail
   expect buffer.push_frame(at(0), [], 0, needs, no_hurry) fails :in_higher_layer(1)
+}
+
+test "a push with a bad need doesn't let time pass" {
+  var buffer = buffer_at_100k()
+  frame = push_frame(edit buffer, layer: 0, size: 20_000)
+  expect push_frame(edit buffer, layer: 0, needs: [7], at_ms: 1000) fails :not_a_frame(7)
+  expect buffer.fate(frame) == :waiting and buffer.next_loss() is none
+  buffer.advance(at(1000))
+  expect buffer.fate(frame) == :dropped(:late)
+}
+
+test "voice is only refused as a need while it's in the history" {
+  var buffer = buffer_at_100k(Options { history: 2 })
+  voice = push_voice(edit buffer, 80)
+  expect push_frame(edit buffer, layer: 0, needs: [voice]) fails :not_a_frame(0)
+  for _ in 0..2 { push_voice(edit buffer, 80) }
+  expect push_frame(edit buffer, layer: 0, needs: [voice]) == 3
+  expect buffer.fate(3) == :dropped(:need_forgotten) and buffer.next_refresh(at(0)) == :keyframe
 }
 
 test "a refusal says what was wrong" {

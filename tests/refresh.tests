@@ -1,7 +1,7 @@
 import sendbuffer { Id, Options }
 import ./helpers {
-  at, bytes, drain, no_hurry, no_link, push_late, slow_link, small_buffer_at_1k, small_fixed_slices,
-  with_stuck_layers,
+  at, buffer_at_100k, bytes, drain, no_hurry, no_link, push_frame, push_late, slow_link,
+  small_buffer_at_1k, small_fixed_slices, too_large, with_stuck_layers,
 }
 
 test "a broken picture is asked for at once, and then once an interval until it's mended" {
@@ -14,6 +14,16 @@ test "a broken picture is asked for at once, and then once an interval until it'
 
   _ = buffer.push_frame(at(600), bytes(10), 0, [], no_hurry)
   expect buffer.next_refresh(at(5000)) is none
+}
+
+test "a picture that's mended and breaks again still waits for the interval" {
+  var buffer = buffer_at_100k()
+  push_frame(edit buffer, layer: 0, size: too_large)
+  expect buffer.next_refresh(at(0)) == :keyframe
+  push_frame(edit buffer, layer: 0, at_ms: 100)
+  push_frame(edit buffer, layer: 0, size: too_large, at_ms: 200)
+  expect [at(200), at(500) - 1us, at(500)].map(now => buffer.next_refresh(now))
+    == [none, none, :keyframe]
 }
 
 test "no keyframe is asked for if a later basic frame does without the lost one" {

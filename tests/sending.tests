@@ -1,6 +1,7 @@
-import sendbuffer { Options, Pacing }
+import sendbuffer { Link, Options, Pacing, SliceInfo }
 import ./helpers {
-  at, bytes, drain, no_hurry, no_link, one_slice, slow_link, small_buffer_at_1k, small_fixed_slices,
+  at, buffer_at_100k, bytes, drain, no_hurry, no_link, one_slice, push_frame, slow_link,
+  small_buffer_at_1k, small_fixed_slices,
 }
 
 test "a frame comes out byte for byte, in paced slices" {
@@ -55,6 +56,17 @@ test "headers count against the allowance" {
   _ = buffer.push_frame(at(0), bytes(200), layer: 0, needs: [], deadline: no_hurry)
   expect one_slice(edit buffer, at(0))?.size == 100
   expect buffer.next_slice_time() == at(130)
+}
+
+test "a frame that has been started goes on in smaller slices when the link fades" {
+  var buffer = buffer_at_100k()
+  frame = push_frame(edit buffer, layer: 0, size: 3000)
+  expect one_slice(edit buffer, at(0))?.size == 1000
+  buffer.set_link(at(0), Link { bytes_per_second: 20_000, delay: 1300ms })
+  expect buffer.fate(frame) == :waiting and buffer.allowance() == 0
+  expect buffer.next_slice_time() == at(40)
+  expect one_slice(edit buffer, at(40))
+    == SliceInfo { id: frame, kind: :video(0), offset: 1000, size: 200, item_size: 3000 }
 }
 
 test "nothing goes while the link is down, not even an empty packet" {

@@ -1,5 +1,7 @@
 import sendbuffer { Id, Loss, Options, Pacing, Reason, SendBuffer, SliceInfo, Totals }
-import ./helpers { at, buffer_at_10k, drain, link_1s_away, one_slice, push_frame, push_voice }
+import ./helpers {
+  at, buffer_at_100k, buffer_at_10k, drain, link_1s_away, one_slice, push_frame, push_voice,
+}
 
 fn read_losses(edit buffer: SendBuffer) -> List<Loss> {
   var losses = List<Loss>()
@@ -118,6 +120,15 @@ test "all that depends on a withdrawn frame goes with it, and nothing else does"
   later = push_frame(edit buffer, layer: 1, size: 10, needs: [unwanted])
   expect buffer.fate(later) == :dropped(:need_dropped)
   expect drain(edit buffer) == [key, unrelated, other_detail]
+}
+
+test "a later frame only knows that its need was withdrawn while that's in the history" {
+  var buffer = buffer_at_100k(Options { history: 2 })
+  unwanted = push_frame(edit buffer, layer: 1)
+  expect buffer.withdraw(at(0), unwanted)
+  for _ in 0..3 { push_frame(edit buffer, layer: 1, needs: [unwanted]) }
+  expect read_reasons(edit buffer)
+    == [(0, :withdrawn), (1, :need_dropped), (2, :need_dropped), (3, :need_forgotten)]
 }
 
 test "a keyframe is asked for if withdrawing a frame breaks the picture" {
