@@ -69,7 +69,8 @@ test "waiting detail changes nothing for what's more important, while slices go 
         :send(count) => for _ in 0..count {
           if not twins.send(now) { break }
         }
-        :ask_budget(_, _) | :set_plan(_, _) | :withdraw(_) => panic("a plain run has none of these")
+        :ask_budget(_, _) | :set_voice_plan(_) | :set_layer_plan(_, _) | :withdraw(_) =>
+          panic("a plain run has none of these")
       }
 
       twins.compare_losses()

@@ -2,9 +2,7 @@
 
 import sendbuffer { Id, Link, Options, Refresh, SendBuffer, SliceInfo }
 import ./helpers { at, bytes, drain }
-import ./traffic {
-  Push, Run, Step, apply_plan, apply_push, planned_run, random_run, withdrawing_run,
-}
+import ./traffic { Push, Run, Step, apply_push, planned_run, random_run, withdrawing_run }
 
 data Seen {
   push: Push,
@@ -51,7 +49,8 @@ fn Watcher.follow(edit self, step: Step) {
       if not @receive() { break }
     }
     :ask_budget(layer, due_in) => _ = @buffer.budget(@now, layer, @now + due_in)
-    :set_plan(kind, plan) => apply_plan(edit @buffer, kind, plan)
+    :set_voice_plan(plan) => @buffer.set_voice_plan(plan)
+    :set_layer_plan(layer, plan) => @buffer.set_layer_plan(layer, plan)
     :withdraw(id) => @withdraw(id)
   }
 
@@ -163,7 +162,8 @@ test "an encoder that asks until there's no request is never given the same one 
 test "plans change nothing that's released or dropped" (seed: u64) {
   run = planned_run(seed)
   with_plans = watch(run)
-  without = watch(Run { ..run, steps: run.steps.filter(step => step is not :set_plan(_, _)) })
+  steps = run.steps.filter(step => step is not :set_voice_plan(_) | :set_layer_plan(_, _))
+  without = watch(Run { ..run, steps })
   expect with_plans.releases == without.releases and with_plans.items == without.items
 }
 

@@ -2,12 +2,14 @@
 // and works every answer out from scratch.
 
 import sendbuffer {
-  Fate, Id, Kind, LayerPlan, Link, Loss, Options, Reason, Refresh, SendBuffer, SliceInfo, Totals,
+  Fate, Id, Kind, LayerPlan, Link, Loss, Options, Plan, Reason, Refresh, SendBuffer, SliceInfo,
+  Totals,
 }
 import ./helpers { at, bytes }
-import ./traffic { Push, Run, apply_plan, apply_push, planned_run, random_run, withdrawing_run }
+import ./traffic { Push, Run, apply_push, planned_run, random_run, withdrawing_run }
 
 data Item {
+  id: Id,
   push: Push,
   pushed_at: MonotonicTime,
   deadline: MonotonicTime,
@@ -24,7 +26,8 @@ data Model {
   backlog: Int = 0,  // In millionths of a byte.
   items: List<Item> = [],
   losses: List<Loss> = [],
-  plans: Map<Kind, LayerPlan> = Map(),
+  voice_plan: Plan? = none,
+  layer_plans: [LayerPlan?; 16] = [none; 16],
   asked_at: MonotonicTime? = none,
   // For each layer, how many items had been pushed when it was last asked for.
   detail_asked_after: [Size; 16] = [0; 16],
@@ -35,7 +38,7 @@ fn importance(kind: Kind) -> Int {
 }
 
 fn Model.in_order(self) -> List<Id> {
-  waiting = @items.filter_map(item => if item.fate == :waiting { item.push.index } else { none })
+  waiting = @items.filter_map(item => if item.fate == :waiting { item.id } else { none })
   waiting.sorted_by(id => -importance(@items[id].push.kind))
 }
 
@@ -78,14 +81,25 @@ fn Model.ahead_of(self, layer: Int) -> List<Id> {
   @in_order().filter(id => importance(@items[id].push.kind) >= -layer)
 }
 
+// The sizes and periods that are planned for voice, and for the layers below this one.
+fn Model.plans_below(self, layer: Int) -> List<Plan> {
+  var plans = List<Plan>()
+  if @voice_plan is some(plan) { plans.push(plan) }
+  for lower in @layer_plans[..layer] {
+    if lower is some(plan) {
+      plans.push(Plan { usual_size: plan.usual_size, period: plan.period })
+    }
+  }
+
+  plans
+}
+
 // The link is taken to hold `held` millionths of a byte.
 fn Model.has_time(self, layer: Int, deadline: MonotonicTime, size: Int, held: Int) -> Bool {
   sending_time = deadline - @now - @link.delay
   var work = @ahead_of(layer).sum(id => @cost(id)) + @with_headers(size)
-  for kind, plan in @plans {
-    if importance(kind) > -layer {
-      work += (1 + max(sending_time, 0s) / plan.period) * @with_headers(plan.usual_size)
-    }
+  for plan in @plans_below(layer) {
+    work += (1 + max(sending_time, 0s) / plan.period) * @with_headers(plan.usual_size)
   }
 
   @link.bytes_per_second > 0
@@ -101,10 +115,8 @@ fn Model.free_bytes(self, layer: Int) -> Int? {
 
 fn Model.can_sustain(self, layer: Int) -> Bool {
   var needed = 0
-  for kind, plan in @plans {
-    if importance(kind) >= -layer {
-      needed += (@with_headers(plan.usual_size) * 1_000_000).ceil_div(plan.period.micros())
-    }
+  for plan in @plans_below(layer + 1) {
+    needed += (@with_headers(plan.usual_size) * 1_000_000).ceil_div(plan.period.micros())
   }
 
   @link.bytes_per_second > 0 and needed <= @link.bytes_per_second
@@ -140,27 +152,29 @@ fn Model.update(edit self, now: MonotonicTime, link: Link) {
   @shed()
 }
 
-fn Model.refusal(self, push: Push) -> Reason? {
-  for need in push.needs {
-    if push.index - need > @options.history { return :need_forgotten }
+fn Model.refusal(self, id: Id) -> Reason? {
+  for need in @items[id].push.needs {
+    if id - need > @options.history { return :need_forgotten }
     if @items[need].fate is :dropped(_) { return :need_dropped }
   }
 
   order = @in_order()
-  ahead = order[..order.find(push.index) else panic("it was just pushed")]
-  if @is_late(push.index, ahead) { return :late }
-  if @fits(ahead + [push.index]) { none } else { :no_room }
+  ahead = order[..order.find(id) else panic("it was just pushed")]
+  if @is_late(id, ahead) { return :late }
+  if @fits(ahead + [id]) { none } else { :no_room }
 }
 
-fn Model.push(edit self, push: Push, deadline: MonotonicTime) {
+fn Model.push(edit self, push: Push, deadline: MonotonicTime) -> Id {
+  id = @items.size
   missing = push.needs.filter(need => {
-    push.index - need > @options.history or @items[need].fate is :dropped(_)
+    id - need > @options.history or @items[need].fate is :dropped(_)
   })
 
-  @items.push(Item { push, pushed_at: @now, deadline, missing })
-  if @refusal(push) is some(reason) {
-    @items[push.index].refusal = reason
-    return @drop(push.index, reason)
+  @items.push(Item { id, push, pushed_at: @now, deadline, missing })
+  if @refusal(id) is some(reason) {
+    @items[id].refusal = reason
+    @drop(id, reason)
+    return id
   }
 
   @shed()
@@ -168,6 +182,8 @@ fn Model.push(edit self, push: Push, deadline: MonotonicTime) {
     @drop(@in_order().last() else panic("nothing always fits"), :no_room)
     @shed()
   }
+
+  id
 }
 
 fn Model.withdraw(edit self, id: Id) -> Bool {
@@ -204,7 +220,7 @@ fn Model.is_stuck(self, layer: Int) -> Bool {
     }
 
     if is_suspended and wait.last() is some(latest) {
-      if item.missing.all(need => need > latest.push.index) { wait.clear() }
+      if item.missing.all(need => need > latest.id) { wait.clear() }
     }
 
     wait.push(item)
@@ -216,7 +232,7 @@ fn Model.is_stuck(self, layer: Int) -> Bool {
 }
 
 fn Model.is_held(self, layer: Int) -> Bool {
-  plan = @plans.get(:video(layer)) else return false
+  plan = @layer_plans[layer] else return false
   free = @free_bytes(layer) else return true
   plan.min_fresh_size > free
     or not @has_time(layer, @now + plan.due_in, plan.min_fresh_size, held: @backlog)
@@ -286,8 +302,7 @@ fn compare(run: Run) {
       }
       :push(push) => {
         model.update(now, model.link)
-        model.push(push, now + push.due_in)
-        expect apply_push(edit buffer, now, push) == push.index
+        expect apply_push(edit buffer, now, push) == model.push(push, now + push.due_in)
       }
       :withdraw(id) => {
         model.update(now, model.link)
@@ -300,10 +315,15 @@ fn compare(run: Run) {
         slice = expected else break
         expect out[..slice.size] == model.items[slice.id].push.bytes[slice.offset..][..slice.size]
       }
-      :set_plan(kind, plan) => {
-        if plan is some(new) { model.plans[kind] = new } else { _ = model.plans.swap_remove(kind) }
-        apply_plan(edit buffer, kind, plan)
+      :set_voice_plan(plan) => {
+        model.voice_plan = plan
+        buffer.set_voice_plan(plan)
         continue  // It doesn't take the time.
+      }
+      :set_layer_plan(layer, plan) => {
+        model.layer_plans[layer] = plan
+        buffer.set_layer_plan(layer, plan)
+        continue
       }
       :ask_budget(layer, due_in) => {
         model.update(now, model.link)

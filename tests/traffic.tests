@@ -3,8 +3,8 @@
 import random
 import sendbuffer { Id, Kind, Layer, LayerPlan, Link, Options, Pacing, Plan, SendBuffer }
 
-// `index` is the id that it gets if every push of the run is made.
-pub data Push { index: Id, kind: Kind, bytes: List<u8>, needs: List<Id>, due_in: Duration }
+// In a run, each need is the position of an earlier push, which is its id if every push is made.
+pub data Push { kind: Kind, bytes: List<u8>, needs: List<Id>, due_in: Duration }
 
 pub type Step =
   | push(Push)
@@ -12,7 +12,8 @@ pub type Step =
   | set_link(Link)
   | send(Size)
   | ask_budget(Layer, Duration)
-  | set_plan(Kind, LayerPlan?)
+  | set_voice_plan(Plan?)
+  | set_layer_plan(Layer, LayerPlan?)
   | withdraw(Id)
 
 // The encoder asks for refreshes once in `ask_every` steps, so that requests can pile up.
@@ -90,14 +91,16 @@ fn planning_step(edit rng: random.Rng) -> Step {
   due_in = pick(edit rng, [0s, 10ms, 45ms, 100ms, 200ms, rng.below(500_000) * 1us, 1h])
   if rng.below(3) > 0 { return :ask_budget(layer, due_in) }
 
-  kind: Kind = if rng.below(4) == 0 { :voice } else { :video(layer) }
-  if rng.below(4) == 0 { return :set_plan(kind, none) }
-  :set_plan(kind, LayerPlan {
-    usual_size: pick(edit rng, [0, 1, 20, 100, 301]),
-    period: pick(edit rng, [7ms, 33ms, 50ms, 100ms, 1s]),
-    min_fresh_size: pick(edit rng, [0, 100, 600, 2000]),
-    due_in,
-  })
+  is_voice = rng.below(4) == 0
+  if rng.below(4) == 0 {
+    return if is_voice { :set_voice_plan(none) } else { :set_layer_plan(layer, none) }
+  }
+
+  usual_size = pick(edit rng, [0, 1, 20, 100, 301])
+  period = pick(edit rng, [7ms, 33ms, 50ms, 100ms, 1s])
+  if is_voice { return :set_voice_plan(Plan { usual_size, period }) }
+  min_fresh_size = pick(edit rng, [0, 100, 600, 2000])
+  :set_layer_plan(layer, LayerPlan { usual_size, period, min_fresh_size, due_in })
 }
 
 fn pick<T: Copy>(edit rng: random.Rng, choices: [T]) -> T { choices[rng.below(choices.size)] }
@@ -112,15 +115,15 @@ fn random_link(edit rng: random.Rng) -> Link {
 fn random_push(edit rng: random.Rng, earlier: [Push]) -> Push {
   kind: Kind = if rng.below(4) == 0 { :voice } else { :video(pick(edit rng, [0, 0, 1, 1, 2, 15])) }
   var needs = List<Id>()
-  for other in earlier.last_items(8) {
-    if kind is :video(layer) and other.kind is :video(other_layer) and other_layer <= layer {
-      if rng.below(4) == 0 { needs.push(other.index) }
+  for id in max(earlier.size - 8, 0)..earlier.size {
+    if kind is :video(layer) and earlier[id].kind is :video(other_layer) and other_layer <= layer {
+      if rng.below(4) == 0 { needs.push(id) }
     }
   }
 
   size = pick(edit rng, [0, 1, 50, 50, 100, 100, 256, 301, 600])
   due_in = pick(edit rng, [0s, 30ms, 60ms, 100ms, 200ms, 200ms, 500ms, 500ms, 1h])
-  Push { index: earlier.size, kind, bytes: rng.bytes(size), needs, due_in }
+  Push { kind, bytes: rng.bytes(size), needs, due_in }
 }
 
 // Up to 16 small frames, and then one that needs them all, in any order. Just one of them is in a
@@ -132,27 +135,18 @@ fn wide_frame(edit rng: random.Rng, first: Id) -> List<Push> {
   for i in 0..count {
     due_in = if i == urgent { pick(edit rng, [0s, 60ms, 100ms, 200ms]) } else { 1h }
     kind = Kind.video(rng.below(2))
-    pushes.push(Push { index: first + i, kind, bytes: rng.bytes(10), needs: [], due_in })
+    pushes.push(Push { kind, bytes: rng.bytes(10), needs: [], due_in })
   }
 
-  var needs = pushes.map(push => push.index)
+  var needs = List.filled_by(count, i => first + i)
   rng.shuffle(edit needs)
   kind = Kind.video(pick(edit rng, [1, 2]))
-  pushes + [Push { index: first + count, kind, bytes: rng.bytes(10), needs, due_in: 1h }]
+  pushes + [Push { kind, bytes: rng.bytes(10), needs, due_in: 1h }]
 }
 
 pub fn apply_push(edit buffer: SendBuffer, now: MonotonicTime, push: Push) -> Id {
   match push.kind {
     :voice => buffer.push_voice(now, push.bytes, now + push.due_in)
     :video(layer) => buffer.push_frame(now, push.bytes, layer, push.needs, now + push.due_in)
-  }
-}
-
-// Voice takes just the size and the period.
-pub fn apply_plan(edit buffer: SendBuffer, kind: Kind, plan: LayerPlan?) {
-  match kind {
-    :voice =>
-      buffer.set_voice_plan(plan.map(p => Plan { usual_size: p.usual_size, period: p.period }))
-    :video(layer) => buffer.set_layer_plan(layer, plan)
   }
 }

@@ -3,9 +3,9 @@
 // late, or be pushed out by less than its budget.
 
 import random
-import sendbuffer { Id, Kind, LayerPlan, Link, SendBuffer }
+import sendbuffer { Id, Kind, LayerPlan, Link, Plan, SendBuffer }
 import ./helpers { at, bytes, no_hurry, one_slice, take_slices }
-import ./traffic { Push, Run, apply_plan, apply_push, random_run }
+import ./traffic { Push, Run, apply_push, random_run }
 
 // Something that's pushed again and again.
 data Source { kind: Kind, size: Size, period: Duration, next_push: MonotonicTime, pushes: Int = 0 }
@@ -28,7 +28,8 @@ fn play(run: Run, step_count: Size) -> Call {
         if push.kind == :video(0) { call.frames.push(id) }
       }
       :send(count) => for _ in 0..count { _ = one_slice(edit call.buffer, call.now) }
-      :ask_budget(_, _) | :set_plan(_, _) | :withdraw(_) => panic("a plain run has none of these")
+      :ask_budget(_, _) | :set_voice_plan(_) | :set_layer_plan(_, _) | :withdraw(_) =>
+        panic("a plain run has none of these")
     }
   }
 
@@ -41,7 +42,14 @@ fn Call.plan_sources(edit self, edit rng: random.Rng, layer: Int) -> List<Source
   for kind in [Kind.voice, :video(0), :video(1), :video(2), :video(3)] {
     usual_size = rng.below(150)
     period = rng.between(10_000, 100_000) * 1us
-    apply_plan(edit @buffer, kind, LayerPlan { usual_size, period, min_fresh_size: 0, due_in: 0s })
+    match kind {
+      :voice => @buffer.set_voice_plan(Plan { usual_size, period })
+      :video(planned) => {
+        plan = LayerPlan { usual_size, period, min_fresh_size: 0, due_in: 0s }
+        @buffer.set_layer_plan(planned, plan)
+      }
+    }
+
     size = if is_ahead(kind, layer) { usual_size } else { rng.below(1000) }
     sources.push(Source { kind, size, period, next_push: @now + rng.below(2) * period / 3 })
   }
@@ -61,7 +69,7 @@ fn Call.step(edit self, edit sources: [Source]) {
     expect one_slice(edit @buffer, @now) is not none
   } else {
     @now = source.next_push
-    push = Push { index: 0, kind: source.kind, bytes: bytes(source.size), needs: [], due_in: 1h }
+    push = Push { kind: source.kind, bytes: bytes(source.size), needs: [], due_in: 1h }
     _ = apply_push(edit @buffer, @now, push)
     source.next_push += source.period
     source.pushes += 1
