@@ -2,7 +2,9 @@
 
 import sendbuffer { Id, Link, Options, Refresh, SendBuffer, SliceInfo }
 import ./helpers { at, bytes, drain }
-import ./traffic { Push, Run, Step, apply_push, planned_run, random_run, withdrawing_run }
+import ./traffic {
+  Push, Run, Step, apply_push, apply_step, planned_run, random_run, withdrawing_run,
+}
 
 data Seen {
   push: Push,
@@ -48,9 +50,8 @@ fn Watcher.follow(edit self, step: Step) {
     :send(count) => for _ in 0..count {
       if not @receive() { break }
     }
-    :ask_budget(layer, due_in) => _ = @buffer.budget(@now, layer, @now + due_in)
-    :set_voice_plan(plan) => @buffer.set_voice_plan(plan)
-    :set_layer_plan(layer, plan) => @buffer.set_layer_plan(layer, plan)
+    :ask_budget(_, _) | :set_voice_plan(_) | :set_layer_plan(_, _) =>
+      apply_step(edit @buffer, @now, step)
     :withdraw(id) => @withdraw(id)
   }
 

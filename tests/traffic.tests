@@ -2,6 +2,7 @@
 
 import random
 import sendbuffer { Id, Kind, Layer, LayerPlan, Link, Options, Pacing, Plan, SendBuffer }
+import ./helpers { one_slice }
 
 // In a run, each need is the position of an earlier push, which is its id if every push is made.
 pub data Push { kind: Kind, bytes: List<u8>, needs: List<Id>, due_in: Duration }
@@ -148,5 +149,20 @@ pub fn apply_push(edit buffer: SendBuffer, now: MonotonicTime, push: Push) -> Id
   match push.kind {
     :voice => buffer.push_voice(now, push.bytes, now + push.due_in)
     :video(layer) => buffer.push_frame(now, push.bytes, layer, push.needs, now + push.due_in)
+  }
+}
+
+// Makes a step's calls, for a test that doesn't look at their answers. A wait has none, since the
+// test keeps the time.
+pub fn apply_step(edit buffer: SendBuffer, now: MonotonicTime, step: Step) {
+  match step {
+    :push(push) => _ = apply_push(edit buffer, now, push)
+    :wait(_) => {}
+    :set_link(link) => buffer.set_link(now, link)
+    :send(count) => for _ in 0..count { _ = one_slice(edit buffer, now) }
+    :ask_budget(layer, due_in) => _ = buffer.budget(now, layer, now + due_in)
+    :set_voice_plan(plan) => buffer.set_voice_plan(plan)
+    :set_layer_plan(layer, plan) => buffer.set_layer_plan(layer, plan)
+    :withdraw(id) => _ = buffer.withdraw(now, id)
   }
 }

@@ -5,7 +5,7 @@
 import random
 import sendbuffer { Id, Kind, LayerPlan, Link, Plan, SendBuffer }
 import ./helpers { at, bytes, no_hurry, one_slice, take_slices }
-import ./traffic { Push, Run, apply_push, random_run }
+import ./traffic { Push, Run, apply_push, apply_step, random_run, withdrawing_run }
 
 // Something that's pushed again and again.
 data Source { kind: Kind, size: Size, period: Duration, next_push: MonotonicTime, pushes: Int = 0 }
@@ -15,25 +15,27 @@ fn is_ahead(kind: Kind, layer: Int) -> Bool { not (kind is :video(other) and oth
 // A caller with a timer only takes slices when it ticks. Others take each as soon as it may go.
 data Timer { next_tick: MonotonicTime, period: Duration }
 
-data Call { buffer: SendBuffer, now: MonotonicTime, frames: List<Id> = [], timer: Timer? = none }
+// `kinds` has the kind of each item that the run pushed, by id.
+data Call { buffer: SendBuffer, now: MonotonicTime, kinds: List<Kind> = [], timer: Timer? = none }
 
 fn play(run: Run, step_count: Size) -> Call {
   var call = Call { buffer: SendBuffer.new(at(0), run.link, run.options), now: at(0) }
   for step in run.steps[..step_count] {
-    match step {
-      :wait(time) => call.now += time.abs()
-      :set_link(link) => call.buffer.set_link(call.now, link)
-      :push(push) => {
-        id = apply_push(edit call.buffer, call.now, push)
-        if push.kind == :video(0) { call.frames.push(id) }
-      }
-      :send(count) => for _ in 0..count { _ = one_slice(edit call.buffer, call.now) }
-      :ask_budget(_, _) | :set_voice_plan(_) | :set_layer_plan(_, _) | :withdraw(_) =>
-        panic("a plain run has none of these")
-    }
+    if step is :wait(time) { call.now += time.abs() }
+    if step is :push(push) { call.kinds.push(push.kind) }
+    apply_step(edit call.buffer, call.now, step)
   }
 
   call
+}
+
+fn Call.sent_basic_frames(self) -> List<Id> {
+  var ids = List<Id>()
+  for id, kind in @kinds {
+    if kind == :video(0) and @buffer.fate(id) == :sent { ids.push(id) }
+  }
+
+  ids
 }
 
 // Gives each kind a plan, which only those ahead of `layer` will keep to.
@@ -92,6 +94,13 @@ test "so it is if slices are taken within a burst of the push, and then once a b
   push_within_budgets(run, edit rng, has_timer: true)
 }
 
+test "so it is after earlier plans and withdrawals" (seed: u64) {
+  set_time_limit(120s)
+  var rng = random.new(seed +% 2), run = withdrawing_run(seed)
+  run.options.pacing.burst = rng.between(1000, 60_000) * 1us
+  push_within_budgets(run, edit rng, has_timer: each(false, true))
+}
+
 // Most often it's the whole burst, since that's the hardest case.
 fn up_to(burst: Duration, edit rng: random.Rng) -> Duration {
   if rng.below(3) > 0 { burst } else { burst * rng.between(1, 10) / 10 }
@@ -113,7 +122,7 @@ fn push_within_budgets(take run: Run, edit rng: random.Rng, has_timer: Bool) {
     budget = call.buffer.budget(call.now, layer, deadline) else continue
 
     size = if rng.below(4) > 0 { budget } else { rng.below(budget + 1) }
-    needs = call.frames.filter(id => call.buffer.fate(id) == :sent).last_items(2)
+    needs = call.sent_basic_frames().last_items(2)
     frame = call.buffer.push_frame(call.now, bytes(size), layer, needs, deadline)
     expect call.buffer.fate(frame) == :waiting
     if has_timer {
