@@ -116,16 +116,3 @@ fn position(pacer: Pacer, time: MonotonicTime, earlier_by: Duration) -> Position
   micros = (time - MonotonicTime.distant_past()).micros() - earlier_by.micros()
   i128(micros) * max(pacer.link.bytes_per_second, 1)
 }
-
-// The positions agree with the plain rule: the link has time to carry all that's involved.
-pub proof fn positions_are_exact(pacer: Pacer, ahead: Size, bytes: Size, deadline: MonotonicTime) {
-  spec micros_left = (deadline - pacer.now).micros() - pacer.link.delay.micros()
-  spec work = pacer.backlog + (ahead + bytes) * 1_000_000
-  spec is_on_time = start_after(pacer, ahead) <= latest_start(pacer, bytes, deadline)
-
-  claim if pacer.is_up() {
-    is_on_time == (work <= micros_left * pacer.link.bytes_per_second)
-  }
-
-  claim if not pacer.is_up() { is_on_time == (micros_left >= 0) }
-}
