@@ -318,7 +318,7 @@ pub fn SendBuffer.next_slice(edit self, now: MonotonicTime, edit out: [u8]) -> S
   // From any earlier slice to this one, the link gets at most one window more than it could carry.
   claim if result is some(slice) {
     @pacer.has_released(old @pacer, now, slice.size)
-      and every mark in @pacer.marks { @pacer.totals.lead_since(mark) <= @pacer.window }
+      and every mark in @pacer.marks { @pacer.usage.lead_since(mark) <= @pacer.window }
   } else {
     @pacer.has_idled(old @pacer, now)
   }
@@ -415,9 +415,9 @@ pub fn SendBuffer.budget(
 
 // Whether the link is up, and fast enough for the plans of voice, this layer and all lower ones.
 pub fn SendBuffer.can_sustain(self, layer: Layer) -> Bool {
-  spec needed = @plans.needed_above(terms_of(@pacer), rank_of(:video(layer)) + 1)
+  spec rate = @plans.rate_above(terms_of(@pacer), rank_of(:video(layer)) + 1)
 
-  claim result == (@pacer.is_up() and needed <= @pacer.link.bytes_per_second)
+  claim result == (@pacer.is_up() and rate <= @pacer.link.bytes_per_second)
 
   @plans.are_sustained(@pacer, rank_of(:video(layer)))
 }

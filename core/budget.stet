@@ -31,7 +31,7 @@ pub spec fn has_time_for(
   ahead = work_above(stories, terms, rank + 1) + plans.expected_above(terms, rank, sending_time)
   work = ahead + wire_size(terms, size)
 
-  // With margins, that's also so if the link holds one burst, in place of what it really holds.
+  // With margins, that's also so with a backlog of one burst, in place of the real one.
   speed = pacer.link.bytes_per_second
   is_on_time(pacer, work, deadline)
     and if fit is :with_margins {
@@ -97,12 +97,12 @@ pub fn largest_frame(
   Int(min(by_time, i128(by_memory)))
 }
 
-// The whole bytes that the link can carry in this time, after those that it still holds.
+// The whole bytes that the link can carry in this time, after its backlog.
 fn spare_bytes(pacer: Pacer, time: Duration, fit: Fit) -> i128 {
   speed = pacer.link.bytes_per_second
   burst = speed * pacer.pacing.burst.micros()
-  held = if fit is :with_margins { max(pacer.backlog, burst) } else { pacer.backlog }
-  (i128(time.micros()) * speed - held).floor_div(parts_per_byte)
+  backlog = if fit is :with_margins { max(pacer.backlog, burst) } else { pacer.backlog }
+  (i128(time.micros()) * speed - backlog).floor_div(parts_per_byte)
 }
 
 // The largest payload that takes at most this many bytes, with a header for each slice.

@@ -27,7 +27,7 @@ pub data Pacing {
   // An idle one still waits for the first slice after a push, so a budget leaves a burst for that.
   burst: Burst = 10ms,
   // A slice is what the link carries in one burst, within these bounds. So slices shrink as the
-  // link fades, and voice isn't held up for long by video that has just left.
+  // link fades, and voice isn't delayed for long by video that has just left.
   min_slice: SliceSize = 128,
   max_slice: SliceSize = 1200,
   // What the caller adds to each slice. It counts against the allowance.
@@ -36,9 +36,9 @@ pub data Pacing {
 
 type Parts = Int where 0 <= it <= 1 << 61
 
-// Running totals that only the proofs see: the bytes that were released, and the millionths of a
-// byte that the link had time to carry.
-pub spec data Totals { released: Int, capacity: Int }
+// The link's use so far, which only the proofs see: the bytes that were released, and the
+// millionths of a byte that the link had time to carry.
+pub spec data Usage { released: Int, capacity: Int }
 
 pub type Pacer {
   pub readonly pacing: Pacing,
@@ -47,39 +47,39 @@ pub type Pacer {
   pub readonly slice_size: SliceSize,
   pub readonly window: Parts,
   pub readonly backlog: Parts = 0,
-  pub readonly totals: ProofOnly<Totals> = proof_only(Totals { released: 0, capacity: 0 }),
-  // The totals just before each release, which is where a stretch of the call can start.
-  pub readonly marks: ProofOnly<List<Totals>> = proof_only([]),
+  pub readonly usage: ProofOnly<Usage> = proof_only(Usage { released: 0, capacity: 0 }),
+  // The usage just before each release, which is where a stretch of the call can start.
+  pub readonly marks: ProofOnly<List<Usage>> = proof_only([]),
 }
   claim @pacing.min_slice <= @slice_size <= @pacing.max_slice
   claim @window
     == (@slice_size + @pacing.header_size) * 1_000_000
       + @link.bytes_per_second * @pacing.burst.micros()
   // The backlog never understates how far the releases have run ahead of the link.
-  claim @totals.released * 1_000_000 - @totals.capacity <= @backlog
-  claim every mark in @marks { @totals.lead_since(mark) <= @backlog }
+  claim @usage.released * 1_000_000 - @usage.capacity <= @backlog
+  claim every mark in @marks { @usage.lead_since(mark) <= @backlog }
 
 // How far the releases since a mark have run ahead of the link, in millionths of a byte.
-pub spec fn Totals.lead_since(self, mark: Totals) -> Int {
+pub spec fn Usage.lead_since(self, mark: Usage) -> Int {
   (@released - mark.released) * 1_000_000 - (@capacity - mark.capacity)
 }
 
-// The totals at a later time, if nothing is released and the link stays as it is.
-pub spec fn Pacer.totals_at(self, time: MonotonicTime) -> Totals {
+// The usage at a later time, if nothing is released and the link stays as it is.
+pub spec fn Pacer.usage_at(self, time: MonotonicTime) -> Usage {
   carried = max(0, (time - @now).micros()) * @link.bytes_per_second
-  Totals { ..@totals, capacity: @totals.capacity + carried }
+  Usage { ..@usage, capacity: @usage.capacity + carried }
 }
 
 // Time has passed until `time`, and nothing was released.
 pub spec fn Pacer.has_idled(self, before: Pacer, time: MonotonicTime) -> Bool {
-  @now == max(time, before.now) and @totals == before.totals_at(time) and @marks == before.marks
+  @now == max(time, before.now) and @usage == before.usage_at(time) and @marks == before.marks
 }
 
 // Time has passed until `time`, and then one slice of this size was released, with its header.
 pub spec fn Pacer.has_released(self, before: Pacer, time: MonotonicTime, size: Int) -> Bool {
-  mark = before.totals_at(time)
+  mark = before.usage_at(time)
   @now == max(time, before.now)
-    and @totals == Totals { ..mark, released: mark.released + size + @pacing.header_size }
+    and @usage == Usage { ..mark, released: mark.released + size + @pacing.header_size }
     and @marks == before.marks + [mark]
 }
 
@@ -105,7 +105,7 @@ pub fn Pacer.advance(edit self, now: MonotonicTime) {
   carried = i128((now - @now).micros()) * i128(@link.bytes_per_second)
   @backlog = if carried >= @backlog { 0 } else { @backlog - Int(carried) }
   @now = now
-  @totals = proof_only(Totals { ..@totals, capacity: @totals.capacity + carried })
+  @usage = proof_only(Usage { ..@usage, capacity: @usage.capacity + carried })
 }
 
 // The pacer as it would be if nothing were released for a whole burst.
@@ -115,7 +115,7 @@ pub spec fn Pacer.after_a_burst(self) -> Pacer {
   later
 }
 
-// The time up to `now` counts at the old speed. The backlog stays, since the link still holds it.
+// The time up to `now` counts at the old speed. The backlog stays, for the link to carry later.
 pub fn Pacer.set_link(edit self, now: MonotonicTime, link: Link) {
   claim @now == max(now, old @now) and @link == link
   claim @backlog == max(0, old @backlog - (@now - old @now).micros() * old @link.bytes_per_second)
@@ -162,18 +162,18 @@ pub fn Pacer.try_release(edit self, size: Size) -> Bool {
   claim if not @is_up() { not result } else if old @backlog == 0 { result }
 
   // Over the whole call, the releases are at most one window ahead of what the link could carry.
-  claim if result { @totals.released * 1_000_000 <= @totals.capacity + @window }
+  claim if result { @usage.released * 1_000_000 <= @usage.capacity + @window }
 
   // The same goes for any stretch that ends here, so time that the link spent idle earns nothing.
   claim if result {
-    every mark in @marks { @totals.lead_since(mark) <= @window }
+    every mark in @marks { @usage.lead_since(mark) <= @window }
   }
 
   backlog = @backlog + (size + @pacing.header_size) * parts_per_byte
   if not @is_up() or backlog > @window { return false }
   @backlog = backlog
-  @marks = proof_only(@marks + [@totals])
-  @totals = proof_only(Totals { ..@totals, released: @totals.released + cost })
+  @marks = proof_only(@marks + [@usage])
+  @usage = proof_only(Usage { ..@usage, released: @usage.released + cost })
   true
 }
 

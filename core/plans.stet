@@ -103,43 +103,39 @@ proof fn expected_grows(plans: Plans, terms: Terms, from: Int, to: Int, sending_
   if from < to { expected_grows(plans, terms, from, to - 1, sending_time) }
 }
 
-// A plan needs its usual payload, with headers, once a period.
-spec fn need_of(plan: Plan?, terms: Terms) -> Int {
+// A plan's rate is its usual payload, with headers, once a period.
+spec fn rate_of(plan: Plan?, terms: Terms) -> Int {
   known = plan else return 0
   (wire_size(terms, known.usual_size) * 1_000_000).ceil_div(known.period.micros())
 }
 
-// The bytes a second that are needed by all that's more important than this rank.
-pub spec fn Plans.needed_above(self, terms: Terms, rank: Int) -> Int {
+// The bytes a second that are planned for all that's more important than this rank.
+pub spec fn Plans.rate_above(self, terms: Terms, rank: Int) -> Int {
   require 0 <= rank <= rank_count
   decreases rank
 
-  if rank == 0 {
-    0
-  } else {
-    @needed_above(terms, rank - 1) + need_of(@at(rank - 1), terms)
-  }
+  if rank == 0 { 0 } else { @rate_above(terms, rank - 1) + rate_of(@at(rank - 1), terms) }
 }
 
 // Whether the link is fast enough for the plans of this rank and of all that are more important.
 pub fn Plans.are_sustained(self, pacer: Pacer, rank: Rank) -> Bool {
   claim result
-    == (pacer.is_up() and @needed_above(terms_of(pacer), rank + 1) <= pacer.link.bytes_per_second)
+    == (pacer.is_up() and @rate_above(terms_of(pacer), rank + 1) <= pacer.link.bytes_per_second)
 
-  var needed = i128(0)
+  var rate = i128(0)
   for each_rank in 0..rank + 1 {
-    invariant needed == @needed_above(terms_of(pacer), each_rank)
-    invariant 0 <= needed <= each_rank * (1 << 100)
+    invariant rate == @rate_above(terms_of(pacer), each_rank)
+    invariant 0 <= rate <= each_rank * (1 << 100)
 
-    if @at(each_rank) is some(plan) { needed += needed_speed(pacer, plan) }
+    if @at(each_rank) is some(plan) { rate += usual_rate(pacer, plan) }
   }
 
-  pacer.is_up() and needed <= pacer.link.bytes_per_second
+  pacer.is_up() and rate <= pacer.link.bytes_per_second
 }
 
 // In bytes a second, rounded up.
-fn needed_speed(pacer: Pacer, plan: Plan) -> i128 {
-  claim result == need_of(plan, terms_of(pacer)) and 0 <= result <= 1 << 100
+fn usual_rate(pacer: Pacer, plan: Plan) -> i128 {
+  claim result == rate_of(plan, terms_of(pacer)) and 0 <= result <= 1 << 100
 
   micros = plan.period.micros()
   (usual_cost(pacer, plan) * 1_000_000 + micros - 1) / micros

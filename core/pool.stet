@@ -1,4 +1,4 @@
-// Holds payloads in fixed memory, as chains of equal blocks. Payloads can be freed in any order
+// Keeps payloads in fixed memory, as chains of equal blocks. Payloads can be freed in any order
 // without leaving gaps, so whether one fits depends only on its size.
 
 const block_size = 256

@@ -1,4 +1,4 @@
-// Holds the waiting items in the order that they'll be sent. There's a lane for each rank, and each
+// Keeps the waiting items in the order that they'll be sent. There's a lane for each rank, and each
 // lane is a doubly linked list in the order of pushing.
 //
 // An item is only ever delayed by what's ahead of it in that order. So one pass from the front
@@ -21,7 +21,7 @@ import ./ledger { Ledger }
 import ./losses { Loss }
 import ./pacer { Pacer }
 import ./pool { Capacity, ItemLimit, Payload, Pool }
-import ./room { Limits, count_through, held_in, held_through, would_fit }
+import ./room { Limits, count_through, used_bytes_in, used_bytes_through, would_fit }
 import ./story {
   Story, are_decodable, are_decodable_before, are_decodable_until, are_numbered, ends_with_push,
   is_waiting_id, lacks_a_need, only_changes_lane, only_drops, only_drops_dependents, only_withdraws,
@@ -49,7 +49,7 @@ type Lane {
   last: Slot? = none,
   count: Size = 0,
   // The whole sizes of its payloads, which keep their memory until they're finished.
-  held_bytes: Size = 0,
+  used_bytes: Size = 0,
   // The bytes that the link has to carry for this lane, with headers.
   cost: Int = 0,
   // If the link gets to this lane by here, all of its items are on time, and needn't be looked at.
@@ -75,7 +75,7 @@ pub type Queue {
     @lanes[rank].count == @items.count(item => item.is_in_lane(rank))
   }
   claim every rank in 0..rank_count {
-    @lanes[rank].held_bytes
+    @lanes[rank].used_bytes
       == @items.sum(item => if item.is_in_lane(rank) { item.payload.size } else { 0 })
   }
   claim every item in @items {
@@ -114,7 +114,7 @@ pub fn Queue.can_make_room(self, rank: Rank, size: Size) -> Bool {
   if @pool.has_room(size) { return true }
   lesser = @lanes[rank + 1..]
   lesser.any(lane => lane.count > 0)
-    and size <= @pool.free_bytes + lesser.sum(lane => lane.held_bytes)
+    and size <= @pool.free_bytes + lesser.sum(lane => lane.used_bytes)
 }
 
 // The largest item that would fit on those terms, if even an empty one would.
@@ -128,7 +128,7 @@ pub fn Queue.room_for(self, rank: Rank, stories: ProofOnly<List<Story>>) -> Size
   proof room_is_judged_rightly(self, stories, rank, 0)
   proof lesser_lanes(self, stories, rank)
   if not @can_make_room(rank, 0) { return none }
-  @pool.free_bytes + @lanes[rank + 1..].sum(lane => lane.held_bytes)
+  @pool.free_bytes + @lanes[rank + 1..].sum(lane => lane.used_bytes)
 }
 
 // Drops items from the very back until there's room. Nothing that's waiting can depend on the last
@@ -418,7 +418,7 @@ fn Queue.append(
   deadline: MonotonicTime,
 ) -> Slot {
   proved require @has_room(bytes.size), every item in @items { item.id < id or not item.is_waiting }
-  proved require @has_small_costs(), @lanes[rank].held_bytes + bytes.size <= 1 << 39
+  proved require @has_small_costs(), @lanes[rank].used_bytes + bytes.size <= 1 << 39
 
   claim @is_waiting(result)
     and not (old self).is_waiting(result)
@@ -437,7 +437,7 @@ fn Queue.append(
   claim @lanes[rank].latest_start
     <= due(pacer.link, deadline) - stretch(pacer.link, @lanes[rank].cost)
   claim old @lanes[rank].count == 0 or @lanes[rank].latest_start <= old @lanes[rank].latest_start
-  claim @lanes[rank].held_bytes == old @lanes[rank].held_bytes + bytes.size
+  claim @lanes[rank].used_bytes == old @lanes[rank].used_bytes + bytes.size
   claim @pool.free_bytes == old @pool.free_bytes - bytes.size
     and @pool.free_items == old @pool.free_items - 1
 
@@ -460,7 +460,7 @@ fn Queue.append(
   latest_start = forecast.latest_start(pacer, lane.cost, deadline)
   if lane.count == 0 or latest_start < lane.latest_start { lane.latest_start = latest_start }
   lane.count += 1
-  lane.held_bytes += bytes.size
+  lane.used_bytes += bytes.size
   @lanes_used = max(@lanes_used, rank + 1)
   slot
 }
@@ -508,11 +508,11 @@ fn Queue.remove(edit self, slot: Slot) {
     first: @lanes[rank].first,
     last: @lanes[rank].last,
     count: @lanes[rank].count,
-    held_bytes: @lanes[rank].held_bytes,
+    used_bytes: @lanes[rank].used_bytes,
   }
 
   claim @lanes[rank].count == old @lanes[rank].count - 1
-  claim @lanes[rank].held_bytes == old @lanes[rank].held_bytes - size
+  claim @lanes[rank].used_bytes == old @lanes[rank].used_bytes - size
   claim @pool.free_bytes == old @pool.free_bytes + size
     and @pool.free_items == old @pool.free_items + 1
 
@@ -531,7 +531,7 @@ fn Queue.remove(edit self, slot: Slot) {
   }
 
   lane.count -= 1
-  lane.held_bytes -= item.payload.size
+  lane.used_bytes -= item.payload.size
   @pool.free(item.payload)
   @items[slot].next = @first_free
   @items[slot].is_waiting = proof_only(false)

@@ -101,7 +101,7 @@ pub proof fn a_refusal_changes_nothing(
 pub proof fn totals_are_small(queue: Queue, stories: [Story], terms: Terms, rank: Rank) {
   require queue.matches(stories)
 
-  claim queue.lanes[rank].held_bytes + queue.pool.free_bytes <= 1 << 39
+  claim queue.lanes[rank].used_bytes + queue.pool.free_bytes <= 1 << 39
   claim work_in(stories, terms, rank) <= 1 << 56
 
   timing.work_is_bounded(stories, terms, rank)

@@ -23,9 +23,9 @@ pub spec fn Queue.matches(self, stories: [Story]) -> Bool {
     })
     and every rank in 0..rank_count {
       @lanes[rank].count == stories.count(story => story.waits_in(rank))
-        and @lanes[rank].held_bytes == held_in(stories, rank)
+        and @lanes[rank].used_bytes == used_bytes_in(stories, rank)
     }
-    and @pool.free_bytes + held_through(stories, layer_count) == @limits.capacity
+    and @pool.free_bytes + used_bytes_through(stories, layer_count) == @limits.capacity
     and @pool.free_items + count_through(stories, layer_count) == @limits.max_items
 }
 
@@ -52,8 +52,8 @@ proof fn still_matched(before: Queue, after: Queue, stories: [Story], slot: Slot
   require every rank in 0..rank_count {
     is_freed = rank == was.rank and not story.is_waiting()
     after.lanes[rank].count == before.lanes[rank].count - (if is_freed { 1 } else { 0 })
-      and after.lanes[rank].held_bytes
-        == before.lanes[rank].held_bytes - (if is_freed { story.bytes.size } else { 0 })
+      and after.lanes[rank].used_bytes
+        == before.lanes[rank].used_bytes - (if is_freed { story.bytes.size } else { 0 })
   }
 
   claim after.matches(stories.with_item_at(was.id, story))
@@ -80,8 +80,8 @@ proof fn lesser_lanes(queue: Queue, stories: [Story], rank: Int) {
   require queue.matches(stories), 0 <= rank < rank_count
   decreases rank_count - rank
 
-  claim queue.lanes[rank + 1..].sum(lane => lane.held_bytes)
-    == held_through(stories, layer_count) - held_through(stories, rank)
+  claim queue.lanes[rank + 1..].sum(lane => lane.used_bytes)
+    == used_bytes_through(stories, layer_count) - used_bytes_through(stories, rank)
   claim queue.lanes[rank + 1..].sum(lane => lane.count)
     == count_through(stories, layer_count) - count_through(stories, rank)
 

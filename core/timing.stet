@@ -3,7 +3,7 @@
 import ./forecast { Terms, due, is_on_time, reached, stretch, terms_of, wire_size }
 import ./kinds { Rank, SliceInfo, layer_count, rank_count }
 import ./pacer { Pacer }
-import ./room { count_through, held_in, held_through }
+import ./room { count_through, used_bytes_in, used_bytes_through }
 import ./story { Story, are_numbered, only_changes_lane, only_drops }
 
 // An item that has been accepted, and that others are making way for.
@@ -35,7 +35,7 @@ pub spec fn work_above(stories: [Story], terms: Terms, rank: Int) -> Int {
   stories.sum(story => if story.rank() < rank { work(story, terms) } else { 0 })
 }
 
-// The newcomer only holds up the ranks that are behind its own.
+// The newcomer only delays the ranks that are behind its own.
 pub spec fn work_of_newcomer(newcomer: Newcomer?, terms: Terms, behind: Int) -> Int {
   if newcomer is some(item) and item.rank < behind { wire_size(terms, item.size) } else { 0 }
 }
@@ -225,7 +225,7 @@ pub proof fn one_lane_on_time(
   claim are_on_time_before(stories, pacer, newcomer, rank + 1)
 }
 
-// A new item at the back of a lane holds up nothing that's already in the lane.
+// A new item at the back of a lane delays nothing that's already in the lane.
 pub proof fn pushing_keeps_a_start(stories: [Story], terms: Terms, new: Story, start: Int) {
   spec rank = new.rank()
   spec all = work_in(stories, terms, rank) + work(new, terms)
@@ -339,9 +339,10 @@ pub proof fn work_is_bounded(stories: [Story], terms: Terms, rank: Int) {
     if story.is_waiting() { story.released >= 0 }
   }
 
-  claim held_in(stories, rank) <= held_through(stories, layer_count)
+  claim used_bytes_in(stories, rank) <= used_bytes_through(stories, layer_count)
   claim work_in(stories, terms, rank)
-    <= 65_537 * held_through(stories, layer_count) + 65_536 * count_through(stories, layer_count)
+    <= 65_537 * used_bytes_through(stories, layer_count)
+      + 65_536 * count_through(stories, layer_count)
 
   if not stories.is_empty() { work_is_bounded(stories[..stories.size - 1], terms, rank) }
 }

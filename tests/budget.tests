@@ -38,14 +38,14 @@ test "there's no budget while the link is down" {
   expect buffer.budget(at(0), 0, each(at(1300), no_hurry)) is none
 }
 
-test "what's ahead counts against the budget, whether it's waiting or the link holds it" {
+test "what's ahead counts against the budget, whether it's waiting or in the backlog" {
   var buffer = busy_buffer(Options {})
   expect budgets(edit buffer) == [2320, 2320, 1320]
   expect [0, 1, 2].map(_ => one_slice(edit buffer, at(0))?.size) == [80, 128, none]
   expect budgets(edit buffer) == [2420, 2420, 1420]
 }
 
-test "a budget counts the link as holding a burst, or more if it really does" {
+test "a budget counts the backlog as a burst, or more if it really is" {
   var buffer = buffer_at_100k()
   expect buffer.budget(at(0), 0, at(1310)) == 0 and buffer.budget(at(0), 0, at(1310) - 1us) is none
   _ = buffer.push_frame(at(0), bytes(5000), 1, [], at(1500))

@@ -71,7 +71,7 @@ fn Model.fits(self, ids: [Id]) -> Bool {
 }
 
 fn Model.is_within_budget(self, layer: Int, deadline: MonotonicTime, size: Int) -> Bool {
-  @has_time(layer, deadline, size, held: max(@backlog, @burst()))
+  @has_time(layer, deadline, size, backlog: max(@backlog, @burst()))
     and @free_bytes(layer) is some(free)
     and size <= free / 2
 }
@@ -94,8 +94,8 @@ fn Model.plans_below(self, layer: Int) -> List<Plan> {
   plans
 }
 
-// The link is taken to hold `held` millionths of a byte.
-fn Model.has_time(self, layer: Int, deadline: MonotonicTime, size: Int, held: Int) -> Bool {
+// The link is taken to have this backlog, in millionths of a byte.
+fn Model.has_time(self, layer: Int, deadline: MonotonicTime, size: Int, backlog: Int) -> Bool {
   sending_time = deadline - @now - @link.delay
   var work = @ahead_of(layer).sum(id => @cost(id)) + @with_headers(size)
   for plan in @plans_below(layer) {
@@ -103,7 +103,7 @@ fn Model.has_time(self, layer: Int, deadline: MonotonicTime, size: Int, held: In
   }
 
   @link.bytes_per_second > 0
-    and held + work * 1_000_000 <= sending_time.micros() * @link.bytes_per_second
+    and backlog + work * 1_000_000 <= sending_time.micros() * @link.bytes_per_second
 }
 
 // It's none if there's no room for one more item.
@@ -114,12 +114,12 @@ fn Model.free_bytes(self, layer: Int) -> Int? {
 }
 
 fn Model.can_sustain(self, layer: Int) -> Bool {
-  var needed = 0
+  var rate = 0
   for plan in @plans_below(layer + 1) {
-    needed += (@with_headers(plan.usual_size) * 1_000_000).ceil_div(plan.period.micros())
+    rate += (@with_headers(plan.usual_size) * 1_000_000).ceil_div(plan.period.micros())
   }
 
-  @link.bytes_per_second > 0 and needed <= @link.bytes_per_second
+  @link.bytes_per_second > 0 and rate <= @link.bytes_per_second
 }
 
 fn Model.drop(edit self, id: Id, reason: Reason) {
@@ -235,7 +235,7 @@ fn Model.is_held(self, layer: Int) -> Bool {
   plan = @layer_plans[layer] else return false
   free = @free_bytes(layer) else return true
   plan.min_fresh_size > free
-    or not @has_time(layer, @now + plan.due_in, plan.min_fresh_size, held: @backlog)
+    or not @has_time(layer, @now + plan.due_in, plan.min_fresh_size, backlog: @backlog)
     or (layer > 0 and not @can_sustain(layer))
 }
 

@@ -17,7 +17,7 @@ test "with no plans, any link that's up sustains every layer" {
   expect_least_speed(buffer_at_10k(), layer: each(0, 15), speed: 1)
 }
 
-test "each plan's need is rounded up by itself" {
+test "each plan's rate is rounded up by itself" {
   var buffer = buffer_at_10k()
   buffer.set_voice_plan(Plan { usual_size: 10, period: 3s })
   buffer.set_layer_plan(0, LayerPlan { ..basic_plan, usual_size: 10, period: 3s })
