@@ -114,7 +114,8 @@ pub type SendBuffer { pacer: Pacer, queue: Queue, ledger: Ledger, plans: Plans =
   claim every pub method except [set_link] { @pacer.link == old @pacer.link }
   claim every pub method except [set_voice_plan, set_layer_plan] { @plans == old @plans }
 
-// Takes all the memory that the buffer will ever use.
+// Reserves all the memory that the buffer will ever use. The system may only supply it as it's
+// used.
 pub fn SendBuffer.new(now: MonotonicTime, link: Link, options: Options = Options {}) -> SendBuffer {
   claim result.queue.limits == Limits { capacity: options.capacity, max_items: options.max_items }
   claim result.ledger.history.size() == options.history
@@ -474,7 +475,9 @@ pub fn SendBuffer.totals(self, kind: Kind) -> Totals {
   @ledger.losses.totals_for(kind)
 }
 
-// Lets time pass. Every other call that takes the time does this first.
+// Lets time pass, and drops what has become late. The other calls that take the time do this first,
+// except that a `push_frame` which fails changes nothing, and `set_link` judges what's late by the
+// new link alone.
 pub fn SendBuffer.advance(edit self, now: MonotonicTime) {
   claim never allocates
   claim terminates
