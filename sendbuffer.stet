@@ -81,8 +81,8 @@ BadNeeds is Shown {
   }
 }
 
-// Nothing gets around the reasons that `Queue.drop` and `SendBuffer.push` have to prove.
-claim never uses Ledger.settle_dropped except [Queue.drop]
+// Nothing gets around the reasons that these two have to prove for a drop.
+claim never uses Ledger.settle_dropped except [Queue.drop_ignoring_cost]
 claim never uses Ledger.add_dropped except [SendBuffer.push]
 
 pub type SendBuffer { pacer: Pacer, queue: Queue, ledger: Ledger, plans: Plans = Plans {} }
@@ -147,7 +147,7 @@ pub fn SendBuffer.set_link(edit self, now: MonotonicTime, link: Link) {
     proof_only(terms_of(old @pacer)),
     proof_only(terms_of(@pacer)),
   )
-  @queue.shed(@pacer, 0, 0, edit @ledger, proof_only(none))
+  @queue.shed(@pacer, edit @ledger)
 }
 
 // Says what voice will be pushed, or clears that with none. Pushes needn't keep to a plan.
@@ -487,7 +487,7 @@ pub fn SendBuffer.advance(edit self, now: MonotonicTime) {
 
   if now <= @pacer.now { return }
   @pacer.advance(now)
-  @queue.shed(@pacer, 0, 0, edit @ledger, proof_only(none))
+  @queue.shed(@pacer, edit @ledger)
 }
 
 // The buffer as it would be if time passed, and nothing else happened.
@@ -629,7 +629,7 @@ fn SendBuffer.push(edit self, kind: Kind, bytes: [u8], needs: [Id], deadline: Mo
   spec newcomer = Newcomer { rank, size: bytes.size }
 
   // What the new item makes late goes first, since that may free enough memory.
-  @queue.shed(@pacer, rank + 1, cost, edit @ledger, proof_only(newcomer))
+  @queue.shed(@pacer, edit @ledger, first_rank: rank + 1, ahead: cost, proof_only(newcomer))
   spec after_shed = @ledger.stories
   proof room.lesser_drops_free_nothing(old @ledger.stories, @ledger.stories, rank)
   @queue.make_room(@pacer, proof_only(rank), bytes.size, edit @ledger)

@@ -10,25 +10,31 @@ import ./room { Limits, would_fit }
 import ./story { Story, lacks_a_need }
 import ./timing { Newcomer, will_be_on_time, work_above }
 
-// Whether a waiting item may be dropped for this reason, as things stand. `unwanted` is the item
-// that the caller is taking back, if there is one.
+// What the code that drops a waiting item offers for it, and `may_drop` judges.
+pub spec type Excuse =
+  | lost_a_need
+  | out_of_time(Newcomer?)  // It counts the item that's being pushed, if there is one.
+  | in_the_way_of(Newcomer)
+  | taken_back(Id)
+
+// Whether a waiting item may be dropped for this reason, as things stand.
 pub spec fn may_drop(
   story: Story,
   reason: Reason,
   stories: [Story],
   pacer: Pacer,
   limits: Limits,
-  newcomer: Newcomer?,
-  unwanted: Id?,
+  excuse: Excuse,
 ) -> Bool {
   match reason {
-    :late => not will_be_on_time(story, stories, pacer, newcomer)
-    :no_room => newcomer is some(item)
+    :late =>
+      excuse is :out_of_time(newcomer) and not will_be_on_time(story, stories, pacer, newcomer)
+    :no_room => excuse is :in_the_way_of(item)
       and item.rank < story.rank()
       and not would_fit(stories, limits, story.rank(), item.size)
-    :need_dropped => lacks_a_need(story.needs, stories)
+    :need_dropped => excuse is :lost_a_need and lacks_a_need(story.needs, stories)
     :need_forgotten => false
-    :withdrawn => unwanted == story.id
+    :withdrawn => excuse is :taken_back(id) and id == story.id
   }
 }
 

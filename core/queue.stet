@@ -15,7 +15,7 @@ part queue/lanes, queue/adding, queue/releasing
 part queue/dropping, queue/forecasting, queue/making_room, queue/withdrawing
 part queue/proofs/forecast, queue/proofs/links, queue/proofs/needs, queue/proofs/stories
 
-import ./fairness { may_drop }
+import ./fairness { Excuse, may_drop }
 import ./forecast { Position, Terms, due, stretch, terms_of, wire_size }
 import ./kinds {
   Id, Kind, Rank, Reason, SliceInfo, Slot, kind_at, layer_count, max_needs, rank_count, rank_of,

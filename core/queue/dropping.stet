@@ -3,14 +3,13 @@
 part of queue
 
 // Drops one item, and takes it out of its lane's forecast.
-fn Queue.evict(
+fn Queue.drop_updating_cost(
   edit self,
   pacer: Pacer,
   slot: Slot,
   reason: Reason,
   edit ledger: Ledger,
-  newcomer: ProofOnly<Newcomer?>,
-  unwanted: ProofOnly<Id?>,
+  excuse: ProofOnly<Excuse>,
 ) {
   proved require @is_waiting(slot),
     @agrees_with(ledger.stories),
@@ -21,8 +20,7 @@ fn Queue.evict(
     ledger.stories,
     pacer,
     @limits,
-    newcomer,
-    unwanted,
+    excuse,
   )
 
   spec id = (old @items)[slot].id
@@ -38,7 +36,7 @@ fn Queue.evict(
   prove @lanes[rank].is_forecast(before, terms_of(pacer), rank)
     and @items[slot].matches(before[id], @pool.stored)
   @lanes[rank].cost -= forecast.cost(pacer, @items[slot].payload.remaining())
-  @drop(slot, reason, edit ledger, proof_only(pacer), newcomer, unwanted)
+  @drop_ignoring_cost(proof_only(pacer), slot, reason, edit ledger, excuse)
   proof timing.drops_keep_a_start(
     before,
     ledger.stories,
@@ -50,15 +48,14 @@ fn Queue.evict(
   proof other_lanes_stay_forecast(old self, self, before, ledger.stories, terms_of(pacer), rank)
 }
 
-// Every waiting item that's dropped is dropped here.
-fn Queue.drop(
+// Every waiting item that's dropped is dropped here. The caller has to put the lane's cost right.
+fn Queue.drop_ignoring_cost(
   edit self,
+  pacer: ProofOnly<Pacer>,
   slot: Slot,
   reason: Reason,
   edit ledger: Ledger,
-  pacer: ProofOnly<Pacer>,
-  newcomer: ProofOnly<Newcomer?>,
-  unwanted: ProofOnly<Id?>,
+  excuse: ProofOnly<Excuse>,
 ) {
   proved require @is_waiting(slot), @agrees_with(ledger.stories)
 
@@ -70,8 +67,7 @@ fn Queue.drop(
     ledger.stories,
     pacer,
     @limits,
-    newcomer,
-    unwanted,
+    excuse,
   )
 
   spec id = (old @items)[slot].id

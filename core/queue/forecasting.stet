@@ -45,15 +45,15 @@ pub fn Queue.forget_forecast(
   }
 }
 
-// Drops what will be late in the lanes from `first_rank` on, if `ahead` bytes go before them, along
-// with everything that depends on it.
+// Drops what will be late, along with everything that depends on it. To make way for a newcomer, it
+// looks at just the lanes from `first_rank` on, and counts `ahead` bytes as going before them.
 pub fn Queue.shed(
   edit self,
   pacer: Pacer,
-  first_rank: Int,
-  ahead: Int,
   edit ledger: Ledger,
-  newcomer: ProofOnly<Newcomer?>,
+  first_rank: Int = 0,
+  ahead: Int = 0,
+  newcomer: ProofOnly<Newcomer?> = no_newcomer(),
 ) {
   spec terms = terms_of(pacer)
 
@@ -110,6 +110,8 @@ pub fn Queue.shed(
   }
 }
 
+fn no_newcomer() -> ProofOnly<Newcomer?> { proof_only(none) }
+
 // Works out a lane's forecast from scratch, given where the link will get to it.
 fn Queue.sweep(
   edit self,
@@ -160,9 +162,21 @@ fn Queue.sweep(
     cost_with_item = cost + forecast.cost(pacer, item.payload.remaining())
     latest_start = forecast.latest_start(pacer, cost_with_item, item.deadline)
     if @has_lost_a_need(slot, ledger.stories) {
-      @drop(slot, :need_dropped, edit ledger, proof_only(pacer), newcomer, proof_only(none))
+      @drop_ignoring_cost(
+        proof_only(pacer),
+        slot,
+        :need_dropped,
+        edit ledger,
+        proof_only(:lost_a_need),
+      )
     } else if start > latest_start {
-      @drop(slot, :late, edit ledger, proof_only(pacer), newcomer, proof_only(none))
+      @drop_ignoring_cost(
+        proof_only(pacer),
+        slot,
+        :late,
+        edit ledger,
+        proof_only(:out_of_time(newcomer)),
+      )
     } else {
       cost = cost_with_item
       lane_start = min(lane_start, latest_start)

@@ -57,7 +57,7 @@ pub fn Queue.make_room(
       proof room.nothing_is_behind(ledger.stories, rank)
       proof last_is_not_needed(self, ledger.stories, rank, slot)
       spec newcomer = Newcomer { rank: for_rank, size }
-      @evict(pacer, slot, :no_room, edit ledger, proof_only(newcomer), proof_only(none))
+      @drop_updating_cost(pacer, slot, :no_room, edit ledger, proof_only(:in_the_way_of(newcomer)))
     } else {
       rank -= 1
     }

@@ -22,7 +22,7 @@ pub fn Queue.withdraw(edit self, pacer: Pacer, id: Id, edit ledger: Ledger) -> B
   item = @items[slot]
   proof needs_are_ahead(self, ledger.stories)
   proof a_drop_spares_what_is_ahead(self, ledger.stories, slot, :withdrawn)
-  @evict(pacer, slot, :withdrawn, edit ledger, proof_only(none), proof_only(id))
+  @drop_updating_cost(pacer, slot, :withdrawn, edit ledger, proof_only(:taken_back(id)))
   if kind_at(item.rank) is :voice { return true }  // Nothing can need voice.
 
   // What depends on it is behind it.
@@ -105,7 +105,7 @@ fn Queue.drop_undecodable(
     proof a_drop_spares_what_is_ahead(self, ledger.stories, slot, :need_dropped)
     next = @items[slot].next
     if @has_lost_a_need(slot, ledger.stories) {
-      @evict(pacer, slot, :need_dropped, edit ledger, proof_only(none), proof_only(none))
+      @drop_updating_cost(pacer, slot, :need_dropped, edit ledger, proof_only(:lost_a_need))
     }
   }
 }
