@@ -402,15 +402,9 @@ pub fn SendBuffer.budget(
   }
 
   @advance(now)
-  most = try @largest_fit(layer, deadline, :with_margins)
-  proof margin_lasts_a_burst(
-    most,
-    @ledger.stories,
-    @pacer,
-    @plans,
-    rank_of(:video(layer)),
-    deadline,
-  )
+  rank = rank_of(:video(layer))
+  most = try largest_frame(@pacer, @queue, @plans, rank, deadline, :with_margins, @ledger.stories)
+  proof margin_lasts_a_burst(most, @ledger.stories, @pacer, @plans, rank, deadline)
   most
 }
 
@@ -503,14 +497,6 @@ spec fn SendBuffer.fits(self, layer: Layer, deadline: MonotonicTime, size: Int, 
     and has_room_for(size, @ledger.stories, @queue.limits, rank, fit)
 }
 
-fn SendBuffer.largest_fit(self, layer: Layer, deadline: MonotonicTime, fit: Fit) -> Size? {
-  claim every size: Size {
-    (result is some(most) and size <= most) == @fits(layer, deadline, size, fit)
-  }
-
-  largest_frame(@pacer, @queue, @plans, rank_of(:video(layer)), deadline, fit, @ledger.stories)
-}
-
 // With no plan for its layer, any request is taken to be one that can be met.
 spec fn SendBuffer.can_meet(self, request: Refresh) -> Bool {
   match request {
@@ -530,8 +516,10 @@ fn SendBuffer.is_held(self, request: Refresh) -> Bool {
   layer = if request is :detail(detail) { detail } else { 0 }
   plan = @plans.layers[layer] else return false
   if request is :detail(_) and not @can_sustain(layer) { return true }
-  largest = @largest_fit(layer, @pacer.now + plan.due_in, :exact) else return true
-  largest < plan.min_fresh_size
+  rank = rank_of(:video(layer))
+  deadline = @pacer.now + plan.due_in
+  largest = largest_frame(@pacer, @queue, @plans, rank, deadline, :exact, @ledger.stories)
+  not (largest is some(size) and size >= plan.min_fresh_size)
 }
 
 fn SendBuffer.take_request(edit self) -> Refresh? {
