@@ -9,6 +9,9 @@ pub module
 // A panic would end the call, so every index and sum in the package has to be proved.
 must only panic explicitly
 
+// This file has the public calls and their claims, and these have the steps behind them.
+part workings/pushing, workings/requests
+
 import ./core/budget { Fit, has_room_for, has_time_for, largest_frame, margin_lasts_a_burst }
 import ./core/fairness { may_refuse }
 import ./core/forecast { is_on_time, terms_of, wire_size }
@@ -484,6 +487,8 @@ pub fn SendBuffer.advance(edit self, now: MonotonicTime) {
   @queue.shed(@pacer, edit @ledger)
 }
 
+// The rest are terms that the claims above use.
+
 // The buffer as it would be if time passed, and nothing else happened.
 spec fn SendBuffer.advanced(self, now: MonotonicTime) -> SendBuffer {
   var later = self
@@ -497,55 +502,6 @@ spec fn SendBuffer.fits(self, layer: Layer, deadline: MonotonicTime, size: Int, 
     and has_room_for(size, @ledger.stories, @queue.limits, rank, fit)
 }
 
-// With no plan for its layer, any request is taken to be one that can be met.
-spec fn SendBuffer.can_meet(self, request: Refresh) -> Bool {
-  match request {
-    :keyframe => if @plans.layers[0] is some(plan) {
-      @fits(0, @pacer.now + plan.due_in, plan.min_fresh_size, :exact)
-    }
-    :detail(layer) => if @plans.layers[layer] is some(plan) {
-      @fits(layer, @pacer.now + plan.due_in, plan.min_fresh_size, :exact) and @can_sustain(layer)
-    }
-  }
-}
-
-// Whether the layer's plan says that there's no use in making this request yet.
-fn SendBuffer.is_held(self, request: Refresh) -> Bool {
-  claim result == not @can_meet(request)
-
-  layer = if request is :detail(detail) { detail } else { 0 }
-  plan = @plans.layers[layer] else return false
-  if request is :detail(_) and not @can_sustain(layer) { return true }
-  rank = rank_of(:video(layer))
-  deadline = @pacer.now + plan.due_in
-  largest = largest_frame(@pacer, @queue, @plans, rank, deadline, :exact, @ledger.stories)
-  not (largest is some(size) and size >= plan.min_fresh_size)
-}
-
-fn SendBuffer.take_request(edit self) -> Refresh? {
-  // The request that's due is made just when the link is up and it can be met.
-  spec due = (old @ledger).refresher.due(old @pacer.now)
-
-  claim result
-    == if @pacer.is_up() and due is some(request) and (old self).can_meet(request) {
-      due
-    } else {
-      none
-    }
-
-  // Holding it neither uses it up nor starts an interval.
-  claim if result is none { identical(self, old self) }
-
-  // A frame that was made during an outage would most likely be stale by the end of it.
-  if not @pacer.is_up() { return none }
-
-  // This is the lowest layer's request, so holding it holds those of higher layers too.
-  request = try @ledger.refresher.due(@pacer.now)
-  if @is_held(request) { return none }
-  @ledger.refresher.note_request(@pacer.now, request)
-  request
-}
-
 // Each is an earlier frame that's at least as important, as far as the history can tell.
 spec fn SendBuffer.are_valid_needs(self, rank: Int, needs: [Id]) -> Bool {
   needs.size <= max_needs and every need in needs {
@@ -554,101 +510,4 @@ spec fn SendBuffer.are_valid_needs(self, rank: Int, needs: [Id]) -> Bool {
         @ledger.stories[need].kind is :video(_) and @ledger.stories[need].rank() <= rank
       }
   }
-}
-
-fn SendBuffer.check_needs(self, layer: Layer, needs: [Id]) fails BadNeeds {
-  claim succeeds == @are_valid_needs(rank_of(:video(layer)), needs)
-
-  if needs.size > max_needs { fail :too_many }
-  for need in needs {
-    if not 0 <= need < @ledger.history.next_id { fail :not_a_frame(need) }
-    entry = @ledger.history.get(need) else continue  // The frame will be dropped for this one.
-    :video(needed_layer) = entry.kind else fail :not_a_frame(need)
-
-    // Dropping that detail would take this more important frame with it.
-    if needed_layer > layer { fail :in_higher_layer(need) }
-  }
-}
-
-fn SendBuffer.push(edit self, kind: Kind, bytes: [u8], needs: [Id], deadline: MonotonicTime) -> Id {
-  proved require @are_valid_needs(rank_of(kind), needs)
-
-  claim result == old @ledger.stories.size and @ledger.stories.size == result + 1
-  claim ends_with_push(@ledger.stories, kind, bytes, needs, deadline)
-
-  // Only what's less important makes way for it.
-  claim only_drops(old @ledger.stories, @ledger.stories, rank_of(kind) + 1)
-
-  // If it's dropped at once, nothing less important was the cause, and nothing made way for it.
-  claim if @ledger.stories[result].fate is :dropped(reason) {
-    may_refuse(
-      @ledger.stories[result],
-      reason,
-      old @ledger.stories,
-      @pacer,
-      @queue.limits,
-      (old @ledger).history.oldest(),
-    ) and (old @ledger.stories).is_prefix_of(@ledger.stories)
-  }
-
-  proof queue.room_is_judged_rightly(@queue, @ledger.stories, rank_of(kind), bytes.size)
-  proof queue.costs_are_small(@queue, @ledger.stories, terms_of(@pacer))
-  proof queue.costs_add_up(@queue, @ledger.stories, terms_of(@pacer), rank_of(kind) + 1)
-  id = @ledger.history.next_id
-  rank = rank_of(kind)
-  cost = @queue.cost_with(@pacer, rank, bytes.size)
-  refusal = @ledger.missing_need(needs) else @obstacle(rank, bytes.size, cost, deadline)
-  if kind is :video(layer) {
-    @ledger.refresher.note_frame(@pacer.now, id, layer, needs, refusal, @ledger.history)
-  }
-
-  if refusal is some(reason) {
-    @ledger.add_dropped(
-      kind,
-      bytes.size,
-      reason,
-      proof_only(Story { id, kind, bytes, needs, deadline }),
-    )
-    prove @ledger.stories == old @ledger.stories + [@ledger.stories[id]]
-    proof queue.a_refusal_changes_nothing(@queue, old @ledger.stories, @pacer, @ledger.stories[id])
-    return id
-  }
-
-  spec newcomer = Newcomer { rank, size: bytes.size }
-
-  // What the new item makes late goes first, since that may free enough memory.
-  @queue.shed(@pacer, edit @ledger, first_rank: rank + 1, ahead: cost, proof_only(newcomer))
-  spec after_shed = @ledger.stories
-  proof room.lesser_drops_free_nothing(old @ledger.stories, @ledger.stories, rank)
-  @queue.make_room(@pacer, proof_only(rank), bytes.size, edit @ledger)
-  proof timing.drops_delay_nothing(after_shed, @ledger.stories, @pacer, newcomer, kinds.rank_count)
-  proof timing.lesser_drops_save_no_work(
-    old @ledger.stories,
-    @ledger.stories,
-    terms_of(@pacer),
-    rank + 1,
-  )
-  spec others = @ledger.stories
-  @queue.add(@pacer, kind, bytes, needs, deadline, edit @ledger)
-
-  // The others have already made way, so adding it changes none of them.
-  prove @ledger.stories == others + [@ledger.stories[id]]
-  proof timing.pushing_keeps_all_on_time(others, @pacer, @ledger.stories[id], bytes.size)
-  id
-}
-
-// Why there's no time or no room for a new item, if there isn't.
-fn SendBuffer.obstacle(
-  self,
-  rank: Rank,
-  size: Size,
-  cost: Int,
-  deadline: MonotonicTime,
-) -> Reason? {
-  if forecast.start_after(@pacer, 0) > forecast.latest_start(@pacer, cost, deadline) {
-    return :late
-  }
-
-  if not @queue.can_make_room(rank, size) { return :no_room }
-  none
 }
