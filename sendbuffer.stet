@@ -24,7 +24,7 @@ import ./core/plans { Plans }
 import ./core/pool
 import ./core/queue { Queue }
 import ./core/refresh
-import ./core/room { Limits }
+import ./core/room { Limits, would_fit }
 import ./core/story {
   Story, are_decodable, ends_with_push, is_waiting_id, only_drops, only_withdraws,
 }

@@ -6,7 +6,7 @@ import ./forecast { is_on_time, terms_of, wire_size }
 import ./kinds { Rank }
 import ./pacer { Pacer, parts_per_byte }
 import ./plans { Plans }
-import ./queue { Queue, costs_add_up, costs_are_small }
+import ./queue { Queue }
 import ./room { Limits, would_fit }
 import ./story { Story }
 import ./timing { work_above }
@@ -84,12 +84,11 @@ pub fn largest_frame(
         and has_room_for(size, stories, queue.limits, rank, fit))
   }
 
-  proof costs_are_small(queue, stories, terms_of(pacer))
-  proof costs_add_up(queue, stories, terms_of(pacer), rank + 1)
   sending_time = deadline - pacer.now - pacer.link.delay
   if not pacer.is_up() or sending_time < 0s { return none }
 
-  after_waiting = spare_bytes(pacer, sending_time, fit) - queue.cost_through(rank)
+  waiting = queue.cost_through(rank, stories, proof_only(terms_of(pacer)))
+  after_waiting = spare_bytes(pacer, sending_time, fit) - waiting
   after_expected = try plans.left_after_expected(pacer, rank, sending_time, after_waiting)
   by_time = try largest_payload(pacer, after_expected)
   free = try queue.room_for(rank, stories)

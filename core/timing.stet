@@ -240,7 +240,7 @@ pub proof fn pushing_keeps_a_start(stories: [Story], terms: Terms, new: Story, s
 }
 
 // Once the others have made way for it, the newcomer can join them.
-pub proof fn pushing_keeps_all_on_time(stories: [Story], pacer: Pacer, new: Story, size: Size) {
+proof fn pushing_keeps_all_on_time(stories: [Story], pacer: Pacer, new: Story, size: Size) {
   spec terms = terms_of(pacer)
   spec newcomer = Newcomer { rank: new.rank(), size }
 
@@ -264,6 +264,41 @@ pub proof fn pushing_keeps_all_on_time(stories: [Story], pacer: Pacer, new: Stor
   } by {
     prove will_be_on_time(story, stories, pacer, newcomer)
   }
+}
+
+// An item is admitted in three steps, which leave these stories: what it makes late is dropped,
+// then what's in the way of its memory, and then it's added.
+pub proof fn admitting_keeps_all_on_time(
+  before: [Story],
+  with_time: [Story],
+  with_room: [Story],
+  after: [Story],
+  pacer: Pacer,
+  newcomer: Newcomer,
+) {
+  require with_time.size == before.size, with_room.size == before.size
+  require after.size == before.size + 1, with_room.is_prefix_of(after), are_numbered(after)
+
+  spec terms = terms_of(pacer)
+  spec new = after[before.size]
+
+  require new.waits_in(newcomer.rank), new.released == 0, new.bytes.size == newcomer.size
+  require only_drops(before, with_time, newcomer.rank + 1), are_on_time(with_time, pacer, newcomer)
+  require only_drops(with_time, with_room, newcomer.rank + 1)
+  require is_on_time(
+    pacer,
+    work_above(before, terms, newcomer.rank + 1) + wire_size(terms, newcomer.size),
+    new.deadline,
+  )
+
+  claim are_on_time(after, pacer, none)
+
+  drops_delay_nothing(with_time, with_room, pacer, newcomer, rank_count)
+  lesser_drops_save_no_work(before, with_room, terms, newcomer.rank + 1)
+
+  // The others have already made way, so adding it changes none of them.
+  prove after == with_room + [new]
+  pushing_keeps_all_on_time(with_room, pacer, new, newcomer.size)
 }
 
 // The slice is the next of the first item, and as large as it may be.

@@ -16,6 +16,8 @@ fn SendBuffer.check_needs(self, layer: Layer, needs: [Id]) fails BadNeeds {
   }
 }
 
+// Gives a new item its id, and either refuses it or admits it. Those two are inline, since calling
+// them made a push measurably slower.
 fn SendBuffer.push(edit self, kind: Kind, bytes: [u8], needs: [Id], deadline: MonotonicTime) -> Id {
   proved require @are_valid_needs(rank_of(kind), needs)
 
@@ -37,53 +39,24 @@ fn SendBuffer.push(edit self, kind: Kind, bytes: [u8], needs: [Id], deadline: Mo
     ) and (old @ledger.stories).is_prefix_of(@ledger.stories)
   }
 
-  proof queue.room_is_judged_rightly(@queue, @ledger.stories, rank_of(kind), bytes.size)
-  proof queue.costs_are_small(@queue, @ledger.stories, terms_of(@pacer))
-  proof queue.costs_add_up(@queue, @ledger.stories, terms_of(@pacer), rank_of(kind) + 1)
   id = @ledger.history.next_id
   rank = rank_of(kind)
-  cost = @queue.cost_with(@pacer, rank, bytes.size)
+  cost = @queue.cost_with(@pacer, rank, bytes.size, @ledger.stories)
   refusal = @ledger.missing_need(needs) else @obstacle(rank, bytes.size, cost, deadline)
   if kind is :video(layer) {
     @ledger.refresher.note_frame(@pacer.now, id, layer, needs, refusal, @ledger.history)
   }
 
-  if refusal is some(reason) {
-    @ledger.add_dropped(
-      kind,
-      bytes.size,
-      reason,
-      proof_only(Story { id, kind, bytes, needs, deadline }),
-    )
-    prove @ledger.stories == old @ledger.stories + [@ledger.stories[id]]
-    proof queue.a_refusal_changes_nothing(@queue, old @ledger.stories, @pacer, @ledger.stories[id])
-    return id
+  match refusal {
+    some(reason) => @refuse(kind, bytes, needs, deadline, reason)
+    none => @admit(kind, bytes, needs, deadline, cost)
   }
 
-  spec newcomer = Newcomer { rank, size: bytes.size }
-
-  // What the new item makes late goes first, since that may free enough memory.
-  @queue.shed(@pacer, edit @ledger, first_rank: rank + 1, ahead: cost, proof_only(newcomer))
-  spec after_shed = @ledger.stories
-  proof room.lesser_drops_free_nothing(old @ledger.stories, @ledger.stories, rank)
-  @queue.make_room(@pacer, proof_only(rank), bytes.size, edit @ledger)
-  proof timing.drops_delay_nothing(after_shed, @ledger.stories, @pacer, newcomer, kinds.rank_count)
-  proof timing.lesser_drops_save_no_work(
-    old @ledger.stories,
-    @ledger.stories,
-    terms_of(@pacer),
-    rank + 1,
-  )
-  spec others = @ledger.stories
-  @queue.add(@pacer, kind, bytes, needs, deadline, edit @ledger)
-
-  // The others have already made way, so adding it changes none of them.
-  prove @ledger.stories == others + [@ledger.stories[id]]
-  proof timing.pushing_keeps_all_on_time(others, @pacer, @ledger.stories[id], bytes.size)
   id
 }
 
-// Why there's no time or no room for a new item, if there isn't.
+// Why there's no time or no room for a new item, if there isn't. `cost` is the bytes that the link
+// has to carry until the item would be through.
 fn SendBuffer.obstacle(
   self,
   rank: Rank,
@@ -91,10 +64,81 @@ fn SendBuffer.obstacle(
   cost: Int,
   deadline: MonotonicTime,
 ) -> Reason? {
+  claim result
+    == if not is_on_time(@pacer, cost, deadline) {
+      some(:late)
+    } else if not would_fit(@ledger.stories, @queue.limits, rank, size) {
+      some(:no_room)
+    } else {
+      none
+    }
+
+  proof queue.room_is_judged_rightly(@queue, @ledger.stories, rank, size)
   if forecast.start_after(@pacer, 0) > forecast.latest_start(@pacer, cost, deadline) {
     return :late
   }
 
   if not @queue.can_make_room(rank, size) { return :no_room }
   none
+}
+
+// Records a new item as dropped, and leaves the queue as it is.
+inline fn SendBuffer.refuse(
+  edit self,
+  kind: Kind,
+  bytes: [u8],
+  needs: [Id],
+  deadline: MonotonicTime,
+  reason: Reason,
+) {
+  spec before = old @ledger.stories
+  spec story = Story { id: before.size, kind, bytes, needs, deadline, fate: :dropped(reason) }
+
+  claim @ledger.stories == before + [story]
+
+  @ledger.add_dropped(kind, bytes.size, reason, proof_only(story))
+  proof queue.a_refusal_changes_nothing(@queue, before, @pacer, story)
+}
+
+// Queues a new item that has no obstacle, once what's less important has made way for it.
+inline fn SendBuffer.admit(
+  edit self,
+  kind: Kind,
+  bytes: [u8],
+  needs: [Id],
+  deadline: MonotonicTime,
+  cost: Int,
+) {
+  spec terms = terms_of(old @pacer)
+  spec newcomer = Newcomer { rank: rank_of(kind), size: bytes.size }
+
+  proved require @are_valid_needs(newcomer.rank, needs)
+  proved require every need in needs {
+    @ledger.remembers(need) and not @ledger.stories[need].is_dropped()
+  }
+
+  proved require cost
+    == work_above(@ledger.stories, terms, newcomer.rank + 1) + wire_size(terms, newcomer.size)
+  proved require is_on_time(@pacer, cost, deadline),
+    would_fit(@ledger.stories, @queue.limits, newcomer.rank, newcomer.size)
+
+  spec before = old @ledger.stories
+
+  claim @ledger.stories.size == before.size + 1 and @ledger.stories[before.size].is_waiting()
+  claim ends_with_push(@ledger.stories, kind, bytes, needs, deadline)
+  claim only_drops(before, @ledger.stories, newcomer.rank + 1)
+
+  // What the new item makes late goes first, since that may free enough memory.
+  rank = rank_of(kind)
+  @queue.shed(@pacer, edit @ledger, first_rank: rank + 1, ahead: cost, proof_only(newcomer))
+  spec with_time = @ledger.stories
+  proof room.lesser_drops_free_nothing(before, with_time, rank)
+
+  @queue.make_room(@pacer, proof_only(rank), bytes.size, edit @ledger)
+  spec with_room = @ledger.stories
+
+  @queue.add(@pacer, kind, bytes, needs, deadline, edit @ledger)
+  proof timing.admitting_keeps_all_on_time(
+    before, with_time, with_room, @ledger.stories, @pacer, newcomer,
+  )
 }

@@ -3,21 +3,37 @@
 part of queue
 
 // The bytes that the link has to carry for all that's waiting in this rank or a more important one.
-pub fn Queue.cost_through(self, rank: Rank) -> Int {
-  proved require @has_small_costs()
+pub fn Queue.cost_through(
+  self,
+  rank: Rank,
+  stories: ProofOnly<List<Story>>,
+  terms: ProofOnly<Terms>,
+) -> Int {
+  proved require @agrees_with(stories), @is_forecast(stories, terms)
 
-  claim result == @cost_before(rank + 1)
+  claim result == work_above(stories, terms, rank + 1)
 
+  proof costs_are_small(self, stories, terms)
+  proof costs_add_up(self, stories, terms, rank + 1)
   @lanes[..rank + 1].sum(lane => lane.cost)
 }
 
 // The bytes that the link has to carry until an item that was added now would be through.
-pub fn Queue.cost_with(self, pacer: Pacer, rank: Rank, size: Size) -> Int {
-  proved require @has_small_costs()
+pub fn Queue.cost_with(
+  self,
+  pacer: Pacer,
+  rank: Rank,
+  size: Size,
+  stories: ProofOnly<List<Story>>,
+) -> Int {
+  spec terms = terms_of(pacer)
 
-  claim result == @cost_before(rank + 1) + wire_size(terms_of(pacer), size)
+  proved require @agrees_with(stories), @is_forecast(stories, terms)
 
-  @cost_through(rank).checked_add(forecast.cost(pacer, size)) else forecast.too_large()
+  claim result == work_above(stories, terms, rank + 1) + wire_size(terms, size)
+
+  ahead = @cost_through(rank, stories, proof_only(terms))
+  ahead.checked_add(forecast.cost(pacer, size)) else forecast.too_large()
 }
 
 // Makes the next `shed` look at every item, as it must once the link has changed.

@@ -53,7 +53,7 @@ proof fn empty_lanes_cost_nothing(queue: Queue, stories: [Story], terms: Terms, 
 }
 
 // The lanes' costs add up to all that's at least as important.
-pub proof fn costs_add_up(queue: Queue, stories: [Story], terms: Terms, end: Int) {
+proof fn costs_add_up(queue: Queue, stories: [Story], terms: Terms, end: Int) {
   require queue.is_forecast(stories, terms), 0 <= end <= rank_count
   decreases end
 
@@ -65,7 +65,7 @@ pub proof fn costs_add_up(queue: Queue, stories: [Story], terms: Terms, end: Int
   }
 }
 
-pub spec fn Queue.cost_before(self, end: Int) -> Int {
+spec fn Queue.cost_before(self, end: Int) -> Int {
   require 0 <= end <= rank_count
 
   @lanes[..end].sum(lane => lane.cost)
@@ -107,7 +107,7 @@ pub proof fn totals_are_small(queue: Queue, stories: [Story], terms: Terms, rank
   timing.work_is_bounded(stories, terms, rank)
 }
 
-pub proof fn costs_are_small(queue: Queue, stories: [Story], terms: Terms) {
+proof fn costs_are_small(queue: Queue, stories: [Story], terms: Terms) {
   require queue.matches(stories), queue.is_forecast(stories, terms)
 
   claim queue.has_small_costs()
