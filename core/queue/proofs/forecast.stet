@@ -84,7 +84,7 @@ pub proof fn a_refusal_changes_nothing(
   require queue.is_forecast(stories, terms), are_on_time(stories, pacer, none)
   require queue.agrees_with(stories)
 
-  // `push` could do without this here, but not in an importer's project, which gets no proofs/.
+  // `refuse` relies on this in an importer's project, which gets none of the saved proofs.
   claim queue.agrees_with(after)
   claim queue.is_forecast(after, terms) and are_on_time(after, pacer, none)
 
